@@ -1,11 +1,14 @@
-// Signing up, and logging in and out.
-import server/http { Anyone, NoLimit, Request, Response, SignedIn }
+// Signing up, logging in and out, and appointing researchers and curators.
+import json { Json }
+import server/http { Anyone, NoLimit, Request, Response, SignedIn, Staff }
 import server/members
 import server/verbs { Verbs }
+import ./roles
 import ./state { database }
 
 pub fn add_routes(edit router: http.Router<Text>) {
   router.write("POST /logout", log_out)
+  router.write("PUT /members/:id/role", appoint)
 
   // These hash a password, so they get a longer time limit.
   router.with(members.slow, group => {
@@ -25,4 +28,14 @@ fn log_in(_: Anyone<NoLimit>, request: Request) -> Response {
 
 fn log_out(caller: SignedIn<Text>, request: Request) -> Response {
   members.log_out(request, caller, database)
+}
+
+data Appointment is Json { role: roles.Role }
+
+// The library refuses to change the role of a curator, so the last one can't be demoted.
+fn appoint(curator: Staff<Text>, request: Request, id: Str, appointment: Appointment) -> Response {
+  database.write(request, curator, (_, tx) => {
+    members.set_role(edit tx, id, appointment.role.rank, members.as_staff(curator), database)
+    http.empty(204)
+  })
 }

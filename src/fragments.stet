@@ -1,10 +1,16 @@
 // The routes for the catalog of scanned fragments.
+import error
 import json { Json }
-import server/http { Created, Reply, Request, Response, Staff }
+import server/http { Created, Reply, Request, Response, SignedIn, Staff }
 import server/verbs { Verbs }
 import ./state { database, Fragment, Name, ScanReference }
+import ./paging { Page, Wanted }
 
-pub fn add_routes(edit router: http.Router<Text>) { router.write("POST /fragments", register) }
+pub fn add_routes(edit router: http.Router<Text>) {
+  router.write("POST /fragments", register)
+  router.read("GET /fragments", list)
+  router.read("GET /fragments/:id", show)
+}
 
 data NewFragment is Json { name: Name, scan: ScanReference = "" }
 data FragmentView is Json { id: Text, name: Text, scan: Text }
@@ -20,4 +26,16 @@ fn register(curator: Staff<Text>, request: Request, new: NewFragment) -> Respons
     state.fragments.insert(id, fragment)
     Created(view(id, fragment)).respond()
   })
+}
+
+fn list(_: SignedIn<Text>, request: Request, wanted: Wanted) -> Page<FragmentView> {
+  database.read(request, state => {
+    paging.of_rows(
+      state.fragments.all().page(wanted.from, wanted.limit, (id, row) => view(id, row))
+    )
+  })
+}
+
+fn show(_: SignedIn<Text>, id: Str) -> FragmentView {
+  view(id, error.found(database.state().fragments.get(id)))
 }

@@ -12,3 +12,17 @@ test "only a curator registers a fragment" with scenarios {
     expect registered.status() == 201 and registered.text_at("scan") == "scans/17.ply"
   })
 }
+
+test "any member can page through the fragments" with scenarios {
+  with_server(() => {
+    (cora, ann) = (curator(), sign_up("ann"))
+    ids = ["Jaw", "Rib", "Tooth"].map(name => museum.register(cora, name))
+    expect ann.get("/fragments/{ids[1]}").text_at("name") == "Rib"
+    expect ann.get("/fragments/nothing").status() == 404
+
+    first = ann.get("/fragments?limit=2")
+    expect first.int_at("items.size") == 2 and first.text_at("items.0.id") == ids[0]
+    second = ann.get("/fragments?limit=2&from={first.text_at("next")}")
+    expect second.text_at("items.0.id") == ids[2] and second.json_at("next") == "null"
+  })
+}

@@ -1,5 +1,6 @@
 // Steps that the scenes share. They run the real server on a simulated network, disk and clock.
-import server/scenarios { TestClient, anonymous, as_user }
+import json
+import server/scenarios { Reply, TestClient, anonymous, as_user }
 import ./main
 
 pub fn with_server(scene: fn()) {
@@ -16,3 +17,16 @@ pub fn log_in(name: Str) -> TestClient {
 }
 
 pub fn curator() -> TestClient { log_in("cora") }
+
+pub fn member_id(name: Str) -> Text {
+  anonymous().post("/login", "name={name}&password={name}+password", :form).text_at("id")
+}
+
+pub fn appoint(by: TestClient, name: Str, role: Str) -> Reply {
+  by.put("/members/{member_id(name)}/role", json.object().put("role", role).finish())
+}
+
+// Returns the new fragment's id.
+pub fn register(by: TestClient, name: Str) -> Text {
+  by.post("/fragments", json.object().put("name", name).finish()).text_at("id")
+}

@@ -3,3 +3,9 @@
 pub const scholar = 0
 pub const researcher = 1
 pub const curator = 2
+
+pub table Role | rank: Int {
+  scholar      | scholar
+  researcher   | researcher
+  curator      | curator
+}
