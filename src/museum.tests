@@ -30,3 +30,16 @@ pub fn appoint(by: TestClient, name: Str, role: Str) -> Reply {
 pub fn register(by: TestClient, name: Str) -> Text {
   by.post("/fragments", json.object().put("name", name).finish()).text_at("id")
 }
+
+pub fn point_json(x: Int, y: Int, z: Int) -> Text {
+  json.object().put("x", x).put("y", y).put("z", z).finish()
+}
+
+pub fn comment_json(x: Int, y: Int, z: Int) -> Text {
+  `{"text":"A tooth mark","point":` + point_json(x, y, z) + "}"
+}
+
+// Returns the new comment's id.
+pub fn pin(by: TestClient, fragment: Str, x: Int, y: Int, z: Int) -> Int {
+  by.post("/fragments/{fragment}/comments", comment_json(x, y, z)).int_at("id")
+}

@@ -1,7 +1,12 @@
 // The stored data, and the rules that every change to it has to follow.
 import server/saved_state { Tx }
 import server/store
+import ./geometry { Point }
 import ./roles
+
+// These quotas keep one member from filling the server, and bound the work that a move can cause.
+pub const max_comments_per_fragment = 1_000
+pub const max_comments_per_member = 10_000
 
 pub type Name = Text
   where not it.is_blank() and it.char_count() <= 200, "must have 1 to 200 characters"
@@ -11,8 +16,39 @@ pub type ScanReference = Text where it.char_count() <= 2_000, "must have at most
 
 pub data Fragment { name: Name, scan: ScanReference }
 
-pub type State { pub fragments: store.Table<Text, Fragment> = store.Table() }
+pub type CommentText = Text
+  where not it.is_blank() and it.char_count() <= 2_000, "must have 1 to 2,000 characters"
+
+// `point` is in the fragment's own coordinates. Where it is in a reconstruction is never stored.
+pub data Comment {
+  fragment: Text,
+  point: Point,
+  text: CommentText,
+  author_id: Text,
+  author_name: Text,
+  posted_at: Moment,
+}
+
+pub data CommentIndexes { fragment: store.Index<Text>, author: store.Index<Text> }
+
+pub CommentIndexes is store.Indexes<Int, Comment> {
+  fn add_keys(edit self, _id: Int, comment: Comment) {
+    @fragment.add(comment.fragment)
+    @author.add(comment.author_id)
+  }
+}
+
+pub type State {
+  pub fragments: store.Table<Text, Fragment> = store.Table(),
+
+  // Comments are numbered from 1, so a range of ids says which ones there were at some time.
+  pub comments: store.Table<Int, Comment, store.InMemory, CommentIndexes> = store.Table(),
+}
+
 pub State is store.Tables
+
+// The id of the newest comment, or 0 if there are none.
+pub fn State.last_comment(self) -> Int { @comments.size() }
 
 pub const database = saved_state.Database<State>.new()
 
@@ -21,12 +57,44 @@ pub State is saved_state.Stored {
 
   // This runs after every change, whichever route made it. If a rule is broken, nothing is saved.
   fn rules(before: State, after: State, edit tx: Tx) {
-    State { fragments } = after  // A new table won't compile until it's listed here.
+    State { fragments, comments } = after  // A new table won't compile until it's listed here.
 
     by_curators = fragments.all_changes(before.fragments, (_, old_fragment, _) => {
       old_fragment is none and tx.role >= roles.curator
     })
 
     tx.guard_rule("only a curator registers a fragment, and it's then permanent", by_curators)
+
+    pins_stay = comments.all_old_rows(before.comments, _ => false)
+    kept_pins_stay = tx.keeps_rule("a comment is never moved, edited or removed", pins_stay)
+    proved require kept_pins_stay
+
+    is_signed = comments.all_new_values(before.comments, it => it.author_id, id => id == tx.user_id)
+    kept_is_signed = tx.keeps_rule("a comment's author is whoever pinned it", is_signed)
+    proved require kept_is_signed
+
+    guard_quotas(before, after, edit tx)
   }
+}
+
+// A request can run into these, so each has a message, which is sent with a 409.
+fn guard_quotas(before: State, after: State, edit tx: Tx) {
+  State { comments, .. } = after
+
+  fragment_has_room = comments.all_new_values(
+    before.comments,
+    it => it.fragment,
+    id => {
+      comments.count_by(it => it.fragment, id) <= max_comments_per_fragment
+    },
+  )
+
+  tx.guard_rule(
+    "comments on a fragment",
+    fragment_has_room,
+    message: "The fragment has too many comments.",
+  )
+
+  author_has_room = comments.count_by(it => it.author, tx.user_id) <= max_comments_per_member
+  tx.guard_rule("a member's comments", author_has_room, message: "You have too many comments.")
 }

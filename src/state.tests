@@ -4,7 +4,19 @@
 fn sample_state() -> State {
   var state = State {}
   state.fragments.put("jaw", Fragment { name: "Jaw", scan: "" })
+  state.comments.put(1, comment_by("ann", "jaw"))
   state
+}
+
+fn comment_by(author: Str, fragment: Str) -> Comment {
+  Comment {
+    fragment,
+    point: Point { x: 1, y: 2, z: 3 },
+    text: "A tooth mark",
+    author_id: author,
+    author_name: author,
+    posted_at: Moment.epoch(),
+  }
 }
 
 // Returns whether the rules let this member make this edit to the sample.
@@ -22,4 +34,32 @@ test "only a curator registers a fragment, and it's then permanent" {
   expect not is_allowed("rex", roles.researcher, state => state.fragments.put("rib", rib))
   expect not is_allowed("cora", roles.curator, state => state.fragments.put("jaw", rib))
   expect not is_allowed("cora", roles.curator, state => state.fragments.remove("jaw"))
+}
+
+test "not even its author can move or remove a comment" {
+  moved = Comment { ..comment_by("ann", "jaw"), point: Point { x: 0, y: 2, z: 3 } }
+  expect not is_allowed("ann", roles.curator, state => state.comments.put(1, moved))
+  expect not is_allowed("ann", roles.curator, state => state.comments.remove(1))
+}
+
+test "nobody comments in another's name" {
+  expect is_allowed("bo", roles.scholar, state => state.comments.put(2, comment_by("bo", "jaw")))
+  expect not is_allowed(
+    "bo",
+    roles.scholar,
+    state => state.comments.put(2, comment_by("ann", "jaw")),
+  )
+}
+
+test "a fragment and a member each have a quota of comments" {
+  extra = each(0, 1)
+  fits_fragment = is_allowed("bo", roles.scholar, state => {
+    for id in 2..=1_000 + extra { state.comments.put(id, comment_by("bo", "jaw")) }
+  })
+
+  fits_member = is_allowed("ann", roles.scholar, state => {
+    for id in 2..=10_000 + extra { state.comments.put(id, comment_by("ann", "rib {id}")) }
+  })
+
+  expect fits_fragment == (extra == 0) and fits_member == (extra == 0)
 }

@@ -1,0 +1,71 @@
+// The routes for comments. A comment is pinned to a fragment, and belongs to no reconstruction.
+import error
+import json { Json }
+import server/http { Created, Reply, Request, Response, SignedIn }
+import server/verbs { Verbs }
+import ./geometry { Point }
+import ./paging { Page, Wanted }
+import ./state { database, Comment, CommentText, State }
+
+pub fn add_routes(edit router: http.Router<Text>) {
+  router.write("POST /fragments/:id/comments", pin)
+  router.read("GET /fragments/:id/comments", list)
+  router.read("GET /comments/:id", show)
+}
+
+pub data CommentView is Json {
+  id: Int,
+  fragment: Text,
+  point: Point,
+  text: Text,
+  author: Text,
+  posted_at: Moment,
+}
+
+// `id` has to be that of a stored comment.
+pub fn view(state: State, id: Int) -> CommentView {
+  comment = state.comments.get(id) else panic("comments are never removed")
+  CommentView {
+    id,
+    fragment: comment.fragment,
+    point: comment.point,
+    text: comment.text,
+    author: comment.author_name,
+    posted_at: comment.posted_at,
+  }
+}
+
+data NewComment is Json { point: Point, text: CommentText }
+
+fn pin(caller: SignedIn<Text>, request: Request, id: Str, new: NewComment) -> Response {
+  database.write(request, caller, (state, tx) => {
+    if not state.fragments.has(id) { fail error.not_found() }
+    author = tx.members.get(tx.user_id) else panic("members are never removed")
+    comment_id = state.last_comment() + 1
+    state.comments.insert(comment_id, Comment {
+      fragment: id,
+      point: new.point,
+      text: new.text,
+      author_id: tx.user_id,
+      author_name: author.name,
+      posted_at: tx.now,
+    })
+
+    Created(view(state, comment_id)).respond()
+  })
+}
+
+fn list(_: SignedIn<Text>, request: Request, id: Str, wanted: Wanted) -> Page<CommentView> {
+  database.read(request, state => {
+    if not state.fragments.has(id) { fail error.not_found() }
+    rows = state.comments.all_with_key(it => it.fragment, id)
+    paging.of_rows(rows.page(wanted.from, wanted.limit, (comment_id, _) => view(state, comment_id)))
+  })
+}
+
+fn show(_: SignedIn<Text>, request: Request, id: Int) -> CommentView {
+  database.read(request, state => {
+    if not state.comments.has(id) { fail error.not_found() }
+    view(state, id)
+  })
+}
