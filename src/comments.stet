@@ -11,6 +11,8 @@ pub fn add_routes(edit router: http.Router<Text>) {
   router.write("POST /fragments/:id/comments", pin)
   router.read("GET /fragments/:id/comments", list)
   router.read("GET /comments/:id", show)
+  router.write("PUT /comments/:id/read", mark_read)
+  router.write("DELETE /comments/:id/read", mark_unread)
 }
 
 pub data CommentView is Json {
@@ -20,10 +22,16 @@ pub data CommentView is Json {
   text: Text,
   author: Text,
   posted_at: Moment,
+  is_read: Bool,
 }
 
-// `id` has to be that of a stored comment.
-pub fn view(state: State, id: Int) -> CommentView {
+// Every reply that has a comment gets it from here. `id` has to be that of a stored comment.
+pub fn view(state: State, reader_id: Str, id: Int) -> CommentView {
+  claim state.comments.row(id) is some(stored)
+    and result.point == stored.point
+    and result.fragment == stored.fragment
+  claim result.is_read == (state.reads.row((reader_id, id)) is not none)
+
   comment = state.comments.get(id) else panic("comments are never removed")
   CommentView {
     id,
@@ -32,6 +40,7 @@ pub fn view(state: State, id: Int) -> CommentView {
     text: comment.text,
     author: comment.author_name,
     posted_at: comment.posted_at,
+    is_read: state.has_read(reader_id, id),
   }
 }
 
@@ -51,21 +60,40 @@ fn pin(caller: SignedIn<Text>, request: Request, id: Str, new: NewComment) -> Re
       posted_at: tx.now,
     })
 
-    Created(view(state, comment_id)).respond()
+    state.reads.put((tx.user_id, comment_id), tx.now)
+    Created(view(state, tx.user_id, comment_id)).respond()
   })
 }
 
-fn list(_: SignedIn<Text>, request: Request, id: Str, wanted: Wanted) -> Page<CommentView> {
+fn list(caller: SignedIn<Text>, request: Request, id: Str, wanted: Wanted) -> Page<CommentView> {
   database.read(request, state => {
     if not state.fragments.has(id) { fail error.not_found() }
     rows = state.comments.all_with_key(it => it.fragment, id)
-    paging.of_rows(rows.page(wanted.from, wanted.limit, (comment_id, _) => view(state, comment_id)))
+    paging.of_rows(
+      rows.page(wanted.from, wanted.limit, (comment_id, _) => view(state, caller.id, comment_id))
+    )
   })
 }
 
-fn show(_: SignedIn<Text>, request: Request, id: Int) -> CommentView {
+fn show(caller: SignedIn<Text>, request: Request, id: Int) -> CommentView {
   database.read(request, state => {
     if not state.comments.has(id) { fail error.not_found() }
-    view(state, id)
+    view(state, caller.id, id)
+  })
+}
+
+fn mark_read(caller: SignedIn<Text>, request: Request, id: Int) -> Response {
+  database.write(request, caller, (state, tx) => {
+    if not state.comments.has(id) { fail error.not_found() }
+    state.reads.put((tx.user_id, id), tx.now)
+    http.empty(204)
+  })
+}
+
+fn mark_unread(caller: SignedIn<Text>, request: Request, id: Int) -> Response {
+  database.write(request, caller, (state, tx) => {
+    if not state.comments.has(id) { fail error.not_found() }
+    state.reads.remove((tx.user_id, id))
+    http.empty(204)
   })
 }

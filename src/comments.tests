@@ -37,3 +37,22 @@ test "comments that are pinned at once get different ids" with scenarios {
     expect ids.sorted() == [1, 2, 3]
   })
 }
+
+test "a comment is unread for all but its author, until each marks it" with scenarios {
+  with_server(() => {
+    (cora, ann, bo) = (curator(), sign_up("ann"), sign_up("bo"))
+    path = "/comments/{museum.pin(ann, register(cora, "Jaw"), 0, 0, 0)}"
+    expect ann.get(path).json_at("is_read") == "true"
+    expect bo.get(path).json_at("is_read") == "false"
+
+    expect bo.put("{path}/read", "").status() == 204
+    expect bo.get(path).json_at("is_read") == "true"
+    expect cora.get(path).json_at("is_read") == "false"
+
+    expect bo.delete("{path}/read").status() == 204
+    expect bo.get(path).json_at("is_read") == "false"
+
+    // A comment can't be marked before it's written.
+    expect bo.put("/comments/2/read", "").status() == 404
+  })
+}

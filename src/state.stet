@@ -43,12 +43,19 @@ pub type State {
 
   // Comments are numbered from 1, so a range of ids says which ones there were at some time.
   pub comments: store.Table<Int, Comment, store.InMemory, CommentIndexes> = store.Table(),
+
+  // When a member last marked a comment as read. No reconstruction is part of the key.
+  pub reads: store.Table<(Text, Int), Moment> = store.Table(),
 }
 
 pub State is store.Tables
 
 // The id of the newest comment, or 0 if there are none.
 pub fn State.last_comment(self) -> Int { @comments.size() }
+
+pub fn State.has_read(self, member_id: Str, comment_id: Int) -> Bool {
+  @reads.has((member_id, comment_id))
+}
 
 pub const database = saved_state.Database<State>.new()
 
@@ -57,7 +64,8 @@ pub State is saved_state.Stored {
 
   // This runs after every change, whichever route made it. If a rule is broken, nothing is saved.
   fn rules(before: State, after: State, edit tx: Tx) {
-    State { fragments, comments } = after  // A new table won't compile until it's listed here.
+    // A new table won't compile until it's listed here.
+    State { fragments, comments, reads } = after
 
     by_curators = fragments.all_changes(before.fragments, (_, old_fragment, _) => {
       old_fragment is none and tx.role >= roles.curator
@@ -72,6 +80,10 @@ pub State is saved_state.Stored {
     is_signed = comments.all_new_values(before.comments, it => it.author_id, id => id == tx.user_id)
     kept_is_signed = tx.keeps_rule("a comment's author is whoever pinned it", is_signed)
     proved require kept_is_signed
+
+    own_reads = reads.all_changes(before.reads, ((reader_id, _), _, _) => reader_id == tx.user_id)
+    kept_own_reads = tx.keeps_rule("a member marks comments only for themselves", own_reads)
+    proved require kept_own_reads
 
     guard_quotas(before, after, edit tx)
   }

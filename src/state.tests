@@ -63,3 +63,8 @@ test "a fragment and a member each have a quota of comments" {
 
   expect fits_fragment == (extra == 0) and fits_member == (extra == 0)
 }
+
+test "a member marks comments only for themselves" {
+  expect is_allowed("bo", roles.scholar, state => state.reads.put(("bo", 1), Moment.epoch()))
+  expect not is_allowed("bo", roles.curator, state => state.reads.put(("cy", 1), Moment.epoch()))
+}
