@@ -5,6 +5,7 @@ import json { Json }
 pub const max_coordinate = 1_000_000_000
 
 pub type Coordinate = Int where -max_coordinate <= it <= max_coordinate
+pub type Distance = Int where 0 <= it <= max_coordinate
 
 // A point as someone gives it: on a fragment, or as the offset of a piece.
 pub data Point is Json { x: Coordinate, y: Coordinate, z: Coordinate }

@@ -12,6 +12,7 @@ import server/saved_state
 import ./accounts
 import ./comments
 import ./fragments
+import ./reconstructions
 import ./roles
 import ./state { database }
 
@@ -19,6 +20,7 @@ fn add_routes(edit router: http.Router<Text>) {
   accounts.add_routes(edit router)
   fragments.add_routes(edit router)
   comments.add_routes(edit router)
+  reconstructions.add_routes(edit router)
   router.health("/healthz", () => true)
 }
 

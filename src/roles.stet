@@ -1,4 +1,5 @@
 // The roles that a member can have. Each may do all that the lower ones may.
+import server/verbs
 
 pub const scholar = 0
 pub const researcher = 1
@@ -9,3 +10,6 @@ pub table Role | rank: Int {
   researcher   | researcher
   curator      | curator
 }
+
+// A caller who is a researcher or a curator. One who has to be a curator is an `http.Staff`.
+pub type Researcher = verbs.HasRole<Text, researcher>

@@ -1,12 +1,13 @@
 // The stored data, and the rules that every change to it has to follow.
 import server/saved_state { Tx }
 import server/store
-import ./geometry { Point }
+import ./geometry { Distance, Point }
 import ./roles
 
 // These quotas keep one member from filling the server, and bound the work that a move can cause.
 pub const max_comments_per_fragment = 1_000
 pub const max_comments_per_member = 10_000
+pub const max_reconstructions_per_member = 1_000
 
 pub type Name = Text
   where not it.is_blank() and it.char_count() <= 200, "must have 1 to 200 characters"
@@ -38,6 +39,20 @@ pub CommentIndexes is store.Indexes<Int, Comment> {
   }
 }
 
+// Pins that are at most `discussion_radius` apart are in the same discussion.
+pub data Reconstruction {
+  name: Name,
+  author_id: Text,
+  author_name: Text,
+  discussion_radius: Distance,
+}
+
+pub data ReconstructionIndexes { author: store.Index<Text> }
+
+pub ReconstructionIndexes is store.Indexes<Text, Reconstruction> {
+  fn add_keys(edit self, _id: Text, row: Reconstruction) { @author.add(row.author_id) }
+}
+
 pub type State {
   pub fragments: store.Table<Text, Fragment> = store.Table(),
 
@@ -46,6 +61,9 @@ pub type State {
 
   // When a member last marked a comment as read. No reconstruction is part of the key.
   pub reads: store.Table<(Text, Int), Moment> = store.Table(),
+
+  pub reconstructions: store.Table<Text, Reconstruction, store.InMemory, ReconstructionIndexes> =
+    store.Table(),
 }
 
 pub State is store.Tables
@@ -65,7 +83,7 @@ pub State is saved_state.Stored {
   // This runs after every change, whichever route made it. If a rule is broken, nothing is saved.
   fn rules(before: State, after: State, edit tx: Tx) {
     // A new table won't compile until it's listed here.
-    State { fragments, comments, reads } = after
+    State { fragments, comments, reads, reconstructions } = after
 
     by_curators = fragments.all_changes(before.fragments, (_, old_fragment, _) => {
       old_fragment is none and tx.role >= roles.curator
@@ -85,13 +103,19 @@ pub State is saved_state.Stored {
     kept_own_reads = tx.keeps_rule("a member marks comments only for themselves", own_reads)
     proved require kept_own_reads
 
+    by_researchers = reconstructions.all_changes(before.reconstructions, (_, old_row, new_row) => {
+      old_row is none and new_row?.author_id == tx.user_id and tx.role >= roles.researcher
+    })
+
+    tx.guard_rule("a reconstruction belongs to the researcher who started it", by_researchers)
+
     guard_quotas(before, after, edit tx)
   }
 }
 
 // A request can run into these, so each has a message, which is sent with a 409.
 fn guard_quotas(before: State, after: State, edit tx: Tx) {
-  State { comments, .. } = after
+  State { comments, reconstructions, .. } = after
 
   fragment_has_room = comments.all_new_values(
     before.comments,
@@ -109,4 +133,10 @@ fn guard_quotas(before: State, after: State, edit tx: Tx) {
 
   author_has_room = comments.count_by(it => it.author, tx.user_id) <= max_comments_per_member
   tx.guard_rule("a member's comments", author_has_room, message: "You have too many comments.")
+
+  tx.guard_rule(
+    "a member's reconstructions",
+    reconstructions.count_by(it => it.author, tx.user_id) <= max_reconstructions_per_member,
+    message: "You have too many reconstructions.",
+  )
 }

@@ -5,7 +5,12 @@ fn sample_state() -> State {
   var state = State {}
   state.fragments.put("jaw", Fragment { name: "Jaw", scan: "" })
   state.comments.put(1, comment_by("ann", "jaw"))
+  state.reconstructions.put("upright", reconstruction_by("rex"))
   state
+}
+
+fn reconstruction_by(author: Str) -> Reconstruction {
+  Reconstruction { name: "Upright", author_id: author, author_name: author, discussion_radius: 5 }
 }
 
 fn comment_by(author: Str, fragment: Str) -> Comment {
@@ -67,4 +72,21 @@ test "a fragment and a member each have a quota of comments" {
 test "a member marks comments only for themselves" {
   expect is_allowed("bo", roles.scholar, state => state.reads.put(("bo", 1), Moment.epoch()))
   expect not is_allowed("bo", roles.curator, state => state.reads.put(("cy", 1), Moment.epoch()))
+}
+
+test "a reconstruction belongs to the researcher who started it" {
+  by_bo = reconstruction_by("bo")
+  expect is_allowed("bo", roles.researcher, state => state.reconstructions.put("new", by_bo))
+  expect not is_allowed("bo", roles.scholar, state => state.reconstructions.put("new", by_bo))
+  expect not is_allowed("cy", roles.researcher, state => state.reconstructions.put("new", by_bo))
+  expect not is_allowed("bo", roles.curator, state => state.reconstructions.put("upright", by_bo))
+}
+
+test "a member has a quota of reconstructions" {
+  extra = each(0, 1)
+  fits = is_allowed("rex", roles.researcher, state => {
+    for i in 1..1_000 + extra { state.reconstructions.put("{i}", reconstruction_by("rex")) }
+  })
+
+  expect fits == (extra == 0)
 }
