@@ -12,6 +12,7 @@ import server/saved_state
 import ./accounts
 import ./comments
 import ./fragments
+import ./pieces
 import ./reconstructions
 import ./roles
 import ./state { database }
@@ -21,6 +22,7 @@ fn add_routes(edit router: http.Router<Text>) {
   fragments.add_routes(edit router)
   comments.add_routes(edit router)
   reconstructions.add_routes(edit router)
+  pieces.add_routes(edit router)
   router.health("/healthz", () => true)
 }
 

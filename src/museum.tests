@@ -49,3 +49,44 @@ pub fn researcher(cora: TestClient, name: Str) -> TestClient {
   expect appoint(cora, name, "researcher").status() == 204
   member
 }
+
+pub data Reconstruction { id: Text, author: TestClient }
+
+pub fn start_reconstruction(author: TestClient, radius: Int = 10) -> Reconstruction {
+  body = json.object().put("name", "Upright").put("discussion_radius", radius).finish()
+  Reconstruction { id: author.post("/reconstructions", body).text_at("id"), author }
+}
+
+pub fn Reconstruction.path(self) -> Text { "/reconstructions/{@id}" }
+
+pub fn Reconstruction.put(self, name: Str, placement: Placement) -> Reply {
+  @author.put("{@path()}/pieces/{name}", json.encode(placement))
+}
+
+pub fn Reconstruction.place(self, name: Str, placement: Placement) {
+  expect @put(name, placement).status() is 200 | 201
+}
+
+pub fn Reconstruction.remove(self, name: Str) -> Reply { @author.delete("{@path()}/pieces/{name}") }
+
+pub data Triple is json.Json { x: Int = 0, y: Int = 0, z: Int = 0 }
+pub data Turn is json.Json { w: Int = 1, x: Int = 0, y: Int = 0, z: Int = 0 }
+
+pub data Placement is json.Json {
+  fragment: Text? = none,
+  within: Text? = none,
+  position: Triple = Triple {},
+  rotation: Turn = Turn {},
+}
+
+pub fn assembly() -> Placement { Placement {} }
+pub fn fragment(id: Str) -> Placement { Placement { fragment: id } }
+pub fn Placement.inside(self, name: Str) -> Placement { Placement { ..self, within: name } }
+
+pub fn Placement.at(self, x: Int, y: Int, z: Int) -> Placement {
+  Placement { ..self, position: Triple { x, y, z } }
+}
+
+pub fn Placement.turned(self, w: Int, x: Int, y: Int, z: Int) -> Placement {
+  Placement { ..self, rotation: Turn { w, x, y, z } }
+}

@@ -1,13 +1,16 @@
 // The stored data, and the rules that every change to it has to follow.
 import server/saved_state { Tx }
 import server/store
-import ./geometry { Distance, Point }
+import ./geometry { Distance, Point, Pose }
 import ./roles
 
 // These quotas keep one member from filling the server, and bound the work that a move can cause.
 pub const max_comments_per_fragment = 1_000
 pub const max_comments_per_member = 10_000
 pub const max_reconstructions_per_member = 1_000
+pub const max_reconstructions_per_fragment = 1_000
+pub const max_pieces_per_reconstruction = 1_000
+pub const max_depth = 16  // a piece and the assemblies around it
 
 pub type Name = Text
   where not it.is_blank() and it.char_count() <= 200, "must have 1 to 200 characters"
@@ -53,6 +56,26 @@ pub ReconstructionIndexes is store.Indexes<Text, Reconstruction> {
   fn add_keys(edit self, _id: Text, row: Reconstruction) { @author.add(row.author_id) }
 }
 
+pub type PieceName = Text
+  where 1 <= it.size <= 100 and it.bytes.all(b => b.is_letter() or b.is_digit() or b is '-' | '_'),
+    "must have 1 to 100 letters, digits, - or _"
+
+// A piece with no fragment is an assembly. A pose is relative to the assembly that the piece is
+// within, or else to the reconstruction.
+pub data Piece { fragment: Text?, within: PieceName?, pose: Pose }
+
+pub data PieceIndexes {
+  fragment: store.Index<(Text, Text)>,  // by fragment and reconstruction
+  within: store.Index<(Text, Text)>,    // by reconstruction and assembly
+}
+
+pub PieceIndexes is store.Indexes<(Text, Text), Piece> {
+  fn add_keys(edit self, key: (Text, Text), piece: Piece) {
+    if piece.fragment is some(fragment) { @fragment.add_unique((fragment, key.0)) }
+    if piece.within is some(assembly) { @within.add((key.0, assembly)) }
+  }
+}
+
 pub type State {
   pub fragments: store.Table<Text, Fragment> = store.Table(),
 
@@ -64,6 +87,9 @@ pub type State {
 
   pub reconstructions: store.Table<Text, Reconstruction, store.InMemory, ReconstructionIndexes> =
     store.Table(),
+
+  // By reconstruction and name.
+  pub pieces: store.Table<(Text, Text), Piece, store.InMemory, PieceIndexes> = store.Table(),
 }
 
 pub State is store.Tables
@@ -75,6 +101,19 @@ pub fn State.has_read(self, member_id: Str, comment_id: Int) -> Bool {
   @reads.has((member_id, comment_id))
 }
 
+// Returns a piece and the assemblies around it, from the inside out, each with its name. Returns
+// none if one is missing or there are too many, as there would be in a cycle.
+pub fn State.lineage(self, reconstruction: Str, name: Str) -> List<(Text, Pose)>? {
+  var found = List<(Text, Pose)>(), next: Text = name
+  while found.size < max_depth {
+    piece = try @pieces.get((reconstruction, next))
+    found.push((next, piece.pose))
+    next = piece.within else return found
+  }
+
+  none
+}
+
 pub const database = saved_state.Database<State>.new()
 
 pub State is saved_state.Stored {
@@ -83,7 +122,7 @@ pub State is saved_state.Stored {
   // This runs after every change, whichever route made it. If a rule is broken, nothing is saved.
   fn rules(before: State, after: State, edit tx: Tx) {
     // A new table won't compile until it's listed here.
-    State { fragments, comments, reads, reconstructions } = after
+    State { fragments, comments, reads, reconstructions, pieces } = after
 
     by_curators = fragments.all_changes(before.fragments, (_, old_fragment, _) => {
       old_fragment is none and tx.role >= roles.curator
@@ -109,13 +148,27 @@ pub State is saved_state.Stored {
 
     tx.guard_rule("a reconstruction belongs to the researcher who started it", by_researchers)
 
+    by_author = pieces.all_changes(before.pieces, ((id, _), _, _) => {
+      reconstructions.get(id)?.author_id == tx.user_id
+    })
+
+    kept_by_author = tx.keeps_rule("only its author arranges a reconstruction", by_author)
+    proved require kept_by_author
+
+    is_tree = pieces.all_changes(before.pieces, (key, _, piece) => match piece {
+      some(_) => after.lineage(key.0, key.1) is not none
+      none => pieces.count_by(it => it.within, key) == 0
+    })
+
+    tx.guard_rule("no piece is within itself, or within a missing assembly", is_tree)
+
     guard_quotas(before, after, edit tx)
   }
 }
 
 // A request can run into these, so each has a message, which is sent with a 409.
 fn guard_quotas(before: State, after: State, edit tx: Tx) {
-  State { comments, reconstructions, .. } = after
+  State { comments, reconstructions, pieces, .. } = after
 
   fragment_has_room = comments.all_new_values(
     before.comments,
@@ -138,5 +191,30 @@ fn guard_quotas(before: State, after: State, edit tx: Tx) {
     "a member's reconstructions",
     reconstructions.count_by(it => it.author, tx.user_id) <= max_reconstructions_per_member,
     message: "You have too many reconstructions.",
+  )
+
+  pieces_fit = pieces.all_changes(before.pieces, ((id, _), _, _) => {
+    pieces.count_under(id) <= max_pieces_per_reconstruction
+  })
+
+  tx.guard_rule(
+    "a reconstruction's pieces",
+    pieces_fit,
+    message: "The reconstruction has too many pieces.",
+  )
+
+  uses_fit = pieces.all_new_values(
+    before.pieces,
+    it => it.fragment,
+    fragment => {
+      id = fragment else return true
+      pieces.all_by(it => it.fragment).under(id).count() <= max_reconstructions_per_fragment
+    },
+  )
+
+  tx.guard_rule(
+    "a fragment's uses",
+    uses_fit,
+    message: "Too many reconstructions use the fragment.",
   )
 }

@@ -6,7 +6,14 @@ fn sample_state() -> State {
   state.fragments.put("jaw", Fragment { name: "Jaw", scan: "" })
   state.comments.put(1, comment_by("ann", "jaw"))
   state.reconstructions.put("upright", reconstruction_by("rex"))
+  state.pieces.put(("upright", "body"), piece(none, none))
+  state.pieces.put(("upright", "skull"), piece(none, "body"))
   state
+}
+
+fn piece(take fragment: Text?, take within: PieceName?) -> Piece {
+  rotation = geometry.Rotation { w: 1, x: 0, y: 0, z: 0 }
+  Piece { fragment, within, pose: Pose { position: Point { x: 0, y: 0, z: 0 }, rotation } }
 }
 
 fn reconstruction_by(author: Str) -> Reconstruction {
@@ -26,7 +33,10 @@ fn comment_by(author: Str, fragment: Str) -> Comment {
 
 // Returns whether the rules let this member make this edit to the sample.
 fn is_allowed(user_id: Str, role: Int, make_edit: fn(edit State)) -> Bool {
-  before = sample_state()
+  is_allowed_from(sample_state(), user_id, role, make_edit)
+}
+
+fn is_allowed_from(before: State, user_id: Str, role: Int, make_edit: fn(edit State)) -> Bool {
   var after = copy before, tx = saved_state.fake_tx(user_id, Moment.epoch(), role)
   make_edit(edit after)
   saved_state.run_rules(before, after, edit tx)
@@ -89,4 +99,39 @@ test "a member has a quota of reconstructions" {
   })
 
   expect fits == (extra == 0)
+}
+
+test "only its author arranges a reconstruction" {
+  expect is_allowed("rex", roles.researcher, state => state.pieces.remove(("upright", "skull")))
+  expect not is_allowed("bo", roles.curator, state => state.pieces.remove(("upright", "skull")))
+}
+
+test "no piece is within itself, or within a missing assembly" {
+  body: (Text, Text) = ("upright", "body")
+  expect not is_allowed(
+    "rex",
+    roles.researcher,
+    state => state.pieces.put(body, piece(none, "skull")),
+  )
+  expect not is_allowed(
+    "rex",
+    roles.researcher,
+    state => state.pieces.put(body, piece(none, "tail")),
+  )
+  expect not is_allowed("rex", roles.researcher, state => state.pieces.remove(body))
+}
+
+test "a reconstruction has a quota of pieces, and a fragment has one of uses" {
+  extra = each(0, 1)
+  pieces_fit = is_allowed("rex", roles.researcher, state => {
+    for i in 2..1_000 + extra { state.pieces.put(("upright", "{i}"), piece(none, none)) }
+  })
+
+  var before = sample_state()
+  for i in 1..1_000 + extra { before.pieces.put(("{i}", "jaw"), piece("jaw", none)) }
+  uses_fit = is_allowed_from(before, "rex", roles.researcher, state => {
+    state.pieces.put(("upright", "jaw"), piece("jaw", none))
+  })
+
+  expect pieces_fit == (extra == 0) and uses_fit == (extra == 0)
 }

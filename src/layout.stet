@@ -1,0 +1,62 @@
+// How a reconstruction's pieces fit together. They form a tree, whose branches are assemblies.
+import error
+import ./state { max_depth, Piece, State }
+
+// Adds a piece, or moves one along with all that's within it.
+pub fn place(edit state: State, reconstruction: Str, name: Str, piece: Piece) {
+  if state.pieces.get((reconstruction, name)) is some(existing) {
+    if existing.fragment != piece.fragment {
+      fail error.conflict("A piece can't change which fragment it is.", code: "other_fragment")
+    }
+  } else if piece.fragment is some(fragment) {
+    check_unused(state, reconstruction, fragment)
+  }
+
+  if piece.within is some(assembly) { check_fits_within(state, reconstruction, name, assembly) }
+  state.pieces.put((reconstruction, name), piece)
+}
+
+pub fn remove(edit state: State, reconstruction: Str, name: Str) {
+  if not state.pieces.has((reconstruction, name)) { fail error.not_found() }
+  if not children(state, reconstruction, name).is_empty() {
+    fail error.conflict("The assembly still has pieces.", code: "not_empty")
+  }
+
+  state.pieces.remove((reconstruction, name))
+}
+
+fn check_unused(state: State, reconstruction: Str, fragment: Str) {
+  if not state.fragments.has(fragment) {
+    fail error.conflict("There is no such fragment.", code: "no_fragment")
+  }
+
+  if state.pieces.all_by(it => it.fragment).under((fragment, reconstruction)).count() > 0 {
+    fail error.conflict("Another piece already is that fragment.", code: "fragment_in_use")
+  }
+}
+
+fn check_fits_within(state: State, reconstruction: Str, name: Str, assembly: Str) {
+  if state.pieces.get((reconstruction, assembly)) is not some(Piece { fragment: none, .. }) {
+    fail error.conflict("There is no such assembly.", code: "no_assembly")
+  }
+
+  around = state.lineage(reconstruction, assembly) else panic("every piece has a lineage")
+  if around.any(((outer, _)) => outer == name) {
+    fail error.conflict("An assembly can't be within itself.", code: "cycle")
+  }
+
+  if around.size + height(state, reconstruction, name) > max_depth {
+    fail error.conflict("The assemblies would be nested too deeply.", code: "too_deep")
+  }
+}
+
+fn children(state: State, reconstruction: Str, name: Str) -> List<Text> {
+  state.pieces.all_with_key(it => it.within, (reconstruction, name)).keys().map(key => key.1)
+}
+
+// How many levels a piece takes up, counting its own.
+fn height(state: State, reconstruction: Str, name: Str) -> Int {
+  // allow(may-not-terminate): `State.rules` refuses a cycle, and `place` limits the depth.
+  heights = children(state, reconstruction, name).map(child => height(state, reconstruction, child))
+  1 + (heights.max() else 0)
+}

@@ -1,0 +1,69 @@
+import tasks
+import server/scenarios
+import ./museum {
+  assembly, curator, fragment, register, researcher, start_reconstruction, with_server,
+}
+
+test "only its author places, moves and removes a reconstruction's pieces" with scenarios {
+  with_server(() => {
+    cora = curator()
+    (jaw, upright) = (register(cora, "Jaw"), start_reconstruction(researcher(cora, "rex")))
+    expect upright.put("jaw", fragment(jaw)).status() == 201
+    expect upright.put("jaw", fragment(jaw).at(5, 0, 0)).status() == 200
+
+    for other in [cora, researcher(cora, "rival")] {
+      theirs = museum.Reconstruction { ..upright, author: other }
+      expect theirs.put("jaw", fragment(jaw)).status() == 403
+      expect theirs.remove("jaw").status() == 403
+    }
+
+    expect cora.get("{upright.path()}/pieces").int_at("items.0.position.x") == 5
+    expect upright.remove("jaw").status() == 204
+    expect upright.remove("jaw").status() == 404
+  })
+}
+
+test "the pieces stay a tree, which has each fragment once" with scenarios {
+  with_server(() => {
+    cora = curator()
+    (jaw, upright) = (register(cora, "Jaw"), start_reconstruction(cora))
+    upright.place("body", assembly())
+    upright.place("skull", assembly().inside("body"))
+    upright.place("jaw", fragment(jaw).inside("skull"))
+
+    expect upright.put("body", assembly().inside("skull")).text_at("error") == "cycle"
+    expect upright.put("body", assembly().inside("body")).text_at("error") == "cycle"
+    expect upright.put("tail", assembly().inside("jaw")).text_at("error") == "no_assembly"
+    expect upright.put("tail", assembly().inside("tail")).text_at("error") == "no_assembly"
+    expect upright.put("tail", fragment(jaw)).text_at("error") == "fragment_in_use"
+    expect upright.put("tail", fragment("nothing")).text_at("error") == "no_fragment"
+    expect upright.put("jaw", assembly()).text_at("error") == "other_fragment"
+    expect upright.put("jaw", fragment(jaw).turned(0, 0, 0, 0)).status() == 400
+    expect upright.remove("skull").text_at("error") == "not_empty"
+  })
+}
+
+test "moving an assembly can't push its pieces past 16 levels" with scenarios {
+  with_server(() => {
+    upright = start_reconstruction(curator())
+    upright.place("1", assembly())
+    for level in 2..=16 { upright.place("{level}", assembly().inside("{level - 1}")) }
+    expect upright.put("17", assembly().inside("16")).text_at("error") == "too_deep"
+
+    upright.place("outer", assembly())
+    expect upright.put("1", assembly().inside("outer")).text_at("error") == "too_deep"
+    expect upright.put("2", assembly().inside("outer")).status() == 200
+  })
+}
+
+test "of two assemblies put within each other at once, one is refused" with scenarios {
+  with_server(() => {
+    upright = start_reconstruction(curator())
+    for name in ["0", "1"] { upright.place(name, assembly()) }
+    statuses = simulate(only: [], () => {
+      tasks.map_index(2, i => upright.put("{i}", assembly().inside("{1 - i}")).status())
+    })
+
+    expect statuses.sorted() == [200, 409]
+  })
+}
