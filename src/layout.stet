@@ -1,6 +1,27 @@
 // How a reconstruction's pieces fit together. They form a tree, whose branches are assemblies.
 import error
+import ./geometry { Pose }
 import ./state { max_depth, Piece, State }
+
+// A fragment, and the poses that carry its points into a reconstruction.
+pub data Placed { fragment: Text, poses: List<Pose> }
+
+// Returns all of a reconstruction's fragments, in the order of their ids.
+pub fn fragments(state: State, reconstruction: Str) -> List<Placed> {
+  var found = List<Placed>()
+  for row in state.pieces.all().under(reconstruction) {
+    fragment = row.value().fragment else continue
+    found.push(Placed { fragment, poses: poses(state, reconstruction, row.key().1) })
+  }
+
+  found.sort_by(placed => placed.fragment[..])
+  found
+}
+
+fn poses(state: State, reconstruction: Str, name: Str) -> List<Pose> {
+  lineage = state.lineage(reconstruction, name) else panic("every piece has a lineage")
+  lineage.map(((_, pose)) => pose)
+}
 
 // Adds a piece, or moves one along with all that's within it.
 pub fn place(edit state: State, reconstruction: Str, name: Str, piece: Piece) {

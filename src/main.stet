@@ -13,6 +13,7 @@ import ./accounts
 import ./comments
 import ./fragments
 import ./pieces
+import ./pins
 import ./reconstructions
 import ./roles
 import ./state { database }
@@ -23,6 +24,7 @@ fn add_routes(edit router: http.Router<Text>) {
   comments.add_routes(edit router)
   reconstructions.add_routes(edit router)
   pieces.add_routes(edit router)
+  pins.add_routes(edit router)
   router.health("/healthz", () => true)
 }
 

@@ -90,3 +90,14 @@ pub fn Placement.at(self, x: Int, y: Int, z: Int) -> Placement {
 pub fn Placement.turned(self, w: Int, x: Int, y: Int, z: Int) -> Placement {
   Placement { ..self, rotation: Turn { w, x, y, z } }
 }
+
+// Reads a list in pages of two, and returns one number from each item.
+pub fn ids_listed(client: TestClient, path: Str, field: Str) -> List<Int> {
+  var ids = List<Int>(), from = ""
+  loop {
+    page = client.get("{path}?limit=2&from={from}")
+    for i in 0..page.int_at("items.size") { ids.push(page.int_at("items.{i}.{field}")) }
+    if page.json_at("next") == "null" { return ids }
+    from = page.text_at("next")
+  }
+}

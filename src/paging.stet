@@ -1,4 +1,5 @@
 // Lists are sent a page at a time. A page's `next` is the `from` of the following one.
+import error
 import json { Json }
 import server/http
 import server/store
@@ -6,6 +7,15 @@ import server/store
 pub type PageSize = Int where 1 <= it <= 200
 
 pub data Wanted is http.Query { from: Text = "", limit: PageSize = 50 }
+
+// For a list whose cursors are the ids of comments. It's 0 for the first page.
+pub fn Wanted.first_id(self) -> Int {
+  if @from.is_empty() { 0 } else { @from.to_int() else fail bad_cursor() }
+}
+
+pub fn bad_cursor() -> error.Error {
+  error.bad_request("`from` isn't the `next` of a page.", code: "bad_cursor")
+}
 
 pub data Page<T> { items: List<T>, next: Text? }
 pub Page<T: Json> is Json { writes_null = true }
