@@ -8,7 +8,9 @@ import server/auth
 import server/config
 import server/http
 import server/members
+import server/private_rows
 import server/saved_state
+import ./access
 import ./accounts
 import ./comments
 import ./fragments
@@ -17,6 +19,10 @@ import ./pins
 import ./reconstructions
 import ./roles
 import ./state { database }
+import ./watches
+
+// A saved watch can only be read for its owner. That takes this claim and the two in access.stet.
+claim never uses private_rows.read_as except [access.viewer_for]
 
 fn add_routes(edit router: http.Router<Text>) {
   accounts.add_routes(edit router)
@@ -25,6 +31,7 @@ fn add_routes(edit router: http.Router<Text>) {
   reconstructions.add_routes(edit router)
   pieces.add_routes(edit router)
   pins.add_routes(edit router)
+  watches.add_routes(edit router)
   router.health("/healthz", () => true)
 }
 

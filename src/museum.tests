@@ -101,3 +101,26 @@ pub fn ids_listed(client: TestClient, path: Str, field: Str) -> List<Int> {
     from = page.text_at("next")
   }
 }
+
+// A cube from (low, low, low) to (high, high, high).
+pub fn box(low: Int, high: Int) -> Text {
+  `{"shape":"box","min":`
+    + point_json(low, low, low)
+    + `,"max":`
+    + point_json(high, high, high)
+    + "}"
+}
+
+// A sphere around (x, 0, 0).
+pub fn sphere(x: Int, radius: Int) -> Text {
+  `{"shape":"sphere","center":` + point_json(x, 0, 0) + `,"radius":` + "{radius}}"
+}
+
+pub fn Reconstruction.try_watch(self, watcher: TestClient, region: Str) -> Reply {
+  watcher.post("{@path()}/watches", `{"region":` + region + "}")
+}
+
+// Returns the new watch's id.
+pub fn Reconstruction.watch(self, watcher: TestClient, region: Str) -> Text {
+  @try_watch(watcher, region).text_at("id")
+}

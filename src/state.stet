@@ -1,12 +1,15 @@
 // The stored data, and the rules that every change to it has to follow.
+import server/private_rows { Private }
 import server/saved_state { Tx }
 import server/store
 import ./geometry { Distance, Point, Pose }
+import ./region { Region }
 import ./roles
 
 // These quotas keep one member from filling the server, and bound the work that a move can cause.
 pub const max_comments_per_fragment = 1_000
 pub const max_comments_per_member = 10_000
+pub const max_watches_per_member = 100
 pub const max_reconstructions_per_member = 1_000
 pub const max_reconstructions_per_fragment = 1_000
 pub const max_pieces_per_reconstruction = 1_000
@@ -76,6 +79,8 @@ pub PieceIndexes is store.Indexes<(Text, Text), Piece> {
   }
 }
 
+pub data Watch { reconstruction: Text, region: Region }
+
 pub type State {
   pub fragments: store.Table<Text, Fragment> = store.Table(),
 
@@ -90,6 +95,9 @@ pub type State {
 
   // By reconstruction and name.
   pub pieces: store.Table<(Text, Text), Piece, store.InMemory, PieceIndexes> = store.Table(),
+
+  // By owner and id. Only access.stet can look inside these.
+  pub watches: store.Table<(Text, Text), Private<Watch>> = store.Table(),
 }
 
 pub State is store.Tables
@@ -122,7 +130,7 @@ pub State is saved_state.Stored {
   // This runs after every change, whichever route made it. If a rule is broken, nothing is saved.
   fn rules(before: State, after: State, edit tx: Tx) {
     // A new table won't compile until it's listed here.
-    State { fragments, comments, reads, reconstructions, pieces } = after
+    State { fragments, comments, reads, reconstructions, pieces, watches } = after
 
     by_curators = fragments.all_changes(before.fragments, (_, old_fragment, _) => {
       old_fragment is none and tx.role >= roles.curator
@@ -162,13 +170,20 @@ pub State is saved_state.Stored {
 
     tx.guard_rule("no piece is within itself, or within a missing assembly", is_tree)
 
+    own_watches = watches.all_changes(before.watches, ((owner, _), _, watch) => {
+      owner == tx.user_id and (watch?.owner else owner) == owner
+    })
+
+    kept_own_watches = tx.keeps_rule("a member changes only their own watches", own_watches)
+    proved require kept_own_watches
+
     guard_quotas(before, after, edit tx)
   }
 }
 
 // A request can run into these, so each has a message, which is sent with a 409.
 fn guard_quotas(before: State, after: State, edit tx: Tx) {
-  State { comments, reconstructions, pieces, .. } = after
+  State { comments, reconstructions, pieces, watches, .. } = after
 
   fragment_has_room = comments.all_new_values(
     before.comments,
@@ -192,6 +207,9 @@ fn guard_quotas(before: State, after: State, edit tx: Tx) {
     reconstructions.count_by(it => it.author, tx.user_id) <= max_reconstructions_per_member,
     message: "You have too many reconstructions.",
   )
+
+  watches_fit = watches.count_under(tx.user_id) <= max_watches_per_member
+  tx.guard_rule("a member's watches", watches_fit, message: "You have too many watches.")
 
   pieces_fit = pieces.all_changes(before.pieces, ((id, _), _, _) => {
     pieces.count_under(id) <= max_pieces_per_reconstruction

@@ -135,3 +135,11 @@ test "a reconstruction has a quota of pieces, and a fragment has one of uses" {
 
   expect pieces_fit == (extra == 0) and uses_fit == (extra == 0)
 }
+
+test "a member changes only their own watches" {
+  sphere = region.Sphere { center: region.Spot { x: 0, y: 0, z: 0 }, radius: 1 }
+  (key_owner, row_owner) = (each("ann", "bo"), each("ann", "bo"))
+  watch = Private(row_owner, Watch { reconstruction: "upright", region: :sphere(sphere) })
+  expect is_allowed("ann", roles.curator, state => state.watches.put((key_owner, "1"), watch))
+    == (key_owner == "ann" and row_owner == "ann")
+}

@@ -1,0 +1,27 @@
+// The only way to look inside a watch, which is private to its owner.
+import error
+import server/http
+import server/private_rows { Private, Reader }
+import ./state { State, Watch }
+
+// Who is asking. The field is private, so that handlers can't read a row themselves.
+pub check Viewer { reader: Reader }
+
+pub fn viewer_for(caller: http.SignedIn<Text>) -> Viewer {
+  claim result.reader.owner == caller.id
+
+  Viewer { reader: private_rows.read_as(caller.id) }
+}
+
+pub fn Viewer.id(self) -> Str { @reader.owner }
+
+pub fn read_watch(viewer: Viewer, stored: Private<Watch>) -> Watch? {
+  claim if result is not none { stored.owner == viewer.reader.owner }
+
+  stored.read(viewer.reader)
+}
+
+// Someone else's watch gets 404, as if it didn't exist.
+pub fn watch(state: State, viewer: Viewer, id: Str) -> Watch {
+  error.found(read_watch(viewer, error.found(state.watches.get((viewer.id(), id)))))
+}

@@ -1,0 +1,71 @@
+// The routes for watches. A watch is one member's interest in a region of a reconstruction.
+import error
+import json { Json }
+import server/http { Created, Reply, Request, Response, SignedIn }
+import server/private_rows { Private }
+import server/verbs { Verbs }
+import ./access
+import ./paging { Page, Wanted }
+import ./pins { PinView }
+import ./region { Region }
+import ./state { database, Watch }
+
+pub fn add_routes(edit router: http.Router<Text>) {
+  router.write("POST /reconstructions/:id/watches", create)
+  router.read("GET /watches", list)
+  router.write("DELETE /watches/:id", delete)
+  router.read("GET /watches/:id/pins", list_pins)
+}
+
+data NewWatch is Json { region: Region }
+data WatchView is Json { id: Text, reconstruction: Text, region: Region }
+
+fn view(id: Str, watch: Watch) -> WatchView {
+  WatchView { id, reconstruction: watch.reconstruction, region: watch.region }
+}
+
+fn create(caller: SignedIn<Text>, request: Request, id: Str, new: NewWatch) -> Response {
+  database.write(request, caller, (state, tx) => {
+    if not state.reconstructions.has(id) { fail error.not_found() }
+    watch_id = tx.new_id()
+    watch = Watch { reconstruction: id, region: new.region }
+    state.watches.insert((tx.user_id, watch_id), Private(tx.user_id, watch))
+    Created(view(watch_id, watch)).respond()
+  })
+}
+
+fn list(caller: SignedIn<Text>, request: Request, wanted: Wanted) -> Page<WatchView> {
+  database.read(request, state => {
+    viewer = access.viewer_for(caller)
+    rows = state.watches.all().under(viewer.id())
+    paging.of_rows(rows.page(wanted.from, wanted.limit, ((_, id), stored) => {
+      view(id, try access.read_watch(viewer, stored))
+    }))
+  })
+}
+
+fn delete(caller: SignedIn<Text>, request: Request, id: Str) -> Response {
+  database.write(request, caller, (state, tx) => {
+    if not state.watches.has((tx.user_id, id)) { fail error.not_found() }
+    state.watches.remove((tx.user_id, id))
+    http.empty(204)
+  })
+}
+
+data Filter is http.Query { unread: Bool = false }
+
+fn list_pins(
+  caller: SignedIn<Text>,
+  request: Request,
+  id: Str,
+  wanted: Wanted,
+  filter: Filter,
+) -> Page<PinView> {
+  database.read(request, state => {
+    watch = access.watch(state, access.viewer_for(caller), id)
+    pins.page(state, caller.id, watch.reconstruction, wanted, pin => {
+      watch.region.contains(pin.position)
+        and not (filter.unread and state.has_read(caller.id, pin.comment))
+    })
+  })
+}
