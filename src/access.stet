@@ -25,3 +25,10 @@ pub fn read_watch(viewer: Viewer, stored: Private<Watch>) -> Watch? {
 pub fn watch(state: State, viewer: Viewer, id: Str) -> Watch {
   error.found(read_watch(viewer, error.found(state.watches.get((viewer.id(), id)))))
 }
+
+// Returns each of the viewer's watches, with its id.
+pub fn watches(state: State, viewer: Viewer) -> List<(Text, Watch)> {
+  state.watches.all().under(viewer.id()).map(row => {
+    (row.key().1, read_watch(viewer, row.value()) else panic("a watch is stored under its owner"))
+  })
+}

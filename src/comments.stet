@@ -4,6 +4,7 @@ import json { Json }
 import server/http { Created, Reply, Request, Response, SignedIn }
 import server/verbs { Verbs }
 import ./geometry { Point }
+import ./movements
 import ./paging { Page, Wanted }
 import ./state { database, Comment, CommentText, State }
 
@@ -60,6 +61,7 @@ fn pin(caller: SignedIn<Text>, request: Request, id: Str, new: NewComment) -> Re
       posted_at: tx.now,
     })
 
+    movements.record_comment(edit state, id, comment_id)
     state.reads.put((tx.user_id, comment_id), tx.now)
     Created(view(state, tx.user_id, comment_id)).respond()
   })

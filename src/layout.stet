@@ -1,6 +1,7 @@
 // How a reconstruction's pieces fit together. They form a tree, whose branches are assemblies.
 import error
 import ./geometry { Pose }
+import ./movements
 import ./state { max_depth, Piece, State }
 
 // A fragment, and the poses that carry its points into a reconstruction.
@@ -11,16 +12,25 @@ pub fn fragments(state: State, reconstruction: Str) -> List<Placed> {
   var found = List<Placed>()
   for row in state.pieces.all().under(reconstruction) {
     fragment = row.value().fragment else continue
-    found.push(Placed { fragment, poses: poses(state, reconstruction, row.key().1) })
+    found.push(Placed { fragment, poses: state.poses(reconstruction, row.key().1) })
   }
 
   found.sort_by(placed => placed.fragment[..])
   found
 }
 
-fn poses(state: State, reconstruction: Str, name: Str) -> List<Pose> {
-  lineage = state.lineage(reconstruction, name) else panic("every piece has a lineage")
-  lineage.map(((_, pose)) => pose)
+// Returns the fragments that move with a piece, which are none if there's no such piece.
+fn fragments_within(state: State, reconstruction: Str, name: Str) -> List<Placed> {
+  var found = List<Placed>(), to_visit: List<Text> = [name]
+  while to_visit.pop() is some(next) {
+    if state.pieces.get((reconstruction, next))?.fragment is some(fragment) {
+      found.push(Placed { fragment, poses: state.poses(reconstruction, next) })
+    }
+
+    to_visit.append(children(state, reconstruction, next))
+  }
+
+  found
 }
 
 // Adds a piece, or moves one along with all that's within it.
@@ -34,13 +44,22 @@ pub fn place(edit state: State, reconstruction: Str, name: Str, piece: Piece) {
   }
 
   if piece.within is some(assembly) { check_fits_within(state, reconstruction, name, assembly) }
+
+  before = Map.of(fragments_within(state, reconstruction, name), it => (it.fragment, it.poses))
   state.pieces.put((reconstruction, name), piece)
+  for Placed { fragment, poses } in fragments_within(state, reconstruction, name) {
+    movements.record_piece(edit state, reconstruction, fragment, before.get(fragment), poses)
+  }
 }
 
 pub fn remove(edit state: State, reconstruction: Str, name: Str) {
   if not state.pieces.has((reconstruction, name)) { fail error.not_found() }
   if not children(state, reconstruction, name).is_empty() {
     fail error.conflict("The assembly still has pieces.", code: "not_empty")
+  }
+
+  for Placed { fragment, poses } in fragments_within(state, reconstruction, name) {
+    movements.record_piece(edit state, reconstruction, fragment, poses, none)
   }
 
   state.pieces.remove((reconstruction, name))

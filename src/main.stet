@@ -10,10 +10,12 @@ import server/http
 import server/members
 import server/private_rows
 import server/saved_state
+import server/saved_state_disk
 import ./access
 import ./accounts
 import ./comments
 import ./fragments
+import ./notices
 import ./pieces
 import ./pins
 import ./reconstructions
@@ -32,6 +34,7 @@ fn add_routes(edit router: http.Router<Text>) {
   pieces.add_routes(edit router)
   pins.add_routes(edit router)
   watches.add_routes(edit router)
+  notices.add_routes(edit router)
   router.health("/healthz", () => true)
 }
 
@@ -48,7 +51,7 @@ pub fn main() {
 
   // Check the settings first, since opening the data may upgrade it, and that can't be undone.
   http_config.validate(host)
-  with saved_state.Store = database.open() {
+  with saved_state.Store = saved_state_disk.open(database) {
     members.add_admin_from_env("CURATOR_NAME", "CURATOR_PASSWORD", database, role: roles.curator)
     cores.each(config.core_count(port), _ => {
       http.serve(

@@ -34,7 +34,23 @@ pub fn Region.contains(self, point: Position) -> Bool {
   }
 }
 
-pub spec fn is_inside(region: Region, p: Position) -> Bool {
+pub type Crossing = entered | left | neither
+
+// A position is none while the pin isn't in the reconstruction.
+pub fn Region.crossing(self, before: Position?, after: Position?) -> Crossing {
+  spec was_inside = before is some(from) and is_inside(self, from)
+  spec ends_inside = after is some(to) and is_inside(self, to)
+  claim (result is :entered) == (ends_inside and not was_inside)
+  claim (result is :left) == (was_inside and not ends_inside)
+
+  match (before is some(start) and @contains(start), after is some(end) and @contains(end)) {
+    (false, true) => :entered
+    (true, false) => :left
+    (false, false) | (true, true) => :neither
+  }
+}
+
+spec fn is_inside(region: Region, p: Position) -> Bool {
   match region {
     :box(box) => is_between(p.x, box.min.x, box.max.x)
       and is_between(p.y, box.min.y, box.max.y)

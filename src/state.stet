@@ -79,7 +79,21 @@ pub PieceIndexes is store.Indexes<(Text, Text), Piece> {
   }
 }
 
-pub data Watch { reconstruction: Text, region: Region }
+// `since` is the number of the last movement before the watch began.
+pub data Watch { reconstruction: Text, region: Region, since: Int }
+
+pub type Cause = pinned | placed | moved | removed
+
+// How those of a fragment's comments whose ids are in a range moved in one reconstruction. `before`
+// and `after` are the poses that carried them there, or none if they weren't in it.
+pub data Movement {
+  cause: Cause,
+  fragment: Text,
+  first_comment: Int,
+  last_comment: Int,
+  before: List<Pose>?,
+  after: List<Pose>?,
+}
 
 pub type State {
   pub fragments: store.Table<Text, Fragment> = store.Table(),
@@ -98,12 +112,18 @@ pub type State {
 
   // By owner and id. Only access.stet can look inside these.
   pub watches: store.Table<(Text, Text), Private<Watch>> = store.Table(),
+
+  // By reconstruction and number. The numbers start at 1, and run across all reconstructions.
+  pub movements: store.Table<(Text, Int), Movement, store.OnDisk> = store.Table(),
 }
 
 pub State is store.Tables
 
 // The id of the newest comment, or 0 if there are none.
 pub fn State.last_comment(self) -> Int { @comments.size() }
+
+// The number of the newest movement, or 0 if there are none.
+pub fn State.last_movement(self) -> Int { @movements.size() }
 
 pub fn State.has_read(self, member_id: Str, comment_id: Int) -> Bool {
   @reads.has((member_id, comment_id))
@@ -122,6 +142,12 @@ pub fn State.lineage(self, reconstruction: Str, name: Str) -> List<(Text, Pose)>
   none
 }
 
+// The poses that carry a stored piece's points into its reconstruction.
+pub fn State.poses(self, reconstruction: Str, name: Str) -> List<Pose> {
+  lineage = @lineage(reconstruction, name) else panic("every piece has a lineage")
+  lineage.map(((_, pose)) => pose)
+}
+
 pub const database = saved_state.Database<State>.new()
 
 pub State is saved_state.Stored {
@@ -130,7 +156,7 @@ pub State is saved_state.Stored {
   // This runs after every change, whichever route made it. If a rule is broken, nothing is saved.
   fn rules(before: State, after: State, edit tx: Tx) {
     // A new table won't compile until it's listed here.
-    State { fragments, comments, reads, reconstructions, pieces, watches } = after
+    State { fragments, comments, reads, reconstructions, pieces, watches, movements } = after
 
     by_curators = fragments.all_changes(before.fragments, (_, old_fragment, _) => {
       old_fragment is none and tx.role >= roles.curator
@@ -176,6 +202,10 @@ pub State is saved_state.Stored {
 
     kept_own_watches = tx.keeps_rule("a member changes only their own watches", own_watches)
     proved require kept_own_watches
+
+    history_stays = movements.all_old_rows(before.movements, _ => false)
+    kept_history_stays = tx.keeps_rule("a movement is never edited or removed", history_stays)
+    proved require kept_history_stays
 
     guard_quotas(before, after, edit tx)
   }

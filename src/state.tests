@@ -139,7 +139,25 @@ test "a reconstruction has a quota of pieces, and a fragment has one of uses" {
 test "a member changes only their own watches" {
   sphere = region.Sphere { center: region.Spot { x: 0, y: 0, z: 0 }, radius: 1 }
   (key_owner, row_owner) = (each("ann", "bo"), each("ann", "bo"))
-  watch = Private(row_owner, Watch { reconstruction: "upright", region: :sphere(sphere) })
+  watch = Private(row_owner, Watch { reconstruction: "upright", region: :sphere(sphere), since: 0 })
   expect is_allowed("ann", roles.curator, state => state.watches.put((key_owner, "1"), watch))
     == (key_owner == "ann" and row_owner == "ann")
+}
+
+test "a movement is never edited or removed" {
+  key: (Text, Int) = ("upright", 1)
+  movement = Movement {
+    cause: :placed,
+    fragment: "jaw",
+    first_comment: 1,
+    last_comment: 1,
+    before: none,
+    after: none,
+  }
+
+  expect is_allowed("rex", roles.researcher, state => state.movements.put(key, movement))
+
+  var before = sample_state()
+  before.movements.put(key, movement)
+  expect not is_allowed_from(before, "rex", roles.curator, state => state.movements.remove(key))
 }

@@ -28,7 +28,7 @@ fn create(caller: SignedIn<Text>, request: Request, id: Str, new: NewWatch) -> R
   database.write(request, caller, (state, tx) => {
     if not state.reconstructions.has(id) { fail error.not_found() }
     watch_id = tx.new_id()
-    watch = Watch { reconstruction: id, region: new.region }
+    watch = Watch { reconstruction: id, region: new.region, since: state.last_movement() }
     state.watches.insert((tx.user_id, watch_id), Private(tx.user_id, watch))
     Created(view(watch_id, watch)).respond()
   })

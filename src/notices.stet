@@ -1,0 +1,122 @@
+// Tells watchers which pins have entered or left their regions.
+//
+// A change saves only how each fragment moved, so it costs the same however many people watch. Each
+// watcher's notices are worked out from those movements when they ask.
+import error
+import json { Json }
+import server/http { Request, SignedIn }
+import server/verbs { Verbs }
+import ./access { Viewer }
+import ./comments { CommentView }
+import ./geometry { Position }
+import ./state { database, Cause, Movement, State, Watch }
+
+pub fn add_routes(edit router: http.Router<Text>) { router.read("GET /notices", list) }
+
+// What one movement of one fragment means to a watcher. Its id is the movement's number.
+data Notice { id: Int, cause: Cause, reconstruction: Text, fragment: Text, pins: List<CrossedPin> }
+
+// `entered` and `left` have the ids of watches. There's no position if the piece was removed.
+data CrossedPin { entered: List<Text>, left: List<Text>, position: Position?, comment: CommentView }
+
+// `next` is the last movement that was looked at, whether or not it led to a notice.
+data Batch { notices: List<Notice>, next: Int, has_more: Bool }
+Batch is Json { writes_null = true }
+
+data Resume is http.Query { after: Size = 0 }
+
+fn list(caller: SignedIn<Text>, request: Request, resume: Resume) -> Batch {
+  database.read(request, state => {
+    check_cursor(state, resume.after)
+    next_batch(state, access.viewer_for(caller), resume.after)
+  })
+}
+
+// A cursor from the future, as after a restore from a backup, would silently skip notices.
+fn check_cursor(state: State, after: Int) {
+  if after > state.last_movement() {
+    fail error.bad_request("There is no notice with that id yet.", code: "bad_cursor")
+  }
+}
+
+// A batch ends with the movement that reaches one of these.
+const max_batch_movements = 200
+const max_batch_pins_carried = 10_000
+const max_batch_pins_sent = 200
+
+fn next_batch(state: State, viewer: Viewer, after: Int) -> Batch {
+  watches = access.watches(state, viewer)
+
+  // Each watched reconstruction that has movements to look at, with the number of the next one.
+  var pending = List<(Text, Int)>()
+  for reconstruction, its_watches in watches.group_by(((_, watch)) => watch.reconstruction) {
+    oldest = its_watches.map(((_, watch)) => watch.since).min() else panic("no group is empty")
+    push_next(edit pending, state, reconstruction, max(after, oldest))
+  }
+
+  var notices = List<Notice>(), next = after, pins_carried = 0, pins_sent = 0
+  for _ in 0..max_batch_movements {
+    earliest = pending.find_min_by(((_, number)) => number) else break
+    (reconstruction, number) = pending.swap_remove(earliest)
+    push_next(edit pending, state, reconstruction, number)
+    next = number
+
+    movement = state.movements.get((reconstruction, number)) else panic("its key was just found")
+    watching = watches.filter(((_, watch)) => {
+      watch.reconstruction == reconstruction and watch.since < number
+    })
+
+    pins = crossed_pins(state, viewer, movement, watching)
+    pins_carried += most_pins(state, movement)
+    pins_sent += pins.size
+    if not pins.is_empty() {
+      Movement { cause, fragment, .. } = movement
+      notices.push(Notice { id: number, cause, reconstruction, fragment, pins })
+    }
+
+    if pins_carried >= max_batch_pins_carried or pins_sent >= max_batch_pins_sent { break }
+  }
+
+  Batch { notices, next, has_more: not pending.is_empty() }
+}
+
+fn push_next(edit pending: List<(Text, Int)>, state: State, reconstruction: Str, after: Int) {
+  later = state.movements.all().under(reconstruction).after((reconstruction, after))
+  pending.append(later.limit(1).keys())
+}
+
+// The most pins that a movement can have carried.
+fn most_pins(state: State, movement: Movement) -> Int {
+  ids = movement.last_comment - movement.first_comment + 1
+  min(ids, state.comments.count_by(it => it.fragment, movement.fragment))
+}
+
+fn crossed_pins(
+  state: State,
+  viewer: Viewer,
+  movement: Movement,
+  watching: [(Text, Watch)],
+) -> List<CrossedPin> {
+  var crossed = List<CrossedPin>()
+  on_fragment = state.comments.all_with_key(it => it.fragment, movement.fragment)
+  for row in on_fragment.from(movement.first_comment).through(movement.last_comment) {
+    point = row.value().point
+    before = movement.before.map(poses => geometry.carry(point, poses))
+    after = movement.after.map(poses => geometry.carry(point, poses))
+
+    var entered = List<Text>(), left = List<Text>()
+    for (id, watch) in watching {
+      match watch.region.crossing(before, after) {
+        :entered => entered.push(id)
+        :left => left.push(id)
+        :neither => {}
+      }
+    }
+
+    if entered.is_empty() and left.is_empty() { continue }
+    comment = comments.view(state, viewer.id(), row.key())
+    crossed.push(CrossedPin { entered, left, position: after, comment })
+  }
+
+  crossed
+}

@@ -1,0 +1,80 @@
+import server/scenarios { TestClient }
+import ./museum {
+  assembly, box, curator, fragment, register, sign_up, sphere, start_reconstruction, with_server,
+}
+
+// Follows a watcher's notices from the start, and returns a line for each pin that crossed the edge
+// of this watch.
+fn heard(watcher: TestClient, watch: Str) -> List<Text> {
+  var lines = List<Text>(), after = 0
+  loop {
+    batch = json.decode<Batch>(watcher.get("/notices?after={after}").body)
+    for notice in batch.notices {
+      for pin in notice.pins {
+        if pin.entered.has(watch) { lines.push("{notice.cause.name} +{pin.comment.id}") }
+        if pin.left.has(watch) { lines.push("{notice.cause.name} -{pin.comment.id}") }
+      }
+    }
+
+    if not batch.has_more { return lines }
+    after = batch.next
+  }
+}
+
+test "a new comment reaches those who watch its place in any reconstruction" with scenarios {
+  with_server(() => {
+    (cora, ann, bo) = (curator(), sign_up("ann"), sign_up("bo"))
+    jaw = register(cora, "Jaw")
+    (upright, sprawling) = (start_reconstruction(cora), start_reconstruction(cora))
+    upright.place("jaw", fragment(jaw))
+    sprawling.place("jaw", fragment(jaw).at(100, 0, 0))
+    _ = museum.pin(cora, jaw, 0, 0, 0)  // Nobody is watching yet.
+
+    (here, there) = (upright.watch(ann, box(-5, 5)), sprawling.watch(ann, sphere(100, 5)))
+    _ = sprawling.watch(bo, box(-5, 5))
+    _ = museum.pin(cora, jaw, 1, 0, 0)
+    expect heard(ann, here) == ["pinned +2"] and heard(ann, there) == ["pinned +2"]
+    expect bo.get("/notices").int_at("notices.size") == 0
+  })
+}
+
+test "a move tells of the pins that enter or leave, and not of those that stay" with scenarios {
+  with_server(() => {
+    (cora, ann) = (curator(), sign_up("ann"))
+    (jaw, upright) = (register(cora, "Jaw"), start_reconstruction(cora))
+    for x in [0, 10, 20] { _ = museum.pin(cora, jaw, x, 0, 0) }
+    watch = upright.watch(ann, box(0, 10))
+
+    upright.place("body", assembly())
+    upright.place("skull", assembly().inside("body"))
+    upright.place("jaw", fragment(jaw).inside("skull"))
+    upright.place("body", assembly().at(-10, 0, 0))
+    upright.place("skull", assembly().at(-10, 1, 0))  // out of the body, to nearly the same place
+    upright.place("body", assembly().at(500, 0, 0))
+    _ = museum.pin(cora, jaw, 0, 0, 0)  // It would have left, had it been there for the first move.
+    expect upright.remove("jaw").status() == 204
+
+    expect heard(ann, watch)
+      == ["placed +1", "placed +2", "moved -1", "moved +3", "removed -2", "removed -3"]
+  })
+}
+
+test "a watcher who was away gets a long backlog in order" with scenarios {
+  with_server(() => {
+    (cora, ann) = (curator(), sign_up("ann"))
+    (jaw, upright) = (register(cora, "Jaw"), start_reconstruction(cora))
+    _ = museum.pin(cora, jaw, 0, 0, 0)
+    upright.place("jaw", fragment(jaw))
+    watch = upright.watch(ann, box(0, 0))
+
+    var expected = List<Text>()
+    for step in 1..=max_batch_movements + 5 {
+      upright.place("jaw", fragment(jaw).at(step % 2, 0, 0))
+      expected.push(if step % 2 == 1 { "moved -1" } else { "moved +1" })
+    }
+
+    expect ann.get("/notices").json_at("has_more") == "true"
+    expect heard(ann, watch) == expected
+    expect ann.get("/notices?after=999").status() == 400
+  })
+}
