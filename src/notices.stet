@@ -4,17 +4,29 @@
 // watcher's notices are worked out from those movements when they ask.
 import error
 import json { Json }
+import sse
 import server/http { Request, SignedIn }
+import server/rules
+import server/updates
 import server/verbs { Verbs }
 import ./access { Viewer }
 import ./comments { CommentView }
 import ./geometry { Position }
 import ./state { database, Cause, Movement, State, Watch }
 
-pub fn add_routes(edit router: http.Router<Text>) { router.read("GET /notices", list) }
+pub fn add_routes(edit router: http.Router<Text>) {
+  router.read("GET /notices", list)
+  router.stream("GET /notices/live", follow)
+}
 
 // What one movement of one fragment means to a watcher. Its id is the movement's number.
-data Notice { id: Int, cause: Cause, reconstruction: Text, fragment: Text, pins: List<CrossedPin> }
+data Notice is Json {
+  id: Int,
+  cause: Cause,
+  reconstruction: Text,
+  fragment: Text,
+  pins: List<CrossedPin>,
+}
 
 // `entered` and `left` have the ids of watches. There's no position if the piece was removed.
 data CrossedPin { entered: List<Text>, left: List<Text>, position: Position?, comment: CommentView }
@@ -30,6 +42,43 @@ fn list(caller: SignedIn<Text>, request: Request, resume: Resume) -> Batch {
     check_cursor(state, resume.after)
     next_batch(state, access.viewer_for(caller), resume.after)
   })
+}
+
+data Reconnect is http.Header { last_event_id: Size? }
+
+// Sends the same notices as server-sent events, first the backlog and then each as it's saved.
+fn follow(
+  caller: SignedIn<Text>,
+  edit out: http.Stream,
+  request: Request,
+  resume: Resume,
+  reconnect: Reconnect,
+) {
+  start: Int = reconnect.last_event_id else resume.after
+  database.read(request, state => check_cursor(state, start))
+  updates.stream(
+    request,
+    rules.caller(caller),
+    updates.Options {},
+    edit out,
+    start,
+    () => (database.state(), database.members()),
+    (state, after, events) => {
+      batch = next_batch(state, access.viewer_for(caller), after)
+      for notice in batch.notices {
+        events.push(sse.Event { name: "notice", id: "{notice.id}", data: json.encode(notice) })
+      }
+
+      // This lets a client resume after movements that meant nothing to it. It also keeps the
+      // stream from being stopped for computing too long without sending anything.
+      if batch.next > (batch.notices.last()?.id else after) {
+        events.push(sse.Event { name: "progress", id: "{batch.next}", data: "\{}" })
+      }
+
+      after = batch.next
+      if batch.has_more { :more } else { :wait }
+    },
+  )
 }
 
 // A cursor from the future, as after a restore from a backup, would silently skip notices.

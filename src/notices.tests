@@ -1,4 +1,4 @@
-import server/scenarios { TestClient }
+import server/scenarios { TestClient, kill, start }
 import ./museum {
   assembly, box, curator, fragment, register, sign_up, sphere, start_reconstruction, with_server,
 }
@@ -76,5 +76,51 @@ test "a watcher who was away gets a long backlog in order" with scenarios {
     expect ann.get("/notices").json_at("has_more") == "true"
     expect heard(ann, watch) == expected
     expect ann.get("/notices?after=999").status() == 400
+  })
+}
+
+test "a stream sends each notice as it's saved, and resumes after a crash" with scenarios {
+  with_server(() => {
+    (cora, ann) = (curator(), sign_up("ann"))
+    (jaw, upright) = (register(cora, "Jaw"), start_reconstruction(cora))
+    upright.place("jaw", fragment(jaw))
+
+    // The stream also follows a watch that begins after it's opened.
+    live = ann.stream("/notices/live")
+    watch = upright.watch(ann, box(0, 10))
+    _ = museum.pin(cora, jaw, 1, 1, 1)
+    pinned = live.next(1s)
+    expect pinned.header("event") == "notice" and pinned.text_at("pins.0.entered.0") == watch
+    expect pinned.body == ann.get("/notices").json_at("notices.0")
+
+    upright.place("jaw", fragment(jaw).at(1, 0, 0))
+    stayed = live.next(1s)
+    expect stayed.header("event") == "progress"
+    live.close()
+
+    upright.place("jaw", fragment(jaw).at(50, 0, 0))
+    kill()
+    start([])
+    missed =
+      ann.with_header("last-event-id", stayed.header("id")).stream("/notices/live").read_for(5s)
+    expect missed.size == 1 and missed[0].text_at("pins.0.left.0") == watch
+    expect missed[0].int_at("pins.0.position.x") == 51
+  })
+}
+
+test "a stream is silent once its watch has ended, and closes at logout" with scenarios {
+  with_server(() => {
+    (cora, ann) = (curator(), sign_up("ann"))
+    (jaw, upright) = (register(cora, "Jaw"), start_reconstruction(cora))
+    upright.place("jaw", fragment(jaw))
+    watch = upright.watch(ann, box(0, 10))
+    live = ann.stream("/notices/live")
+
+    expect ann.delete("/watches/{watch}").status() == 204
+    _ = museum.pin(cora, jaw, 1, 1, 1)
+    expect live.read_for(5s).is_empty()
+
+    expect ann.post("/logout", "").status() == 204
+    expect live.wait_for_close(1m) is not none
   })
 }
