@@ -1,0 +1,58 @@
+import random
+
+// The plain version: it spreads the lowest index along every near pair until nothing changes.
+fn group_slowly(positions: [Position], radius: Int) -> List<Size> {
+  var labels = List.filled_by<Size>(positions.size, index => index), has_changed = true
+  while has_changed {
+    has_changed = false
+    for i, p in positions {
+      for j, q in positions {
+        is_near = (p.x - q.x).pow(2) + (p.y - q.y).pow(2) + (p.z - q.z).pow(2) <= radius.pow(2)
+        if is_near and labels[j] < labels[i] {
+          labels[i] = labels[j]
+          has_changed = true
+        }
+      }
+    }
+  }
+
+  labels
+}
+
+fn on_a_line(xs: [Int]) -> List<Position> { xs.map(x => Position { x, y: 0, z: 0 }) }
+
+test "a chain of near positions is one group, and a longer step starts another" {
+  expect group([], 5).is_empty()
+  expect group(on_a_line([10, 16, 0, 5, 21]), 5) == [0, 1, 0, 0, 1]
+  expect group(on_a_line([7, 8, 7]), 0) == [0, 1, 0]
+  expect group(on_a_line([-30_000_000_000, 30_000_000_000]), 1_000_000_000) == [0, 1]
+}
+
+type Count = Int where 0 <= it <= 120
+type Spread = Int where 1 <= it <= 30
+type SmallRadius = Int where 0 <= it <= 8
+
+test "the groups are those of the plain version" (
+  seed: u32,
+  count: Count,
+  spread: Spread,
+  radius: SmallRadius,
+) {
+  var rng = random.new(seed), positions = List<Position>()
+  for _ in 0..count {
+    positions.push(Position {
+      x: rng.below(spread) - 9,
+      y: rng.below(spread),
+      z: -rng.below(spread),
+    })
+  }
+
+  expect group(positions, radius) == group_slowly(positions, radius)
+}
+
+test "two crowds that are almost near stay apart, without comparing every pair" {
+  positions =
+    List.filled_by(100_000, i => Position { x: i % 2 * 1_001, y: i / 2 % 200, z: i / 400 })
+  labels = group(positions, 1_000)
+  for i, label in labels { expect label == i % 2 }
+}
