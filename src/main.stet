@@ -14,6 +14,7 @@ import server/saved_state_disk
 import ./access
 import ./accounts
 import ./comments
+import ./discussions
 import ./fragments
 import ./notices
 import ./pieces
@@ -35,6 +36,7 @@ fn add_routes(edit router: http.Router<Text>) {
   pins.add_routes(edit router)
   watches.add_routes(edit router)
   notices.add_routes(edit router)
+  discussions.add_routes(edit router)
   router.health("/healthz", () => true)
 }
 

@@ -23,3 +23,18 @@ pub Page<T: Json> is Json { writes_null = true }
 pub fn of_rows<T: Owned>(take rows: store.Page<T>) -> Page<T> {
   Page { items: take rows.items, next: take rows.next }
 }
+
+// Returns a page of a list that's in the order of `id_of`.
+pub fn Wanted.page_of<T: Copy, View: Owned>(
+  self,
+  all: [T],
+  id_of: fn(T) -> Int,
+  view: fn(T) -> View,
+) -> Page<View> {
+  first_id = @first_id()
+  rest = all[all.partition_point(item => id_of(item) < first_id)..]
+  Page {
+    items: rest.first_items(@limit).map(item => view(item)),
+    next: rest.get(@limit).map(item => "{id_of(item)}"),
+  }
+}

@@ -60,6 +60,12 @@ pub fn page(
   Page { items, next: none }
 }
 
+pub fn oldest_first(state: State, reconstruction: Str) -> List<Pin> {
+  var all = layout.fragments(state, reconstruction).flat_map(placed => on_fragment(state, placed))
+  all.sort_by_int(pin => pin.comment)
+  all
+}
+
 fn on_fragment(state: State, placed: layout.Placed) -> List<Pin> {
   state.comments.all_with_key(it => it.fragment, placed.fragment).map(row => {
     Pin { comment: row.key(), position: geometry.carry(row.value().point, placed.poses) }
