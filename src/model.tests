@@ -1,0 +1,252 @@
+// Runs random work against the real server and against a plain model, which shares none of its
+// code. The model finds what's in each watch after every step, and expects a notice for each
+// difference.
+import json
+import random { Rng }
+import server/scenarios { TestClient, kill, start }
+import ./museum { Placement, Triple, Turn }
+
+type Shape = cube(Int, Int) | ball(Int, Int)
+
+data Comment { id: Int, fragment: Text, point: Triple }
+
+// `news` has each comment that has entered (+id) or left (-id) since the watcher last looked.
+data Watch { id: Text, watcher: Size, reconstruction: Size, shape: Shape, news: List<Int> = [] }
+
+type Model {
+  arrangements: List<Map<Text, Placement>> = [Map(), Map()],
+  comments: List<Comment> = [],
+  watches: List<Watch> = [],
+  reads: Set<(Size, Int)> = Set(),
+}
+
+const radius = 4
+
+fn cross(a: Triple, b: Triple) -> Triple {
+  Triple { x: a.y * b.z - a.z * b.y, y: a.z * b.x - a.x * b.z, z: a.x * b.y - a.y * b.x }
+}
+
+// This uses Rodrigues' formula, where the server uses a matrix.
+fn moved(p: Triple, by: Placement) -> Triple {
+  Turn { w, x, y, z } = by.rotation
+  n = w * w + x * x + y * y + z * z
+  once = cross(Triple { x, y, z }, p)
+  twice = cross(Triple { x, y, z }, once)
+  Triple {
+    x: p.x + (4 * (w * once.x + twice.x) + n).floor_div(2 * n) + by.position.x,
+    y: p.y + (4 * (w * once.y + twice.y) + n).floor_div(2 * n) + by.position.y,
+    z: p.z + (4 * (w * once.z + twice.z) + n).floor_div(2 * n) + by.position.z,
+  }
+}
+
+// Returns where each comment is in a reconstruction, oldest first. A piece is named by its
+// fragment.
+fn Model.positions(self, reconstruction: Size) -> Map<Int, Triple> {
+  var found = Map<Int, Triple>()
+  for comment in @comments {
+    var name = comment.fragment, point = comment.point
+    while @arrangements[reconstruction].get(name) is some(placement) {
+      point = moved(point, placement)
+      found[comment.id] = point
+      name = placement.within else break
+    }
+  }
+
+  found
+}
+
+fn is_within(a: Triple, b: Triple, distance: Int) -> Bool {
+  (a.x - b.x).pow(2) + (a.y - b.y).pow(2) + (a.z - b.z).pow(2) <= distance.pow(2)
+}
+
+fn Model.inside(self, watch: Watch) -> List<Int> {
+  @positions(watch.reconstruction).filter_map((id, p) => {
+    is_inside = match watch.shape {
+      :cube(low, high) => [p.x, p.y, p.z].all(n => low <= n <= high)
+      :ball(x, reach) => is_within(p, Triple { x }, reach)
+    }
+
+    if is_inside { id } else { none }
+  })
+}
+
+fn Model.discussions(self, reconstruction: Size) -> List<List<Int>> {
+  positions = @positions(reconstruction)
+  var found = List<List<Int>>()
+  for id, _ in positions {
+    if found.any(ids => ids.has(id)) { continue }
+    var linked: List<Int> = [id]
+    for _ in 0..positions.size {
+      linked = positions.filter_map((other, p) => {
+        is_near = positions.any((member, q) => linked.has(member) and is_within(p, q, radius))
+        if is_near { other } else { none }
+      })
+    }
+
+    found.push(linked)
+  }
+
+  found
+}
+
+type World {
+  rng: Rng,
+  fragments: List<Text>,
+  reconstructions: List<museum.Reconstruction>,
+  watchers: List<TestClient>,
+  cursors: List<Int> = [0, 0],
+  model: Model = Model {},
+}
+
+fn World.small(edit self) -> Int { @rng.below(11) - 5 }
+fn World.triple(edit self) -> Triple { Triple { x: @small(), y: @small(), z: @small() } }
+fn World.any_fragment(edit self) -> Text { @fragments[@rng.below(@fragments.size)] }
+fn World.any_assembly(edit self) -> Text { "assembly-{@rng.below(3)}" }
+
+fn World.place(edit self, reconstruction: Size) {
+  is_fragment = @rng.below(2) == 0
+  name = if is_fragment { @any_fragment() } else { @any_assembly() }
+  placement = Placement {
+    fragment: if is_fragment { name } else { none },
+    within: if @rng.below(3) > 0 { @any_assembly() } else { none },
+    position: @triple(),
+    rotation: Turn { w: 1 + @rng.below(5), x: @small(), y: @small(), z: @small() },
+  }
+
+  edit pieces = @model.arrangements[reconstruction]
+  var outer = placement.within
+  while outer is some(other) and other != name and pieces.get(other) is some(found) {
+    outer = found.within
+  }
+
+  fits = outer is none
+
+  status = @reconstructions[reconstruction].put(name, placement).status()
+  expect status == if not fits { 409 } else if pieces.has(name) { 200 } else { 201 }
+  if fits { pieces[name] = placement }
+}
+
+fn World.remove(edit self, reconstruction: Size) {
+  name = if @rng.below(2) == 0 { @any_fragment() } else { @any_assembly() }
+  edit pieces = @model.arrangements[reconstruction]
+  is_in_use = pieces.any((_, piece) => piece.within == name)
+  status = @reconstructions[reconstruction].remove(name).status()
+  expect status == if not pieces.has(name) { 404 } else if is_in_use { 409 } else { 204 }
+  if status == 204 { _ = pieces.swap_remove(name) }
+}
+
+fn World.pin(edit self, member: Size) {
+  (fragment, point) = (@any_fragment(), @triple())
+  id = museum.pin(@watchers[member], fragment, point.x, point.y, point.z)
+  @model.comments.push(Comment { id, fragment, point })
+  @model.reads.add((member, id))
+}
+
+fn World.watch(edit self, watcher: Size, reconstruction: Size) {
+  (from, size) = (@small(), 4 + @rng.below(8))
+  (shape, region): (Shape, Text) = if @rng.below(2) == 0 {
+    (:cube(from - size, from + size), museum.box(from - size, from + size))
+  } else {
+    (:ball(from, size), museum.sphere(from, size))
+  }
+
+  id = @reconstructions[reconstruction].watch(@watchers[watcher], region)
+  @model.watches.push(Watch { id, watcher, reconstruction, shape })
+}
+
+fn World.mark_read(edit self, member: Size) {
+  id = @rng.choice(@model.comments)?.id else return
+  expect @watchers[member].put("/comments/{id}/read", "").status() == 204
+  @model.reads.add((member, id))
+}
+
+fn World.step(edit self) {
+  before = @model.watches.map(watch => @model.inside(watch))
+  (member, reconstruction) = (@rng.below(2), @rng.below(2))
+  match @rng.below(40) {
+    0..=19 => @place(reconstruction)
+    20..=21 => @remove(reconstruction)
+    22..=29 => @pin(member)
+    30..=33 => @watch(member, reconstruction)
+    34..=36 => @mark_read(member)
+    37..=38 => @check_notices(member)
+    else => {
+      kill()
+      start([])
+    }
+  }
+
+  for index, was in before {
+    now = @model.inside(@model.watches[index])
+    @model.watches[index].news += now.filter(id => not was.has(id))
+    @model.watches[index].news += was.filter(id => not now.has(id)).map(id => -id)
+  }
+}
+
+fn World.check_notices(edit self, watcher: Size) {
+  var heard = Map<Text, List<Int>>()
+  loop {
+    batch = json.parse(@watchers[watcher].get("/notices?after={@cursors[watcher]}").body)
+    for notice in batch.at("notices").items() {
+      for pin in notice.at("pins").items() {
+        id = pin.at("comment").at("id").int()
+        for watch in pin.at("entered").items() { heard.get_or_insert(watch.text(), []).push(id) }
+        for watch in pin.at("left").items() { heard.get_or_insert(watch.text(), []).push(-id) }
+      }
+    }
+
+    @cursors[watcher] = batch.at("next").int()
+    if not batch.at("has_more").bool() { break }
+  }
+
+  // Each comment's crossings have to be in order, but one move may report its comments in any.
+  for edit watch in @model.watches {
+    if watch.watcher != watcher { continue }
+    told: List<Int> = heard.swap_remove(watch.id) else []
+    expect told.sorted_by(id => id.abs()) == watch.news.sorted_by(id => id.abs())
+    watch.news.clear()
+  }
+
+  expect heard.is_empty()
+}
+
+fn World.check_lists(self, watch: Watch) {
+  client = @watchers[watch.watcher]
+  (inside, positions) = (@model.inside(watch), @model.positions(watch.reconstruction))
+  pins = client.get("/watches/{watch.id}/pins?limit=200")
+  ids = List.filled_by(Size(pins.int_at("items.size")), i => pins.int_at("items.{i}.comment.id"))
+  expect ids.sorted() == inside
+  for i, id in ids {
+    expect json.decode<Triple>(pins.json_at("items.{i}.position")) == positions.get(id)
+    expect pins.json_at("items.{i}.comment.is_read") == "{@model.reads.has((watch.watcher, id))}"
+  }
+
+  expected =
+    @model.discussions(watch.reconstruction).filter(linked => linked.any(id => inside.has(id)))
+  listed = client.get("/watches/{watch.id}/discussions?limit=200")
+  expect listed.int_at("items.size") == expected.size
+  for i, linked in expected {
+    expect listed.int_at("items.{i}.id") == linked[0]
+      and listed.int_at("items.{i}.size") == linked.size
+    expect listed.int_at("items.{i}.unread")
+      == linked.count(id => not @model.reads.has((watch.watcher, id)))
+  }
+}
+
+test "the server agrees with a plain model" with scenarios {
+  set_time_limit(120s)
+  seed = each(0..16)
+  museum.with_server(() => {
+    cora = museum.curator()
+    var world = World {
+      rng: random.new(u64(seed)),
+      fragments: ["Jaw", "Rib", "Tooth"].map(name => museum.register(cora, name)),
+      reconstructions: List.filled_by(2, _ => museum.start_reconstruction(cora, radius)),
+      watchers: [museum.sign_up("ann"), museum.sign_up("bo")],
+    }
+
+    for _ in 0..100 { world.step() }
+    for watcher in 0..2 { world.check_notices(watcher) }
+    for watch in world.model.watches { world.check_lists(watch) }
+  })
+}
