@@ -1,0 +1,116 @@
+// Tests of the whole server: faults, races, and what every route lets each caller do.
+import json
+import tasks
+import server/access_test { Customer }
+import server/request_search
+import server/scenarios { Reply, TestClient, anonymous }
+import server/two_worlds
+import ./museum {
+  box, curator, fragment, log_in, register, sign_up, start_reconstruction, with_server,
+}
+
+fn pin_with_key(client: TestClient, jaw: Str, x: Int) -> Reply {
+  client.with_header("idempotency-key", "key-{x}")
+    .post("/fragments/{jaw}/comments", museum.comment_json(x, 0, 0))
+}
+
+// Expects that someone who has followed the notices of their one watch knows just what's in it.
+fn expect_notices_add_up(watcher: TestClient, watch: Str) {
+  var known = Set<Int>()
+  for notice in json.parse(watcher.get("/notices").body).at("notices").items() {
+    for pin in notice.at("pins").items() {
+      id = pin.at("comment").at("id").int()
+      has_entered = pin.at("entered").item(0).as_text() == watch
+      expect known.has(id) != has_entered
+      if has_entered { known.add(id) } else { known.swap_remove(id) }
+    }
+  }
+
+  expect known == Set.of(museum.ids_listed(watcher, "/watches/{watch}/pins", "comment.id"))
+}
+
+// This runs many times, with a crash, a power loss or a disk fault at each write and sync in turn.
+test "whatever fails while pins and a move race, no comment or notice is lost or doubled"
+    with scenarios {
+  set_time_limit(120s)
+  with_server(() => {
+    (cora, ann) = (curator(), sign_up("ann"))
+    (jaw, upright) = (register(cora, "Jaw"), start_reconstruction(cora))
+    upright.place("jaw", fragment(jaw))
+    watch = upright.watch(ann, box(0, 5))
+
+    // The move takes the pin at 0 out of the box, and brings the one at 10 in.
+    replies = simulate(() => tasks.map_index(3, i => {
+      if i < 2 {
+        pin_with_key(ann, jaw, i * 10)
+      } else {
+        upright.put("jaw", fragment(jaw).at(-10, 0, 0))
+      }
+    }))
+
+    for reply in replies[..2] {
+      if reply.end is :status(201) {
+        expect ann.get("/comments/{reply.int_at("id")}").body == reply.body
+      }
+    }
+
+    if replies[2].end is :status(200) {
+      expect ann.get("{upright.path()}/pieces").int_at("items.0.position.x") == -10
+    }
+
+    expect_notices_add_up(ann, watch)
+
+    // A client that got no reply can't tell if its comment was saved, so it tries again.
+    for x in [0, 10] { expect pin_with_key(ann, jaw, x).status() == 201 }
+    expect ann.get("/fragments/{jaw}/comments").int_at("items.size") == 2
+    expect_notices_add_up(ann, watch)
+  })
+}
+
+// A customer is one researcher. All that they have is shared, apart from their watches.
+fn set_up_customer(name: Str) -> Customer {
+  cora = curator()
+  (owner, spare) = (museum.researcher(cora, name), log_in(name))
+  (jaw, upright) = (register(cora, "Jaw"), start_reconstruction(owner))
+  upright.place("skull", museum.assembly())
+  upright.place("jaw", fragment(jaw).inside("skull"))
+  _ = upright.watch(owner, box(0, 5))
+  _ = museum.pin(owner, jaw, 1, 1, 1)
+  Customer {
+    people: [owner],
+    staff: [cora],
+    staff_only: ["POST /fragments", "PUT /members/:id/role"],
+    leavers: [(spare, spare.new_request("POST", "/logout", ""))],
+  }
+}
+
+test "each route keeps members apart, except for what they share" with scenarios {
+  set_time_limit(5m)
+  access_test.run(with_server, set_up_customer, [
+    :shared("/fragments/*"),
+    :shared("/comments/*"),
+    :shared("/reconstructions/*"),
+  ])
+}
+
+// This sends generated requests, and fails if one breaks a rule in state.stet, panics or gets
+// a 500.
+test "no sequence of requests breaks a rule" (seed: request_search.Seed) with scenarios {
+  set_time_limit(5m)
+  request_search.run(with_server, seed, set_up_customer)
+}
+
+test "nobody else can tell what Ann watches" with scenarios {
+  set_time_limit(5m)
+  two_worlds.run(with_server, worlds => {
+    (cora, ann) = (curator(), sign_up("ann"))
+    (jaw, upright) = (register(cora, "Jaw"), start_reconstruction(cora))
+    upright.place("jaw", fragment(jaw))
+    _ = worlds.secretly(
+      owner: ann,
+      outsiders: [cora, anonymous()],
+      () => upright.try_watch(ann, box(0, 5)),
+    )
+    _ = museum.pin(cora, jaw, 1, 1, 1)
+  })
+}
