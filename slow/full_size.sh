@@ -1,0 +1,10 @@
+#!/bin/sh
+# Runs test/largest.py with 985,000 pins in one reconstruction, which takes several minutes.
+# Usage: slow/full_size.sh PROGRAM [PORT]
+set -e
+script=$(realpath "$(dirname "$0")/../test/largest.py")
+program=$(realpath "$1")
+folder=$(mktemp -d)
+trap 'rm -rf "$folder"' EXIT
+cd "$folder"
+PROGRAM=$program PORT=${2:-8099} FULL_FRAGMENTS=985 "$script"

@@ -1,0 +1,229 @@
+#!/usr/bin/env python3
+"""Runs the built server on real sockets and files, with the largest things that its quotas allow.
+
+A reconstruction gets 1,000 pieces, 16 levels deep, and a watcher has 100 watches on it. Only a few
+of its fragments get their full 1,000 comments, unless FULL_FRAGMENTS asks for more.
+"""
+import http.client
+import json
+import multiprocessing
+import os
+import re
+import subprocess
+import threading
+import time
+from concurrent.futures import ThreadPoolExecutor
+
+PORT = int(os.environ["PORT"])
+ASSEMBLIES = 15
+FRAGMENTS = 1000 - ASSEMBLIES
+FULL_FRAGMENTS = int(os.environ.get("FULL_FRAGMENTS", 3))
+PASSWORD = "a long password"
+TILT = {"w": 10**9, "x": 123456789, "y": -987654321, "z": 555555555}
+local = threading.local()
+
+
+def start():
+    settings = {"CURATOR_NAME": "cora", "CURATOR_PASSWORD": PASSWORD}
+    with open("server.log", "a") as log:
+        server = subprocess.Popen(
+            [os.environ["PROGRAM"]], env=os.environ | settings, stdout=subprocess.PIPE, stderr=log
+        )
+    assert server.stdout.readline(), "the server didn't start"
+    return server
+
+
+def connect():
+    return http.client.HTTPConnection("127.0.0.1", PORT, timeout=120)
+
+
+def call(token, method, path, body=None, status=None):
+    if not hasattr(local, "connection"):
+        local.connection = connect()
+    headers = {"content-type": "application/json"}
+    if token:
+        headers["authorization"] = f"Bearer {token}"
+    local.connection.request(method, path, body and json.dumps(body).encode(), headers)
+    reply = local.connection.getresponse()
+    text = reply.read()
+    is_expected = reply.status == status if status else reply.status < 300
+    assert is_expected, (method, path, reply.status, text[:200])
+    return json.loads(text) if text else None
+
+
+def timed(label, work):
+    local.connection = connect()  # The last one may have been idle for too long.
+    began = time.monotonic()
+    result = work()
+    print(f"{time.monotonic() - began:8.3f} s  {label}", flush=True)
+    return result
+
+
+def in_threads(work, items):
+    with ThreadPoolExecutor(32) as pool:
+        return list(pool.map(work, items))
+
+
+def in_processes(work, items):
+    """Faster than threads, for work that has no result."""
+
+    def run(share):
+        local.connection = connect()
+        for item in share:
+            work(item)
+
+    fork = multiprocessing.get_context("fork")
+    workers = [fork.Process(target=run, args=(items[i::32],)) for i in range(32)]
+    for worker in workers:
+        worker.start()
+    for worker in workers:
+        worker.join()
+    assert all(worker.exitcode == 0 for worker in workers)
+
+
+def join(name):
+    return call(None, "POST", "/join", {"name": name, "password": PASSWORD})["token"]
+
+
+def point(x, y=0, z=0):
+    return {"x": x, "y": y, "z": z}
+
+
+def new_reconstruction(cora):
+    body = {"name": "Upright", "discussion_radius": 10}
+    return "/reconstructions/" + call(cora, "POST", "/reconstructions", body)["id"]
+
+
+def place(cora, path, name, x, status=None, **more):
+    body = {"position": point(x), "rotation": TILT, **more}
+    return call(cora, "PUT", f"{path}/pieces/{name}", body, status)
+
+
+def pin(token, fragment, at, text="A tooth mark", status=None):
+    return call(token, "POST", f"/fragments/{fragment}/comments", {"point": at, "text": text}, status)
+
+
+def watch(token, path, region):
+    return call(token, "POST", f"{path}/watches", {"region": region})["id"]
+
+
+def build_skeleton(cora):
+    path = new_reconstruction(cora)
+    for level in range(ASSEMBLIES):
+        place(cora, path, f"a{level}", 0, within=f"a{level - 1}" if level else None)
+
+    def add_fragment(i):
+        fragment = call(cora, "POST", "/fragments", {"name": f"Fragment {i}"})["id"]
+        place(cora, path, f"f{i}", i * 1000, fragment=fragment, within=f"a{ASSEMBLIES - 1}")
+        return fragment
+
+    fragments = in_threads(add_fragment, range(FRAGMENTS))
+    place(cora, path, "one-too-many", 0, status=409)
+    return path, fragments
+
+
+def add_comments(fragments):
+    """Returns how many it added. The first fragment's are near each other, and as long as can be."""
+    wanted = [(i, n) for i in range(FRAGMENTS) for n in range(1000 if i < FULL_FRAGMENTS else 1)]
+    scholars = [join(f"scholar{i}") for i in range(len(wanted) // 10_000 + 1)]
+
+    def add(index):
+        i, n = wanted[index]
+        step, text = (1, "\x01" * 2000) if i == 0 else (50, "A tooth mark")
+        at = point(n % 10 * step, n // 10 % 10 * step, n // 100 * step)
+        pin(scholars[index // 10_000], fragments[i], at, text)
+
+    in_processes(add, range(len(wanted)))
+    return len(wanted)
+
+
+def open_stream(token):
+    connection = connect()
+    connection.request("GET", "/notices/live", headers={"authorization": f"Bearer {token}"})
+    return connection.getresponse()
+
+
+def read_stream(stream, pin_count):
+    pins = []
+    while len(pins) < pin_count:
+        line = stream.readline()
+        assert line, "the stream ended"
+        if line.startswith(b"data:"):
+            pins += [pin["comment"]["id"] for pin in json.loads(line[5:]).get("pins", [])]
+    return pins
+
+
+def read_silence(stream, last_id):
+    while (line := stream.readline()).replace(b" ", b"") != f"id:{last_id}\n".encode():
+        assert line and b"notice" not in line, line
+
+
+def poll_notices(token):
+    pins, batch = [], {"next": 0, "has_more": True}
+    while batch["has_more"]:
+        batch = call(token, "GET", f"/notices?after={batch['next']}")
+        for pin in (pin for notice in batch["notices"] for pin in notice["pins"]):
+            assert len(pin["entered"]) == 100 and not pin["left"]
+            pins.append(pin["comment"]["id"])
+    return pins
+
+
+def check_lists(ann, path, watch_id):
+    def get(what):
+        return timed("GET " + re.sub("[0-9a-f]{32}", ":id", what), lambda: call(ann, "GET", what + "?limit=200")["items"])
+
+    assert len(get(f"{path}/pieces")) == len(get(f"{path}/pins")) == 200
+    assert get(f"/watches/{watch_id}/pins") == get(f"{path}/pins")
+    discussions = get(f"{path}/discussions")
+    assert get(f"/watches/{watch_id}/discussions") == discussions
+    assert discussions[0]["size"] == discussions[0]["unread"] == 1000
+    assert len(get(f"{path}/discussions/{discussions[0]['id']}")) == 200
+
+
+def share_widely(cora):
+    """Returns a fragment that's in as many reconstructions as it may be."""
+    fragment = call(cora, "POST", "/fragments", {"name": "Type specimen"})["id"]
+    login = call(None, "POST", "/join", {"name": "rex", "password": PASSWORD})
+    call(cora, "PUT", f"/members/{login['id']}/role", {"role": "researcher"})
+    rex = login["token"]
+    in_threads(lambda _: place(rex, new_reconstruction(rex), "it", 0, fragment=fragment), range(1000))
+    return fragment
+
+
+def main():
+    server = start()
+    try:
+        cora = call(None, "POST", "/login", {"name": "cora", "password": PASSWORD})["token"]
+        ann, bo = join("ann"), join("bo")
+        path, fragments = timed("place 1,000 pieces", lambda: build_skeleton(cora))
+        pin_count = timed("pin the comments", lambda: add_comments(fragments))
+        every_id = list(range(1, pin_count + 1))
+
+        region = {"shape": "sphere", "center": point(10**9), "radius": 10**8}
+        watches = timed("start 100 watches", lambda: [watch(ann, path, region) for _ in range(100)])
+        pin(ann, fragments[0], point(0), status=409)
+        assert not timed("find no pins", lambda: call(ann, "GET", f"/watches/{watches[0]}/pins"))["items"]
+
+        watch(bo, path, {"shape": "box", "min": point(-10**9), "max": point(-10**9)})
+        stream, silent = open_stream(ann), open_stream(bo)
+        timed(f"move {pin_count:,} pins into every watch", lambda: place(cora, path, "a0", 10**9))
+        assert sorted(timed("stream the notices", lambda: read_stream(stream, pin_count))) == every_id
+        last_id = pin_count + FRAGMENTS  # There's a movement for each comment and each fragment.
+        timed("stream to someone whose region is elsewhere", lambda: read_silence(silent, last_id))
+
+        server.kill()
+        server.wait()
+        server = timed("start again after a kill", start)
+        assert sorted(timed("poll the notices", lambda: poll_notices(ann))) == every_id
+        check_lists(ann, path, watches[0])
+
+        shared = share_widely(cora)
+        timed("pin a comment in 1,000 reconstructions", lambda: pin(ann, shared, point(0)))
+
+        server.terminate()
+        assert server.wait(60) == 0, "the server didn't stop cleanly"
+    finally:
+        server.kill()
+
+
+main()
