@@ -106,6 +106,9 @@ test "nobody else can tell what Ann watches" with scenarios {
     (cora, ann) = (curator(), sign_up("ann"))
     (jaw, upright) = (register(cora, "Jaw"), start_reconstruction(cora))
     upright.place("jaw", fragment(jaw))
+
+    // This one is in both worlds, so that her own long poll takes as long in each.
+    _ = upright.watch(ann, box(1, 1))
     _ = worlds.secretly(
       owner: ann,
       outsiders: [cora, anonymous()],

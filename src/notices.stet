@@ -4,9 +4,8 @@
 // watcher's notices are worked out from those movements when they ask.
 import error
 import json { Json }
-import sse
 import server/http { Request, SignedIn }
-import server/rules
+import server/store
 import server/updates
 import server/verbs { Verbs }
 import ./access { Viewer }
@@ -16,17 +15,11 @@ import ./state { database, Cause, Movement, State, Watch }
 
 pub fn add_routes(edit router: http.Router<Text>) {
   router.read("GET /notices", list)
-  router.stream("GET /notices/live", follow)
+  router.stream("GET /notices/wait", wait_and_list)
 }
 
 // What one movement of one fragment means to a watcher. Its id is the movement's number.
-data Notice is Json {
-  id: Int,
-  cause: Cause,
-  reconstruction: Text,
-  fragment: Text,
-  pins: List<CrossedPin>,
-}
+data Notice { id: Int, cause: Cause, reconstruction: Text, fragment: Text, pins: List<CrossedPin> }
 
 // `entered` and `left` have the ids of watches. There's no position if the piece was removed.
 data CrossedPin { entered: List<Text>, left: List<Text>, position: Position?, comment: CommentView }
@@ -44,41 +37,17 @@ fn list(caller: SignedIn<Text>, request: Request, resume: Resume) -> Batch {
   })
 }
 
-data Reconnect is http.Header { last_event_id: Size? }
+// The same, as a long poll. It first waits for a pin to appear or move in a watched reconstruction.
+fn wait_and_list(caller: SignedIn<Text>, edit out: http.Stream, request: Request, resume: Resume) {
+  database.read(request, state => check_cursor(state, resume.after))
+  _ = updates.long_poll(request, caller.id, updates.PollOptions {}, edit out, () => {
+    store.read_state(database.state(), state => {
+      watches = access.watches(state, access.viewer_for(caller))
+      not first_movements(state, watches, resume.after).is_empty()
+    })
+  })
 
-// Sends the same notices as server-sent events, first the backlog and then each as it's saved.
-fn follow(
-  caller: SignedIn<Text>,
-  edit out: http.Stream,
-  request: Request,
-  resume: Resume,
-  reconnect: Reconnect,
-) {
-  start: Int = reconnect.last_event_id else resume.after
-  database.read(request, state => check_cursor(state, start))
-  updates.stream(
-    request,
-    rules.caller(caller),
-    updates.Options {},
-    edit out,
-    start,
-    () => (database.state(), database.members()),
-    (state, after, events) => {
-      batch = next_batch(state, access.viewer_for(caller), after)
-      for notice in batch.notices {
-        events.push(sse.Event { name: "notice", id: "{notice.id}", data: json.encode(notice) })
-      }
-
-      // This lets a client resume after movements that meant nothing to it. It also keeps the
-      // stream from being stopped for computing too long without sending anything.
-      if batch.next > (batch.notices.last()?.id else after) {
-        events.push(sse.Event { name: "progress", id: "{batch.next}", data: "\{}" })
-      }
-
-      after = batch.next
-      if batch.has_more { :more } else { :wait }
-    },
-  )
+  out.send(http.json_of(200, list(caller, request, resume)))
 }
 
 // A cursor from the future, as after a restore from a backup, would silently skip notices.
@@ -95,14 +64,7 @@ const max_batch_pins_sent = 200
 
 fn next_batch(state: State, viewer: Viewer, after: Int) -> Batch {
   watches = access.watches(state, viewer)
-
-  // Each watched reconstruction that has movements to look at, with the number of the next one.
-  var pending = List<(Text, Int)>()
-  for reconstruction, its_watches in watches.group_by(((_, watch)) => watch.reconstruction) {
-    oldest = its_watches.map(((_, watch)) => watch.since).min() else panic("no group is empty")
-    push_next(edit pending, state, reconstruction, max(after, oldest))
-  }
-
+  var pending = first_movements(state, watches, after)
   var notices = List<Notice>(), next = after, pins_carried = 0, pins_sent = 0
   for _ in 0..max_batch_movements {
     earliest = pending.find_min_by(((_, number)) => number) else break
@@ -127,6 +89,17 @@ fn next_batch(state: State, viewer: Viewer, after: Int) -> Batch {
   }
 
   Batch { notices, next, has_more: not pending.is_empty() }
+}
+
+// Returns the key of the first movement to look at in each watched reconstruction that has one.
+fn first_movements(state: State, watches: [(Text, Watch)], after: Int) -> List<(Text, Int)> {
+  var keys = List<(Text, Int)>()
+  for reconstruction, its_watches in watches.group_by(((_, watch)) => watch.reconstruction) {
+    oldest = its_watches.map(((_, watch)) => watch.since).min() else panic("no group is empty")
+    push_next(edit keys, state, reconstruction, max(after, oldest))
+  }
+
+  keys
 }
 
 fn push_next(edit pending: List<(Text, Int)>, state: State, reconstruction: Str, after: Int) {

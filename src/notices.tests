@@ -1,4 +1,5 @@
-import server/scenarios { TestClient, kill, start }
+import tasks
+import server/scenarios { TestClient, kill, start, wait }
 import ./museum {
   assembly, box, curator, fragment, register, sign_up, sphere, start_reconstruction, with_server,
 }
@@ -79,48 +80,57 @@ test "a watcher who was away gets a long backlog in order" with scenarios {
   })
 }
 
-test "a stream sends each notice as it's saved, and resumes after a crash" with scenarios {
+test "a waiting watcher is told at once, and can resume after a crash" with scenarios {
   with_server(() => {
     (cora, ann) = (curator(), sign_up("ann"))
     (jaw, upright) = (register(cora, "Jaw"), start_reconstruction(cora))
     upright.place("jaw", fragment(jaw))
 
-    // The stream also follows a watch that begins after it's opened.
-    live = ann.stream("/notices/live")
-    watch = upright.watch(ann, box(0, 10))
-    _ = museum.pin(cora, jaw, 1, 1, 1)
-    pinned = live.next(1s)
-    expect pinned.header("event") == "notice" and pinned.text_at("pins.0.entered.0") == watch
-    expect pinned.body == ann.get("/notices").json_at("notices.0")
+    // The poll also follows a watch that begins while it waits.
+    (pinned, watch) = tasks.all(
+      () => ann.with_timeout(6s).get("/notices/wait"),
+      () => {
+        wait(5s)
+        id = upright.watch(ann, box(0, 10))
+        _ = museum.pin(cora, jaw, 1, 1, 1)
+        id
+      },
+    )
+
+    expect pinned.text_at("notices.0.pins.0.entered.0") == watch
+    expect pinned.body == ann.get("/notices").body
 
     upright.place("jaw", fragment(jaw).at(1, 0, 0))
-    stayed = live.next(1s)
-    expect stayed.header("event") == "progress"
-    live.close()
+    stayed = ann.get("/notices/wait?after={pinned.int_at("next")}")
+    expect stayed.int_at("notices.size") == 0 and stayed.int_at("next") > pinned.int_at("next")
 
     upright.place("jaw", fragment(jaw).at(50, 0, 0))
     kill()
     start([])
-    missed =
-      ann.with_header("last-event-id", stayed.header("id")).stream("/notices/live").read_for(5s)
-    expect missed.size == 1 and missed[0].text_at("pins.0.left.0") == watch
-    expect missed[0].int_at("pins.0.position.x") == 51
+    missed = ann.get("/notices/wait?after={stayed.int_at("next")}")
+    expect missed.int_at("notices.size") == 1 and missed.text_at("notices.0.pins.0.left.0") == watch
+    expect missed.int_at("notices.0.pins.0.position.x") == 51
   })
 }
 
-test "a stream is silent once its watch has ended, and closes at logout" with scenarios {
+test "a waiting watcher gets no notice once they end the watch or log out" with scenarios {
+  logs_out = each(false, true)
   with_server(() => {
     (cora, ann) = (curator(), sign_up("ann"))
     (jaw, upright) = (register(cora, "Jaw"), start_reconstruction(cora))
     upright.place("jaw", fragment(jaw))
     watch = upright.watch(ann, box(0, 10))
-    live = ann.stream("/notices/live")
 
-    expect ann.delete("/watches/{watch}").status() == 204
-    _ = museum.pin(cora, jaw, 1, 1, 1)
-    expect live.read_for(5s).is_empty()
+    (reply, _) = tasks.all(
+      () => ann.get("/notices/wait"),
+      () => {
+        wait(5s)
+        ended = if logs_out { ann.post("/logout", "") } else { ann.delete("/watches/{watch}") }
+        expect ended.status() == 204
+        museum.pin(cora, jaw, 1, 1, 1)
+      },
+    )
 
-    expect ann.post("/logout", "").status() == 204
-    expect live.wait_for_close(1m) is not none
+    if logs_out { expect reply.status() == 401 } else { expect reply.int_at("notices.size") == 0 }
   })
 }

@@ -137,35 +137,15 @@ def add_comments(fragments):
     return len(wanted)
 
 
-def open_stream(token):
-    connection = connect()
-    connection.request("GET", "/notices/live", headers={"authorization": f"Bearer {token}"})
-    return connection.getresponse()
-
-
-def read_stream(stream, pin_count):
-    pins = []
-    while len(pins) < pin_count:
-        line = stream.readline()
-        assert line, "the stream ended"
-        if line.startswith(b"data:"):
-            pins += [pin["comment"]["id"] for pin in json.loads(line[5:]).get("pins", [])]
-    return pins
-
-
-def read_silence(stream, last_id):
-    while (line := stream.readline()).replace(b" ", b"") != f"id:{last_id}\n".encode():
-        assert line and b"notice" not in line, line
-
-
-def poll_notices(token):
-    pins, batch = [], {"next": 0, "has_more": True}
+def read_notices(token, path):
+    """Returns the ids of the comments that have entered all 100 watches."""
+    ids, batch = [], {"next": 0, "has_more": True}
     while batch["has_more"]:
-        batch = call(token, "GET", f"/notices?after={batch['next']}")
+        batch = call(token, "GET", f"{path}?after={batch['next']}")
         for pin in (pin for notice in batch["notices"] for pin in notice["pins"]):
             assert len(pin["entered"]) == 100 and not pin["left"]
-            pins.append(pin["comment"]["id"])
-    return pins
+            ids.append(pin["comment"]["id"])
+    return sorted(ids)
 
 
 def check_lists(ann, path, watch_id):
@@ -205,16 +185,16 @@ def main():
         assert not timed("find no pins", lambda: call(ann, "GET", f"/watches/{watches[0]}/pins"))["items"]
 
         watch(bo, path, {"shape": "box", "min": point(-10**9), "max": point(-10**9)})
-        stream, silent = open_stream(ann), open_stream(bo)
-        timed(f"move {pin_count:,} pins into every watch", lambda: place(cora, path, "a0", 10**9))
-        assert sorted(timed("stream the notices", lambda: read_stream(stream, pin_count))) == every_id
-        last_id = pin_count + FRAGMENTS  # There's a movement for each comment and each fragment.
-        timed("stream to someone whose region is elsewhere", lambda: read_silence(silent, last_id))
+        with ThreadPoolExecutor() as pool:
+            waiting = pool.submit(read_notices, ann, "/notices/wait")
+            timed(f"move {pin_count:,} pins into every watch", lambda: place(cora, path, "a0", 10**9))
+            assert timed("tell the waiting watcher", waiting.result) == every_id
+        assert not timed("tell a watcher of another region", lambda: read_notices(bo, "/notices"))
 
         server.kill()
         server.wait()
         server = timed("start again after a kill", start)
-        assert sorted(timed("poll the notices", lambda: poll_notices(ann))) == every_id
+        assert timed("read the notices again", lambda: read_notices(ann, "/notices")) == every_id
         check_lists(ann, path, watches[0])
 
         shared = share_widely(cora)
