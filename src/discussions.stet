@@ -11,9 +11,12 @@ import ./pins { Pin, PinView }
 import ./state { database, State }
 
 pub fn add_routes(edit router: http.Router<Text>) {
-  router.read("GET /reconstructions/:id/discussions", list)
-  router.read("GET /reconstructions/:id/discussions/:comment", list_pins)
-  router.read("GET /watches/:id/discussions", list_watched)
+  // A million pins that are spread unevenly may need more memory than the usual limit.
+  router.with(http.Options { memory: 1 << 30 }, group => {
+    group.read("GET /reconstructions/:id/discussions", list)
+    group.read("GET /reconstructions/:id/discussions/:comment", list_pins)
+    group.read("GET /watches/:id/discussions", list_watched)
+  })
 }
 
 // Its pins go from oldest to newest.
