@@ -24,3 +24,23 @@
 5. A comment that I've read in one reconstruction is read in all of them, and only for me.
 6. Only curators register fragments, and nobody else rearranges my reconstruction.
 7. Nobody else sees or changes what I watch.
+
+## Other rules
+- A pin's position is rounded to the nearest whole numbers, with halves going up, once for its piece
+  and once for each assembly around it. So a turn can join or part two pins that are almost exactly
+  the radius apart.
+- A fragment is at most one piece of a reconstruction, and a piece can't become another fragment.
+- A PUT replaces a piece's whole placement, so leaving out `within` takes it out of its assembly.
+- An assembly has to be empty before it's removed. Pieces nest at most 16 levels deep.
+- Placing or removing a piece notifies watchers as moving it does. A pin that moves but stays inside
+  a region, or passes right over it, sends no notice.
+- A watch gets notices only of what happens after it begins. Ending it drops those not yet fetched.
+- A notice has the pin's position at the time, and whether it's read now. Fetching one marks nothing
+  as read.
+- Your own comments start as read, and still send you notices.
+- A discussion's id is that of its oldest comment, so it can change when discussions join or split.
+- A curator can't be demoted. An author who is demoted to scholar can no longer move their pieces.
+- Quotas, past which a write gets 409: a fragment has 1,000 comments, and is in 1,000
+  reconstructions. A reconstruction has 1,000 pieces. A member has 10,000 comments, 100 watches and
+  1,000 reconstructions.
+- A name has up to 200 characters, and a comment or a scan's reference up to 2,000.
