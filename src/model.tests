@@ -6,7 +6,10 @@ import random { Rng }
 import server/scenarios { TestClient, kill, start }
 import ./museum { Placement, Triple, Turn }
 
-type Shape = cube(Int, Int) | ball(Int, Int)
+data Cuboid { min: Triple, max: Triple }
+data Sphere { center: Triple, radius: Int }
+type Shape = box(Cuboid) | sphere(Sphere)
+Shape is json.Json { tag = :member("shape") }
 
 data Comment { id: Int, fragment: Text, point: Triple }
 
@@ -62,8 +65,10 @@ fn is_within(a: Triple, b: Triple, distance: Int) -> Bool {
 fn Model.inside(self, watch: Watch) -> List<Int> {
   @positions(watch.reconstruction).filter_map((id, p) => {
     is_inside = match watch.shape {
-      :cube(low, high) => [p.x, p.y, p.z].all(n => low <= n <= high)
-      :ball(x, reach) => is_within(p, Triple { x }, reach)
+      :box(Cuboid { min: low, max: high }) => {
+        low.x <= p.x <= high.x and low.y <= p.y <= high.y and low.z <= p.z <= high.z
+      }
+      :sphere(sphere) => is_within(p, sphere.center, sphere.radius)
     }
 
     if is_inside { id } else { none }
@@ -142,16 +147,29 @@ fn World.pin(edit self, member: Size) {
   @model.reads.add((member, id))
 }
 
-fn World.watch(edit self, watcher: Size, reconstruction: Size) {
-  (from, size) = (@small(), 4 + @rng.below(8))
-  (shape, region): (Shape, Text) = if @rng.below(2) == 0 {
-    (:cube(from - size, from + size), museum.box(from - size, from + size))
-  } else {
-    (:ball(from, size), museum.sphere(from, size))
-  }
+fn World.reach(edit self) -> Int { 4 + @rng.below(8) }
 
-  id = @reconstructions[reconstruction].watch(@watchers[watcher], region)
+fn World.any_shape(edit self) -> Shape {
+  c = @triple()
+  if @rng.below(2) == 0 { return :sphere(Sphere { center: c, radius: @reach() }) }
+  :box(Cuboid {
+    min: Triple { x: c.x - @reach(), y: c.y - @reach(), z: c.z - @reach() },
+    max: Triple { x: c.x + @reach(), y: c.y + @reach(), z: c.z + @reach() },
+  })
+}
+
+fn World.watch(edit self, watcher: Size, reconstruction: Size) {
+  shape = @any_shape()
+  id = @reconstructions[reconstruction].watch(@watchers[watcher], json.encode(shape))
   @model.watches.push(Watch { id, watcher, reconstruction, shape })
+}
+
+// The watch may be the other member's, and then it goes on. If it ends, so does its news.
+fn World.end_watch(edit self, member: Size) {
+  watch = @rng.choice(@model.watches) else return
+  status = @watchers[member].delete("/watches/{watch.id}").status()
+  expect status == if watch.watcher == member { 204 } else { 404 }
+  if watch.watcher == member { @model.watches.retain(other => other.id != watch.id) }
 }
 
 fn World.mark_read(edit self, member: Size) {
@@ -160,23 +178,32 @@ fn World.mark_read(edit self, member: Size) {
   @model.reads.add((member, id))
 }
 
+fn World.mark_unread(edit self, member: Size) {
+  id = @rng.choice(@model.comments)?.id else return
+  expect @watchers[member].delete("/comments/{id}/read").status() == 204
+  @model.reads.swap_remove((member, id))
+}
+
 fn World.step(edit self) {
-  before = @model.watches.map(watch => @model.inside(watch))
+  before = Map.of(@model.watches, watch => (watch.id, @model.inside(watch)))
   (member, reconstruction) = (@rng.below(2), @rng.below(2))
-  match @rng.below(40) {
+  match @rng.below(46) {
     0..=19 => @place(reconstruction)
     20..=21 => @remove(reconstruction)
     22..=29 => @pin(member)
-    30..=33 => @watch(member, reconstruction)
-    34..=36 => @mark_read(member)
-    37..=38 => @check_notices(member)
+    30..=34 => @watch(member, reconstruction)
+    35..=36 => @end_watch(member)
+    37..=39 => @mark_read(member)
+    40..=42 => @mark_unread(member)
+    43..=44 => @check_notices(member)
     else => {
       kill()
       start([])
     }
   }
 
-  for index, was in before {
+  for index in 0..@model.watches.size {
+    was = before.get(@model.watches[index].id) else continue
     now = @model.inside(@model.watches[index])
     @model.watches[index].news += now.filter(id => not was.has(id))
     @model.watches[index].news += was.filter(id => not now.has(id)).map(id => -id)
@@ -245,7 +272,7 @@ test "the server agrees with a plain model" with scenarios {
       watchers: [museum.sign_up("ann"), museum.sign_up("bo")],
     }
 
-    for _ in 0..100 { world.step() }
+    for _ in 0..120 { world.step() }
     for watcher in 0..2 { world.check_notices(watcher) }
     for watch in world.model.watches { world.check_lists(watch) }
   })
