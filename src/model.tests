@@ -13,8 +13,17 @@ Shape is json.Json { tag = :member("shape") }
 
 data Comment { id: Int, fragment: Text, point: Triple }
 
-// `news` has each comment that has entered (+id) or left (-id) since the watcher last looked.
-data Watch { id: Text, watcher: Size, reconstruction: Size, shape: Shape, news: List<Int> = [] }
+// A comment entering or leaving a watch, and where that left it.
+data Crossing { comment: Int, has_entered: Bool, cause: Text, position: Triple? }
+
+// `news` has what has crossed since the watcher last looked.
+data Watch {
+  id: Text,
+  watcher: Size,
+  reconstruction: Size,
+  shape: Shape,
+  news: List<Crossing> = [],
+}
 
 type Model {
   arrangements: List<Map<Text, Placement>> = [Map(), Map()],
@@ -94,6 +103,56 @@ fn Model.discussions(self, reconstruction: Size) -> List<List<Int>> {
   found
 }
 
+// The server's replies, as README.md describes them.
+data ShownComment is json.Json { id: Int, fragment: Text, point: Triple, is_read: Bool }
+data ShownPin is json.Json { position: Triple, comment: ShownComment }
+
+data ShownDiscussion is json.Json {
+  id: Int,
+  size: Int,
+  unread: Int,
+  bounds: Cuboid,
+  opening: ShownPin,
+}
+
+data ShownCrossing {
+  entered: List<Text>,
+  left: List<Text>,
+  position: Triple?,
+  comment: ShownComment,
+}
+
+data ShownNotice { cause: Text, reconstruction: Text, fragment: Text, pins: List<ShownCrossing> }
+data ShownBatch is json.Json { notices: List<ShownNotice>, next: Int, has_more: Bool }
+
+fn Model.shown_comment(self, reader: Size, id: Int) -> ShownComment {
+  Comment { fragment, point, .. } = @comments[id - 1]
+  ShownComment { id, fragment, point, is_read: @reads.has((reader, id)) }
+}
+
+fn Model.shown_pins(self, reader: Size, reconstruction: Size) -> List<ShownPin> {
+  @positions(reconstruction)
+    .map((id, position) => { ShownPin { position, comment: @shown_comment(reader, id) } })
+}
+
+// How a list shows the discussion that has these pins, oldest first.
+fn summary(pins: [ShownPin]) -> ShownDiscussion {
+  xs = pins.map(pin => pin.position.x).sorted()
+  ys = pins.map(pin => pin.position.y).sorted()
+  zs = pins.map(pin => pin.position.z).sorted()
+  last = pins.size - 1
+  ShownDiscussion {
+    id: pins[0].comment.id,
+    size: pins.size,
+    unread: pins.count(pin => not pin.comment.is_read),
+    bounds: Cuboid {
+      min: Triple { x: xs[0], y: ys[0], z: zs[0] },
+      max: Triple { x: xs[last], y: ys[last], z: zs[last] },
+    },
+    opening: pins[0],
+  }
+}
+
 type World {
   rng: Rng,
   fragments: List<Text>,
@@ -143,6 +202,7 @@ fn World.remove(edit self, reconstruction: Size) {
 fn World.pin(edit self, member: Size) {
   (fragment, point) = (@any_fragment(), @triple())
   id = museum.pin(@watchers[member], fragment, point.x, point.y, point.z)
+  expect id == @model.comments.size + 1
   @model.comments.push(Comment { id, fragment, point })
   @model.reads.add((member, id))
 }
@@ -187,7 +247,9 @@ fn World.mark_unread(edit self, member: Size) {
 fn World.step(edit self) {
   before = Map.of(@model.watches, watch => (watch.id, @model.inside(watch)))
   (member, reconstruction) = (@rng.below(2), @rng.below(2))
-  match @rng.below(46) {
+  were_placed = [0, 1].map(index => @model.positions(Size(index)))
+  comment_count = @model.comments.size
+  match @rng.below(48) {
     0..=19 => @place(reconstruction)
     20..=21 => @remove(reconstruction)
     22..=29 => @pin(member)
@@ -196,6 +258,7 @@ fn World.step(edit self) {
     37..=39 => @mark_read(member)
     40..=42 => @mark_unread(member)
     43..=44 => @check_notices(member)
+    45..=46 => @check_lists(member, reconstruction)
     else => {
       kill()
       start([])
@@ -203,60 +266,102 @@ fn World.step(edit self) {
   }
 
   for index in 0..@model.watches.size {
-    was = before.get(@model.watches[index].id) else continue
-    now = @model.inside(@model.watches[index])
-    @model.watches[index].news += now.filter(id => not was.has(id))
-    @model.watches[index].news += was.filter(id => not now.has(id)).map(id => -id)
+    watch = copy @model.watches[index]
+    was = before.get(watch.id) else continue
+    (now, positions) = (@model.inside(watch), @model.positions(watch.reconstruction))
+    for comment in now.filter(id => not was.has(id)) + was.filter(id => not now.has(id)) {
+      cause = if comment > comment_count {
+        "pinned"
+      } else if not were_placed[watch.reconstruction].has(comment) {
+        "placed"
+      } else if positions.has(comment) {
+        "moved"
+      } else {
+        "removed"
+      }
+
+      crossing = Crossing {
+        comment,
+        has_entered: now.has(comment),
+        cause,
+        position: positions.get(comment),
+      }
+
+      @model.watches[index].news.push(crossing)
+    }
   }
 }
 
 fn World.check_notices(edit self, watcher: Size) {
-  var heard = Map<Text, List<Int>>()
+  var heard = Map<Text, List<Crossing>>()
   loop {
-    batch = json.parse(@watchers[watcher].get("/notices?after={@cursors[watcher]}").body)
-    for notice in batch.at("notices").items() {
-      for pin in notice.at("pins").items() {
-        id = pin.at("comment").at("id").int()
-        for watch in pin.at("entered").items() { heard.get_or_insert(watch.text(), []).push(id) }
-        for watch in pin.at("left").items() { heard.get_or_insert(watch.text(), []).push(-id) }
+    reply = @watchers[watcher].get("/notices?after={@cursors[watcher]}")
+    batch = json.decode<ShownBatch>(reply.body)
+    for ShownNotice { cause, reconstruction, fragment, pins } in batch.notices {
+      for ShownCrossing { entered, left, position, comment } in pins {
+        expect comment == @model.shown_comment(watcher, comment.id) and comment.fragment == fragment
+        expect not (entered + left).is_empty()
+        for id in entered + left {
+          watch = @model.watches.first_where(it => it.id == id) else panic("no such watch")
+          expect @reconstructions[watch.reconstruction].id == reconstruction
+          crossing = Crossing { comment: comment.id, has_entered: entered.has(id), cause, position }
+          heard.get_or_insert(id, []).push(crossing)
+        }
       }
     }
 
-    @cursors[watcher] = batch.at("next").int()
-    if not batch.at("has_more").bool() { break }
+    @cursors[watcher] = batch.next
+    if not batch.has_more { break }
   }
 
   // Each comment's crossings have to be in order, but one move may report its comments in any.
   for edit watch in @model.watches {
     if watch.watcher != watcher { continue }
-    told: List<Int> = heard.swap_remove(watch.id) else []
-    expect told.sorted_by(id => id.abs()) == watch.news.sorted_by(id => id.abs())
+    told: List<Crossing> = heard.swap_remove(watch.id) else []
+    expect told.sorted_by(it => it.comment) == watch.news.sorted_by(it => it.comment)
     watch.news.clear()
   }
 
   expect heard.is_empty()
 }
 
-fn World.check_lists(self, watch: Watch) {
-  client = @watchers[watch.watcher]
-  (inside, positions) = (@model.inside(watch), @model.positions(watch.reconstruction))
-  pins = client.get("/watches/{watch.id}/pins?limit=200")
-  ids = List.filled_by(Size(pins.int_at("items.size")), i => pins.int_at("items.{i}.comment.id"))
-  expect ids.sorted() == inside
-  for i, id in ids {
-    expect json.decode<Triple>(pins.json_at("items.{i}.position")) == positions.get(id)
-    expect pins.json_at("items.{i}.comment.is_read") == "{@model.reads.has((watch.watcher, id))}"
+// Reads a whole list, in pages that are small enough for most lists to take several.
+fn listed<T: json.Json + Owned>(client: TestClient, path: Str, filter: Str = "") -> List<T> {
+  var items = List<T>(), from = ""
+  loop {
+    page = json.parse(client.get("{path}?limit=4&from={from}{filter}").body)
+    items.append(page.at("items").decode<List<T>>())
+    from = page.at("next").opt_text() else return items
+  }
+}
+
+fn listed_pins(client: TestClient, path: Str, filter: Str = "") -> List<ShownPin> {
+  listed<ShownPin>(client, path, filter).sorted_by(pin => pin.comment.id)
+}
+
+// Compares all that a member can list of a reconstruction, and of their watches on it.
+fn World.check_lists(self, member: Size, reconstruction: Size) {
+  (client, path) = (@watchers[member], @reconstructions[reconstruction].path())
+  all = @model.shown_pins(member, reconstruction)
+  expect listed_pins(client, "{path}/pins") == all
+
+  discussions =
+    @model.discussions(reconstruction).map(ids => all.filter(pin => ids.has(pin.comment.id)))
+  expect listed<ShownDiscussion>(client, "{path}/discussions") == discussions.map(summary)
+  for pins in discussions {
+    newest = pins[pins.size - 1].comment.id
+    expect listed<ShownPin>(client, "{path}/discussions/{newest}") == pins
   }
 
-  expected =
-    @model.discussions(watch.reconstruction).filter(linked => linked.any(id => inside.has(id)))
-  listed = client.get("/watches/{watch.id}/discussions?limit=200")
-  expect listed.int_at("items.size") == expected.size
-  for i, linked in expected {
-    expect listed.int_at("items.{i}.id") == linked[0]
-      and listed.int_at("items.{i}.size") == linked.size
-    expect listed.int_at("items.{i}.unread")
-      == linked.count(id => not @model.reads.has((watch.watcher, id)))
+  for watch in @model.watches {
+    if watch.watcher != member or watch.reconstruction != reconstruction { continue }
+    ids = @model.inside(watch)
+    inside = all.filter(pin => ids.has(pin.comment.id))
+    expect listed_pins(client, "/watches/{watch.id}/pins") == inside
+    expect listed_pins(client, "/watches/{watch.id}/pins", "&unread=true")
+      == inside.filter(pin => not pin.comment.is_read)
+    expect listed<ShownDiscussion>(client, "/watches/{watch.id}/discussions")
+      == discussions.filter(pins => pins.any(pin => inside.has(pin))).map(summary)
   }
 }
 
@@ -273,7 +378,9 @@ test "the server agrees with a plain model" with scenarios {
     }
 
     for _ in 0..120 { world.step() }
-    for watcher in 0..2 { world.check_notices(watcher) }
-    for watch in world.model.watches { world.check_lists(watch) }
+    for member in 0..2 {
+      world.check_notices(member)
+      for reconstruction in 0..2 { world.check_lists(member, reconstruction) }
+    }
   })
 }
