@@ -45,6 +45,46 @@ test "a comment that's read in one reconstruction is read in all of them" with s
   })
 }
 
+test "every reply that has a comment shows its reader's own mark" with scenarios {
+  with_server(() => {
+    (cora, ann, bo) = (curator(), sign_up("ann"), sign_up("bo"))
+    jaw = register(cora, "Jaw")
+    both = [start_reconstruction(cora), start_reconstruction(cora)]
+    for one in both { one.place("jaw", fragment(jaw)) }
+    readers = [ann, bo, cora]
+    watches = readers.map(reader => both.map(one => one.watch(reader, museum.box(0, 5))))
+    for x in [0, 1] { _ = museum.pin(cora, jaw, x, 0, 0) }
+
+    // Nobody's marks are the same as another's, and all were made after the notices were due.
+    expect ann.put("/comments/1/read", "").status() == 204
+    expect bo.put("/comments/2/read", "").status() == 204
+    for id in [1, 2] { expect cora.delete("/comments/{id}/read").status() == 204 }
+
+    for who, reader in readers {
+      for id in [1, 2] {
+        (is_read, at) = ("{id == who + 1}", id - 1)
+        expect reader.get("/comments/{id}").json_at("is_read") == is_read
+        expect reader.get("/fragments/{jaw}/comments").json_at("items.{at}.is_read") == is_read
+        for which, one in both {
+          watch = "/watches/{watches[who][which]}"
+          for path in ["{one.path()}/pins", "{one.path()}/discussions/1", "{watch}/pins"] {
+            expect reader.get(path).json_at("items.{at}.comment.is_read") == is_read
+          }
+
+          for path in ["/notices", "/notices/wait"] {
+            notice = "notices.{2 * at + which}"
+            expect reader.get(path).json_at("{notice}.pins.0.comment.is_read") == is_read
+          }
+
+          for path in ["{one.path()}/discussions", "{watch}/discussions"] {
+            expect reader.get(path).json_at("items.0.opening.comment.is_read") == "{who == 0}"
+          }
+        }
+      }
+    }
+  })
+}
+
 test "the pages have each pin of the reconstruction once" with scenarios {
   with_server(() => {
     cora = curator()
