@@ -3,6 +3,7 @@ import error
 import json { Json }
 import server/http { Created, Reply, Request, Response, SignedIn, Staff }
 import server/verbs { Verbs }
+import ./roles
 import ./state { database, Fragment, Name, ScanReference }
 import ./paging { Page, Wanted }
 
@@ -21,6 +22,7 @@ fn view(id: Str, fragment: Fragment) -> FragmentView {
 
 fn register(curator: Staff<Text>, request: Request, new: NewFragment) -> Response {
   database.write(request, curator, (state, tx) => {
+    roles.check_at_least(tx, roles.curator)
     id = tx.new_id()
     fragment = Fragment { name: new.name, scan: new.scan }
     state.fragments.insert(id, fragment)

@@ -29,6 +29,7 @@ fn view(id: Str, row: Reconstruction) -> ReconstructionView {
 
 fn create(researcher: Researcher, request: Request, new: NewReconstruction) -> Response {
   database.write(request, researcher.caller, (state, tx) => {
+    roles.check_at_least(tx, roles.researcher)
     author = tx.members.get(tx.user_id) else panic("members are never removed")
     id = tx.new_id()
     reconstruction = Reconstruction {

@@ -1,4 +1,6 @@
 // The roles that a member can have. Each may do all that the lower ones may.
+import error
+import server/saved_state { Tx }
 import server/verbs
 
 pub const scholar = 0
@@ -13,3 +15,11 @@ pub table Role | rank: Int {
 
 // A caller who is a researcher or a curator. One who has to be a curator is an `http.Staff`.
 pub type Researcher = verbs.HasRole<Text, researcher>
+
+// A route's caller type refuses a lower role before the request is read, but a proof can't see
+// that. So a change that `State.rules` keeps for a role also calls this.
+pub fn check_at_least(tx: Tx, rank: Int) {
+  claim fails == (tx.role < rank)
+
+  if tx.role < rank { fail error.forbidden() }
+}

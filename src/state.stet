@@ -162,7 +162,9 @@ pub State is saved_state.Stored {
       old_fragment is none and tx.role >= roles.curator
     })
 
-    tx.guard_rule("only a curator registers a fragment, and it's then permanent", by_curators)
+    kept_by_curators =
+      tx.keeps_rule("only a curator registers a fragment, and it's then permanent", by_curators)
+    proved require kept_by_curators
 
     pins_stay = comments.all_old_rows(before.comments, _ => false)
     kept_pins_stay = tx.keeps_rule("a comment is never moved, edited or removed", pins_stay)
@@ -180,7 +182,9 @@ pub State is saved_state.Stored {
       old_row is none and new_row?.author_id == tx.user_id and tx.role >= roles.researcher
     })
 
-    tx.guard_rule("a reconstruction belongs to the researcher who started it", by_researchers)
+    kept_by_researchers =
+      tx.keeps_rule("a reconstruction belongs to the researcher who started it", by_researchers)
+    proved require kept_by_researchers
 
     by_author = pieces.all_changes(before.pieces, ((id, _), _, _) => {
       reconstructions.get(id)?.author_id == tx.user_id
