@@ -211,8 +211,58 @@ pub State is saved_state.Stored {
     kept_history_stays = tx.keeps_rule("a movement is never edited or removed", history_stays)
     proved require kept_history_stays
 
+    comments_in_order = comments.all_changes(before.comments, (id, _, _) => {
+      before.last_comment() < id <= after.last_comment()
+    })
+
+    kept_comments_in_order = tx.keeps_rule("new comments take the next ids", comments_in_order)
+    proved require kept_comments_in_order
+
+    tx.guard_rule("new movements take the next numbers", movements_are_in_order(before, after))
+
     guard_quotas(before, after, edit tx)
+
+    if not tx.skips_proof {
+      proved require if before.has_numbered_comments() { after.has_numbered_comments() }
+      proved require if before.has_numbered_movements() { after.has_numbered_movements() }
+    }
   }
+}
+
+// The comments' ids are just 1, 2 and so on, up to how many there are.
+spec fn State.has_numbered_comments(self) -> Bool {
+  every id: Int {
+    (@comments.row(id) is not none) == (1 <= id <= @comments.count_in(:all))
+  }
+}
+
+// The movements' numbers are between 1 and how many there are, and no two are the same. So none is
+// left out.
+spec fn State.has_numbered_movements(self) -> Bool {
+  every key: (Text, Int) {
+    if @movements.row(key) is not none {
+      1 <= key.1 <= @movements.count_in(:all) and every other: Text {
+        if @movements.row((other, key.1)) is not none { other == key.0 }
+      }
+    }
+  }
+}
+
+pub proof fn a_new_server_is_numbered() {
+  claim State {}.has_numbered_comments() and State {}.has_numbered_movements()
+}
+
+// A movement with an earlier number would be behind some watcher's cursor, and one that shares its
+// number could be skipped when a batch of notices ends there.
+fn movements_are_in_order(before: State, after: State) -> Bool {
+  var numbers = List<Int>()
+  _ = after.movements.all_changes(before.movements, ((_, number), _, _) => {
+    numbers.push(number)
+    true
+  })
+
+  first = before.last_movement() + 1
+  numbers.sorted() == List.filled_by(numbers.size, i => first + i)
 }
 
 // A request can run into these, so each has a message, which is sent with a 409.

@@ -144,9 +144,8 @@ test "a member changes only their own watches" {
     == (key_owner == "ann" and row_owner == "ann")
 }
 
-test "a movement is never edited or removed" {
-  key: (Text, Int) = ("upright", 1)
-  movement = Movement {
+fn idle_movement() -> Movement {
+  Movement {
     cause: :placed,
     fragment: "jaw",
     first_comment: 1,
@@ -154,10 +153,35 @@ test "a movement is never edited or removed" {
     before: none,
     after: none,
   }
+}
 
+test "a movement is never edited or removed" {
+  key: (Text, Int) = ("upright", 1)
+  movement = idle_movement()
   expect is_allowed("rex", roles.researcher, state => state.movements.put(key, movement))
 
   var before = sample_state()
   before.movements.put(key, movement)
   expect not is_allowed_from(before, "rex", roles.curator, state => state.movements.remove(key))
+}
+
+test "new comments take the next ids" {
+  ids = each<List<Int>>([2], [2, 3], [3], [0], [-1], [2, 4])
+  is_in_order = is_allowed("bo", roles.scholar, state => {
+    for id in ids { state.comments.put(id, comment_by("bo", "jaw")) }
+  })
+
+  expect is_in_order == (ids == [2] or ids == [2, 3])
+}
+
+test "new movements take the next numbers, across all reconstructions" {
+  var before = sample_state()
+  before.movements.put(("older", 1), idle_movement())
+  (first, second) = (each(0..5), each(0..5))
+  is_in_order = is_allowed_from(before, "rex", roles.researcher, state => {
+    state.movements.put(("upright", first), idle_movement())
+    state.movements.put(("sprawling", second), idle_movement())
+  })
+
+  expect is_in_order == ((first, second) is (2, 3) | (3, 2))
 }
