@@ -70,7 +70,7 @@ pub fn carry(point: Point, poses: [Pose]) -> Position {
   position
 }
 
-spec fn carried(point: Point, poses: [Pose]) -> Position {
+pub spec fn carried(point: Point, poses: [Pose]) -> Position {
   outermost = poses.last() else return Position { x: point.x, y: point.y, z: point.z }
   outermost.apply(carried(point, poses[..poses.size - 1]))
 }

@@ -7,10 +7,34 @@ import ./state { max_depth, Piece, State }
 // A fragment, and the poses that carry its points into a reconstruction.
 pub data Placed { fragment: Text, poses: List<Pose> }
 
+// Whether the piece with this name is that fragment, and has those poses.
+pub spec fn is_piece(state: State, reconstruction: Str, name: Str, placed: Placed) -> Bool {
+  state.pieces.row((reconstruction, name))?.fragment == placed.fragment
+    and state.is_rooted(reconstruction, name, max_depth)
+    and placed.poses == state.poses_outward(reconstruction, name, max_depth)
+}
+
 // Returns all of a reconstruction's fragments, in the order of their ids.
 pub fn fragments(state: State, reconstruction: Str) -> List<Placed> {
+  claim every placed in result {
+    any name: Text { is_piece(state, reconstruction, name, placed) }
+  }
+
+  claim every name: Text {
+    if state.pieces.row((reconstruction, name))?.fragment is not none {
+      any placed in result { is_piece(state, reconstruction, name, placed) }
+    }
+  }
+
   var found = List<Placed>()
   for row in state.pieces.all().under(reconstruction) {
+    invariant every name: Text {
+      if state.pieces.row((reconstruction, name))?.fragment is not none {
+        _rest.rows_left().has((reconstruction, name))
+          or any placed in found { is_piece(state, reconstruction, name, placed) }
+      }
+    }
+
     fragment = row.value().fragment else continue
     found.push(Placed { fragment, poses: state.poses(reconstruction, row.key().1) })
   }

@@ -8,7 +8,7 @@ import ./comments { CommentView }
 import ./geometry { Position }
 import ./layout
 import ./paging { Page, Wanted }
-import ./state { database, State }
+import ./state { database, max_depth, State }
 
 pub fn add_routes(edit router: http.Router<Text>) {
   router.read("GET /reconstructions/:id/pins", list)
@@ -39,6 +39,23 @@ pub fn page(
   wanted: Wanted,
   keep: fn(Pin) -> Bool,
 ) -> Page<PinView> {
+  claim if succeeds {
+    every item in result.items {
+      is_in(state, reconstruction, Pin { comment: item.comment.id, position: item.position })
+    }
+  }
+
+  claim if wanted.from.is_empty() { succeeds }
+
+  // A first page that's also the last leaves nothing out. `State.rules` has ids start at 1.
+  claim if succeeds and wanted.from.is_empty() and result.next is none {
+    every pin: Pin {
+      if pin.comment >= 1 and is_in(state, reconstruction, pin) and keep(pin) {
+        is_listed(pin, result.items)
+      }
+    }
+  }
+
   first_id = wanted.first_id()
   first_fragment = if first_id == 0 {
     ""
@@ -47,9 +64,29 @@ pub fn page(
   }
 
   var items = List<PinView>()
-  for placed in layout.fragments(state, reconstruction) {
+  fragments = layout.fragments(state, reconstruction)
+  for done, placed in fragments {
+    invariant if first_id == 0 {
+      every i in 0..done {
+        every pin: Pin {
+          if pin.comment >= 1 and is_on(state, fragments[i], pin) and keep(pin) {
+            is_listed(pin, items)
+          }
+        }
+      }
+    }
+
     if placed.fragment < first_fragment { continue }
-    for pin in on_fragment(state, placed) {
+    spec earlier = items
+    pins = on_fragment(state, placed)
+    for at, pin in pins {
+      invariant earlier.is_prefix_of(items)
+      invariant if first_id == 0 {
+        every i in 0..at {
+          if pins[i].comment >= 1 and keep(pins[i]) { is_listed(pins[i], items) }
+        }
+      }
+
       if placed.fragment == first_fragment and pin.comment < first_id { continue }
       if not keep(pin) { continue }
       if items.size == wanted.limit { return Page { items, next: "{pin.comment}" } }
@@ -61,13 +98,68 @@ pub fn page(
 }
 
 pub fn oldest_first(state: State, reconstruction: Str) -> List<Pin> {
-  var all = layout.fragments(state, reconstruction).flat_map(placed => on_fragment(state, placed))
+  claim every pin in result { is_in(state, reconstruction, pin) }
+  claim every id: Int {
+    every name: Text {
+      if is_on_piece(state, id, reconstruction, name) {
+        any pin in result { pin.comment == id }
+      }
+    }
+  }
+
+  fragments = layout.fragments(state, reconstruction)
+  var all = fragments.flat_map(placed => on_fragment(state, placed))
+  prove every placed in fragments {
+    every id: Int {
+      if state.comments.row(id)?.fragment == placed.fragment {
+        any pin in all { pin.comment == id }
+      }
+    }
+  }
+
   all.sort_by_int(pin => pin.comment)
   all
 }
 
 fn on_fragment(state: State, placed: layout.Placed) -> List<Pin> {
+  claim every pin in result { is_on(state, placed, pin) }
+  claim every id: Int {
+    if state.comments.row(id)?.fragment == placed.fragment {
+      any pin in result { pin.comment == id }
+    }
+  }
+
   state.comments.all_with_key(it => it.fragment, placed.fragment).map(row => {
     Pin { comment: row.key(), position: geometry.carry(row.value().point, placed.poses) }
   })
+}
+
+// Whether the pin is where one of the reconstruction's pieces, and the assemblies around that, put
+// its comment's point.
+pub spec fn is_in(state: State, reconstruction: Str, pin: Pin) -> Bool {
+  any name: Text {
+    is_on_piece(state, pin.comment, reconstruction, name)
+      and state.is_rooted(reconstruction, name, max_depth)
+      and state.comments.row(pin.comment) is some(comment)
+      and pin.position
+        == geometry.carried(comment.point, state.poses_outward(reconstruction, name, max_depth))
+  }
+}
+
+spec fn is_on(state: State, placed: layout.Placed, pin: Pin) -> Bool {
+  state.comments.row(pin.comment) is some(comment)
+    and comment.fragment == placed.fragment
+    and pin.position == geometry.carried(comment.point, placed.poses)
+}
+
+// Whether the piece with this name is the comment's fragment.
+spec fn is_on_piece(state: State, id: Int, reconstruction: Str, name: Str) -> Bool {
+  state.comments.row(id) is some(comment)
+    and state.pieces.row((reconstruction, name))?.fragment == comment.fragment
+}
+
+spec fn is_listed(pin: Pin, items: [PinView]) -> Bool {
+  any item in items {
+    item.comment.id == pin.comment and item.position == pin.position
+  }
 }

@@ -132,8 +132,20 @@ pub fn State.has_read(self, member_id: Str, comment_id: Int) -> Bool {
 // Returns a piece and the assemblies around it, from the inside out, each with its name. Returns
 // none if one is missing or there are too many, as there would be in a cycle.
 pub fn State.lineage(self, reconstruction: Str, name: Str) -> List<(Text, Pose)>? {
+  claim (result is not none) == @is_rooted(reconstruction, name, max_depth)
+  claim if result is some(found) {
+    found.map(((_, pose)) => pose) == @poses_outward(reconstruction, name, max_depth)
+  }
+
   var found = List<(Text, Pose)>(), next: Text = name
   while found.size < max_depth {
+    invariant found.size <= max_depth
+    invariant @is_rooted(reconstruction, name, max_depth)
+      == @is_rooted(reconstruction, next, max_depth - found.size)
+    invariant @poses_outward(reconstruction, name, max_depth)
+      == found.map(((_, pose)) => pose)
+        + @poses_outward(reconstruction, next, max_depth - found.size)
+
     piece = try @pieces.get((reconstruction, next))
     found.push((next, piece.pose))
     next = piece.within else return found
@@ -144,8 +156,31 @@ pub fn State.lineage(self, reconstruction: Str, name: Str) -> List<(Text, Pose)>
 
 // The poses that carry a stored piece's points into its reconstruction.
 pub fn State.poses(self, reconstruction: Str, name: Str) -> List<Pose> {
+  claim @is_rooted(reconstruction, name, max_depth)
+  claim result == @poses_outward(reconstruction, name, max_depth)
+
   lineage = @lineage(reconstruction, name) else panic("every piece has a lineage")
   lineage.map(((_, pose)) => pose)
+}
+
+// Whether the piece and all that's around it exist, and take up no more than this many levels.
+pub spec fn State.is_rooted(self, reconstruction: Str, name: Str, levels: Int) -> Bool {
+  decreases levels
+
+  if levels <= 0 { return false }
+  piece = @pieces.row((reconstruction, name)) else return false
+  assembly = piece.within else return true
+  @is_rooted(reconstruction, assembly, levels - 1)
+}
+
+// The piece's own pose, then that of the assembly that it's within, and so on.
+pub spec fn State.poses_outward(self, reconstruction: Str, name: Str, levels: Int) -> [Pose] {
+  decreases levels
+
+  if levels <= 0 { return [] }
+  piece = @pieces.row((reconstruction, name)) else return []
+  assembly = piece.within else return [piece.pose]
+  [piece.pose] + @poses_outward(reconstruction, assembly, levels - 1)
 }
 
 pub const database = saved_state.Database<State>.new()
