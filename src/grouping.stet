@@ -3,15 +3,39 @@
 // Comparing every pair would take too long, and so would a grid, when two crowded cells are almost
 // near. So this splits the positions into a tree of boxes, and skips any two boxes that are too far
 // apart, or are already known to be in one group.
+part proofs/grouping
+
 import graph { UnionFind }
 import ./geometry { Distance, Position }
 
 // Returns, for each position, the index of the first position in its group.
 pub fn group(positions: [Position], radius: Distance) -> List<Size> {
-  var items = List<Item>()
-  for index, position in positions { items.push(Item { index, position }) }
+  claim result.size == positions.size
+  claim every index, first in result { first <= index and result[first] == first }
 
-  var tree = Tree { items, radius }
+  // Positions that are near each other are in one group.
+  claim every i, p in positions {
+    every j, q in positions {
+      if are_near(p, q, radius) { result[i] == result[j] }
+    }
+  }
+
+  // Positions that nothing links are not.
+  claim every side: Set<Position> {
+    if is_cut_off(side, positions, radius) {
+      every index, first in result { side.has(positions[index]) == side.has(positions[first]) }
+    }
+  }
+
+  var items = List<Item>()
+  for index, position in positions {
+    invariant items.size == index
+    invariant every at, item in items { item.index == at and item.position == positions[at] }
+
+    items.push(Item { index, position })
+  }
+
+  var tree = Tree { items, radius, positions: proof_only(positions) }
   if not positions.is_empty() { _ = tree.add_node(0, positions.size) }
   tree.groups.labels(positions.size)
 }
@@ -32,7 +56,24 @@ spec fn Bounds.has(self, p: Position) -> Bool {
 
 // Whether the boxes come within the radius of each other.
 fn Bounds.is_near(self, other: Bounds, radius: Distance) -> Bool {
+  claim if @min == @max and other.min == other.max { result == are_near(@min, other.min, radius) }
+  claim every p: Position {
+    every q: Position {
+      if @has(p) and other.has(q) and are_near(p, q, radius) { result }
+    }
+  }
+
   (x, y, z) = (@gap(other, :x), @gap(other, :y), @gap(other, :z))
+  prove every p: Position {
+    every q: Position {
+      if @has(p) and other.has(q) { x * x + y * y + z * z <= squared_distance(p, q) }
+    }
+  } by {
+    squares_keep_order(x, p.x - q.x)
+    squares_keep_order(y, p.y - q.y)
+    squares_keep_order(z, p.z - q.z)
+  }
+
   i128(x) * x + i128(y) * y + i128(z) * z <= radius * radius
 }
 
@@ -68,14 +109,42 @@ type Tree {
   radius: Distance,
   nodes: List<Node> = [],
   groups: UnionFind = UnionFind.new(),
+  positions: ProofOnly<List<Position>>,
 }
+  // The items are the positions, in any order.
+  claim every item in @items { @positions.get(item.index) == item.position }
+  claim every index in 0..@positions.size {
+    any item in @items { item.index == index }
+  }
+
+  // What each node says is true.
+  claim every node in @nodes { node.is_halved_in(@nodes) }
+  claim every node in @nodes { node.bounds.holds(@items, node.start, node.end) }
+  claim every node in @nodes {
+    if node.is_one_group { is_all_together(@groups, @items, node.start, node.end) }
+  }
+
+  // No group has positions that nothing links.
+  claim spans_no_cut(@groups, @positions, @radius)
 
 const max_leaf_size = 8
 
 // Adds a node for these items, links those that are near each other, and returns the node's index.
 fn Tree.add_node(edit self, start: Size, end: Size) -> Size {
+  proved require every node in @nodes { node.end <= start }
+  claim every node in @nodes { node.end <= end }
+  claim (old @nodes).is_prefix_of(@nodes)
+  claim result < @nodes.size and @nodes[result].start == start and @nodes[result].end == end
+  claim is_shuffled_within(@items, old @items, start, end)
+  claim has_only_merged(@groups, old @groups)
+  claim @has_linked(start, end, start, end)
+
   var bounds = Bounds.at(@items[start].position)
-  for item in @items[start..end] { bounds.include(item.position) }
+  for done, item in @items[start..end] {
+    invariant bounds.holds(@items, start, start + done)
+
+    bounds.include(item.position)
+  }
 
   var node = Node { start, end, bounds, halves: none, is_one_group: false }
   if end - start <= max_leaf_size {
@@ -96,6 +165,10 @@ fn Tree.add_node(edit self, start: Size, end: Size) -> Size {
 
 // Moves the items in the lower half of the node's box to the front, and returns where they end.
 fn Tree.split(edit self, node: Node) -> Size {
+  proved require node.start <= node.end and every earlier in @nodes { earlier.end <= node.start }
+  claim node.start <= result <= node.end
+  claim is_shuffled_within(@items, old @items, node.start, node.end)
+
   axis = node.bounds.widest_axis()
   width = node.bounds.width(axis)
   if width == 0 { return (node.start + node.end) / 2 }
@@ -103,6 +176,13 @@ fn Tree.split(edit self, node: Node) -> Size {
   threshold = along(node.bounds.min, axis) + width / 2
   var middle = node.start
   for at in node.start..node.end {
+    invariant node.start <= middle <= at
+    invariant is_shuffled_within(@items, old @items, node.start, node.end)
+    invariant every item in @items { @positions.get(item.index) == item.position }
+    invariant every index in 0..@positions.size {
+      any item in @items { item.index == index }
+    }
+
     if along(@items[at].position, axis) <= threshold {
       @items.swap(at, middle)
       middle += 1
@@ -114,6 +194,11 @@ fn Tree.split(edit self, node: Node) -> Size {
 
 // Links each item of one node to the items of the other that are near it.
 fn Tree.link(edit self, first: Size, second: Size) {
+  claim has_only_merged(@groups, old @groups)
+  claim @nodes.get(first) is some(a)
+    and @nodes.get(second) is some(b)
+    and @has_linked(a.start, a.end, b.start, b.end)
+
   (a, b) = (@nodes[first], @nodes[second])
   if not a.bounds.is_near(b.bounds, @radius) { return }
   if a.is_one_group and b.is_one_group and @group_at(a.start) == @group_at(b.start) { return }
@@ -128,12 +213,25 @@ fn Tree.link(edit self, first: Size, second: Size) {
   (low, high) = halves else return @link_pairs(a, b)
 
   // allow(may-not-terminate): each call goes a level down the tree.
-  for half in [low, high] { @link(half, other) }
+  @link(low, other)
+
+  // allow(may-not-terminate): so does this one.
+  @link(high, other)
 }
 
 fn Tree.link_pairs(edit self, a: Node, b: Node) {
-  for one in @items[a.start..a.end] {
-    for other in @items[b.start..b.end] {
+  claim has_only_merged(@groups, old @groups)
+  claim @has_linked(a.start, a.end, b.start, b.end)
+
+  for i, one in @items[a.start..a.end] {
+    invariant has_only_merged(@groups, old @groups) and spans_no_cut(@groups, @positions, @radius)
+    invariant @has_linked(a.start, a.start + i, b.start, b.end)
+
+    for j, other in @items[b.start..b.end] {
+      invariant has_only_merged(@groups, old @groups) and spans_no_cut(@groups, @positions, @radius)
+      invariant @has_linked(a.start, a.start + i, b.start, b.end)
+      invariant @has_linked(a.start + i, a.start + i + 1, b.start, b.start + j)
+
       if Bounds.at(one.position).is_near(Bounds.at(other.position), @radius) {
         _ = @groups.union(one.index, other.index)
       }
@@ -142,6 +240,12 @@ fn Tree.link_pairs(edit self, a: Node, b: Node) {
 }
 
 fn Tree.is_one_group(edit self, node: Node) -> Bool {
+  claim every k: Int {
+    @groups.smallest_in_set(k) == (old @groups).smallest_in_set(k)
+  }
+
+  claim if result { is_all_together(@groups, @items, node.start, node.end) }
+
   first = @group_at(node.start)
   for at in node.start + 1..node.end {
     if @group_at(at) != first { return false }
@@ -150,34 +254,31 @@ fn Tree.is_one_group(edit self, node: Node) -> Bool {
   true
 }
 
-fn Tree.group_at(edit self, at: Size) -> Size { @groups.find(@items[at].index) }
+fn Tree.group_at(edit self, at: Size) -> Size {
+  claim every k: Int {
+    @groups.smallest_in_set(k) == (old @groups).smallest_in_set(k)
+  }
 
-// The test of two positions is exact.
-pub proof fn near_means_within_the_radius(p: Position, q: Position, radius: Distance) {
-  claim Bounds.at(p).is_near(Bounds.at(q), radius) == (squared_distance(p, q) <= radius * radius)
+  claim at < @items.size and result == @groups.smallest_in_set(@items[at].index)
+
+  @groups.find(@items[at].index)
 }
 
-// Skipping two boxes that are far apart never separates two positions that are near.
-pub proof fn far_boxes_have_no_near_pair(
-  a: Bounds,
-  b: Bounds,
-  p: Position,
-  q: Position,
-  radius: Distance,
-) {
-  require a.has(p), b.has(q)
-  claim if not a.is_near(b, radius) { squared_distance(p, q) > radius * radius }
+pub spec fn are_near(p: Position, q: Position, radius: Int) -> Bool {
+  opaque
 
-  squares_keep_order(a.gap(b, :x), p.x - q.x)
-  squares_keep_order(a.gap(b, :y), p.y - q.y)
-  squares_keep_order(a.gap(b, :z), p.z - q.z)
-}
-
-proof fn squares_keep_order(gap: Int, difference: Int) {
-  require 0 <= gap <= max(difference, -difference)
-  claim gap * gap <= difference * difference
+  squared_distance(p, q) <= radius * radius
 }
 
 spec fn squared_distance(p: Position, q: Position) -> Int {
   (p.x - q.x) * (p.x - q.x) + (p.y - q.y) * (p.y - q.y) + (p.z - q.z) * (p.z - q.z)
+}
+
+// Whether none of the positions in `side` is near one that isn't, so that nothing links the two.
+pub spec fn is_cut_off(side: Set<Position>, positions: [Position], radius: Int) -> Bool {
+  every p in positions {
+    every q in positions {
+      if are_near(p, q, radius) { side.has(p) == side.has(q) }
+    }
+  }
 }
