@@ -5,7 +5,8 @@ import json { Json }
 import server/http { Request, SignedIn }
 import server/verbs { Verbs }
 import ./access
-import ./grouping { Bounds }
+import ./geometry { Distance, Position }
+import ./grouping { Bounds, are_near, is_cut_off }
 import ./paging { Page, Wanted }
 import ./pins { Pin, PinView }
 import ./state { database, State }
@@ -27,16 +28,72 @@ fn Discussion.id(self) -> Int { @pins[0].comment }
 
 // Returns a reconstruction's discussions, in the order of their ids.
 fn discussions_in(state: State, reconstruction: Str) -> List<Discussion> {
+  claim if state.reconstructions.row(reconstruction) is some(row) {
+    succeeds
+      and are_discussions_of(
+        result,
+        pins.oldest_first(state, reconstruction),
+        row.discussion_radius,
+      )
+  }
+
   radius = error.found(state.reconstructions.get(reconstruction)).discussion_radius
-  all = pins.oldest_first(state, reconstruction)
-  firsts = grouping.group(all.map(pin => pin.position), radius)
+  gather(pins.oldest_first(state, reconstruction), radius)
+}
+
+fn gather(all: [Pin], radius: Distance) -> List<Discussion> {
+  claim are_discussions_of(result, all, radius)
+
+  positions = all.map(pin => pin.position)
+  firsts = grouping.group(positions, radius)
 
   var by_first = Map<Size, List<Pin>>()
-  for index, pin in all { by_first.get_or_insert(firsts[index], []).push(pin) }
+  for index, pin in all {
+    invariant every i in 0..index {
+      by_first.get(firsts[i]) is some(linked) and linked.has(all[i])
+    }
 
+    invariant every first, linked in by_first {
+      not linked.is_empty() and every member in linked {
+        any i in 0..index { all[i] == member and firsts[i] == first }
+      }
+    }
+
+    by_first.get_or_insert(firsts[index], []).push(pin)
+  }
+
+  prove every _, linked in by_first { is_discussion_of(linked, all, radius) }
+
+  spec entries = by_first.entry_list()
   var found = List<Discussion>()
-  for _, linked in take by_first { found.push(Discussion { pins: linked }) }
+  for done, (_, linked) in take by_first.into_list() {
+    invariant found.size == done and every i, it in found { it.pins == entries[i].value }
+
+    found.push(Discussion { pins: linked })
+  }
+
   found
+}
+
+// Each pin is in a discussion, along with all those near it, and none that nothing links it to.
+spec fn are_discussions_of(discussions: [Discussion], all: [Pin], radius: Int) -> Bool {
+  (every pin in all {
+    any it in discussions { it.pins.has(pin) }
+  }) and every it in discussions { is_discussion_of(it.pins, all, radius) }
+}
+
+spec fn is_discussion_of(members: [Pin], all: [Pin], radius: Int) -> Bool {
+  every pin in members {
+    all.has(pin)
+      and (every other in all {
+        if are_near(pin.position, other.position, radius) { members.has(other) }
+      })
+      and every side: Set<Position> {
+        if is_cut_off(side, all.map(it => it.position), radius) {
+          every other in members { side.has(pin.position) == side.has(other.position) }
+        }
+      }
+  }
 }
 
 data DiscussionView is Json { id: Int, size: Int, unread: Int, bounds: Bounds, opening: PinView }

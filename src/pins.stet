@@ -98,22 +98,13 @@ pub fn page(
 }
 
 pub fn oldest_first(state: State, reconstruction: Str) -> List<Pin> {
-  claim every pin in result { is_in(state, reconstruction, pin) }
-  claim every id: Int {
-    every name: Text {
-      if is_on_piece(state, id, reconstruction, name) {
-        any pin in result { pin.comment == id }
-      }
-    }
-  }
+  claim every pin: Pin { result.has(pin) == is_in(state, reconstruction, pin) }
 
   fragments = layout.fragments(state, reconstruction)
   var all = fragments.flat_map(placed => on_fragment(state, placed))
   prove every placed in fragments {
-    every id: Int {
-      if state.comments.row(id)?.fragment == placed.fragment {
-        any pin in all { pin.comment == id }
-      }
+    every pin: Pin {
+      if is_on(state, placed, pin) { all.has(pin) }
     }
   }
 
