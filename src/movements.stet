@@ -1,5 +1,5 @@
 // Keeps the history from which notices.stet works out what to tell each watcher. Whatever changes
-// where pins are has to call this, in the same change.
+// where pins are has to call this, in the same change, or `State.rules` refuses that.
 import ./geometry { Pose }
 import ./state { Cause, Movement, State }
 

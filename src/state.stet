@@ -3,6 +3,7 @@ import server/private_rows { Private }
 import server/saved_state { Tx }
 import server/store
 import ./geometry { Distance, Point, Pose }
+import ./history
 import ./region { Region }
 import ./roles
 
@@ -183,6 +184,24 @@ pub spec fn State.poses_outward(self, reconstruction: Str, name: Str, levels: In
   [piece.pose] + @poses_outward(reconstruction, assembly, levels - 1)
 }
 
+// Returns the keys of the pieces that have been added, edited or removed since `before`, and of all
+// that's now within those.
+pub fn State.moved_pieces(self, before: State) -> Set<(Text, Text)> {
+  var found = Set<(Text, Text)>(), to_visit = List<(Text, Text)>()
+  _ = @pieces.all_changes(before.pieces, (key, _, _) => {
+    to_visit.push(key)
+    true
+  })
+
+  while to_visit.pop() is some(key) {
+    if found.has(key) { continue }
+    to_visit.append(@pieces.all_with_key(it => it.within, key).keys())
+    found.add(key)
+  }
+
+  found
+}
+
 pub const database = saved_state.Database<State>.new()
 
 pub State is saved_state.Stored {
@@ -254,6 +273,8 @@ pub State is saved_state.Stored {
     proved require kept_comments_in_order
 
     tx.guard_rule("new movements take the next numbers", movements_are_in_order(before, after))
+
+    tx.guard_rule("the movements tell just how pins have moved", history.is_true_to(before, after))
 
     guard_quotas(before, after, edit tx)
 

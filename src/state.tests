@@ -1,5 +1,7 @@
 // These tests break each rule in `State.rules` on purpose. The routes never do, so nothing else
 // would notice if a rule were weakened or removed.
+import ./layout
+import ./movements
 
 fn sample_state() -> State {
   var state = State {}
@@ -128,9 +130,9 @@ test "a reconstruction has a quota of pieces, and a fragment has one of uses" {
   })
 
   var before = sample_state()
-  for i in 1..1_000 + extra { before.pieces.put(("{i}", "jaw"), piece("jaw", none)) }
+  for i in 1..1_000 + extra { before.pieces.put(("{i}", "rib"), piece("rib", none)) }
   uses_fit = is_allowed_from(before, "rex", roles.researcher, state => {
-    state.pieces.put(("upright", "jaw"), piece("jaw", none))
+    state.pieces.put(("upright", "rib"), piece("rib", none))
   })
 
   expect pieces_fit == (extra == 0) and uses_fit == (extra == 0)
@@ -184,4 +186,116 @@ test "new movements take the next numbers, across all reconstructions" {
   })
 
   expect is_in_order == ((first, second) is (2, 3) | (3, 2))
+}
+
+// ## The history of movements
+
+// The sample, with the jaw in its skull, and also alone in another reconstruction.
+fn arranged_state() -> State {
+  var state = sample_state()
+  state.fragments.put("rib", Fragment { name: "Rib", scan: "" })
+  state.comments.put(2, comment_by("ann", "jaw"))
+  state.comments.put(3, comment_by("ann", "jaw"))
+  state.reconstructions.put("sprawling", reconstruction_by("rex"))
+  state.pieces.put(("upright", "jaw"), piece("jaw", "skull"))
+  state.pieces.put(("sprawling", "jaw"), piece("jaw", none))
+  state
+}
+
+fn may_arrange(make_edit: fn(edit State)) -> Bool {
+  is_allowed_from(arranged_state(), "rex", roles.researcher, make_edit)
+}
+
+fn Piece.at(self, x: geometry.Coordinate) -> Piece {
+  Piece { ..self, pose: Pose { ..@pose, position: Point { x, y: 0, z: 0 } } }
+}
+
+fn State.pin_on_jaw(edit self) {
+  id = @last_comment() + 1
+  @comments.put(id, comment_by("rex", "jaw"))
+  movements.record_comment(edit self, "jaw", id)
+}
+
+test "a change can't move pins without recording it" {
+  (name, changed) = each<(Text, Piece?)>(
+    ("jaw", piece("jaw", "skull").at(1)),
+    ("jaw", piece("jaw", "body")),
+    ("jaw", piece("rib", "skull")),
+    ("jaw", none),
+    ("skull", piece(none, none)),
+    ("body", piece(none, none).at(1)),
+  )
+
+  expect not may_arrange(state => match changed {
+    some(row) => state.pieces.put(("upright", name), row)
+    none => state.pieces.remove(("upright", name))
+  })
+}
+
+test "nor can it place a fragment without recording it, unless that has no pins" {
+  fragment = each("jaw", "rib")
+  is_saved = is_allowed("rex", roles.researcher, state => {
+    state.pieces.put(("upright", "new"), piece(fragment, "skull"))
+  })
+
+  expect is_saved == (fragment == "rib")
+}
+
+test "a new comment has to be recorded in each reconstruction that uses its fragment" {
+  expect may_arrange(state => state.pin_on_jaw())
+  expect not may_arrange(state => state.comments.put(4, comment_by("rex", "jaw")))
+  expect not may_arrange(state => {
+    state.pin_on_jaw()
+    state.movements.remove(("upright", 2))
+  })
+}
+
+test "a move has to be recorded once, and as it happened" {
+  was = arranged_state().poses("upright", "jaw")
+  now = [was[0], was[1], piece(none, none).at(1).pose]
+  right = Movement {
+    cause: :moved,
+    fragment: "jaw",
+    first_comment: 1,
+    last_comment: 3,
+    before: was,
+    after: copy now[..],
+  }
+
+  recorded = each<List<(Text, Movement)>>(
+    [("upright", right)],
+    [("upright", right), ("upright", right)],
+    [("sprawling", right)],
+    [("upright", right), ("sprawling", right)],
+    [("upright", Movement { ..right, fragment: "rib" })],
+    [("upright", Movement { ..right, before: none })],
+    [("upright", Movement { ..right, after: copy now[..2] })],
+    [("upright", Movement { ..right, first_comment: 2 })],
+    [("upright", Movement { ..right, last_comment: 2 })],
+    [("upright", Movement { ..right, last_comment: 4 })],
+    [("upright", right), ("upright", Movement { ..right, first_comment: 2, last_comment: 2 })],
+  )
+
+  is_saved = may_arrange(state => {
+    state.pieces.put(("upright", "body"), piece(none, none).at(1))
+    for i, (id, movement) in recorded { state.movements.put((id, i + 1), movement) }
+  })
+
+  expect is_saved == (recorded.size == 1 and recorded[0] == ("upright", right))
+}
+
+test "one change may move and pin several times, in any order" {
+  steps = List.filled_by(3, _ => each(0..4))
+  expect may_arrange(state => {
+    for i, step in steps {
+      match step {
+        0 => state.pin_on_jaw()
+        1 => layout.place(edit state, "upright", "body", piece(none, none).at(i))
+        2 => layout.place(edit state, "upright", "jaw", piece("jaw", "body").at(i))
+        else => if state.pieces.has(("upright", "jaw")) {
+          layout.remove(edit state, "upright", "jaw")
+        }
+      }
+    }
+  })
 }

@@ -1,0 +1,93 @@
+// Checks, for `State.rules`, that a change's movements tell just what it did to the pins.
+//
+// It works from the rows that changed, and not from what layout.stet or movements.stet meant to do.
+// So it also holds a later route to the rule, even one that makes several moves at once.
+import ./geometry { Pose }
+import ./state { Movement, State }
+
+// A reconstruction and a fragment, which need not be in it.
+type Use = (Text, Text)
+
+// Whether the new movements take each pin, in each reconstruction, from where it was to where it
+// is.
+pub fn is_true_to(before: State, after: State) -> Bool {
+  var new_comments = Map<Text, List<Int>>()  // by fragment
+  _ = after.comments.all_changes(before.comments, (id, _, comment) => {
+    if comment is some(row) { new_comments.get_or_insert(row.fragment, []).push(id) }
+    true
+  })
+
+  var to_check = new_movements(before, after)
+  for use in moved_fragments(before, after) { _ = to_check.get_or_insert(use, []) }
+  for fragment, _ in new_comments {
+    for (reconstruction, _) in after.pieces.all_by(it => it.fragment).under(fragment).keys() {
+      _ = to_check.get_or_insert((reconstruction, fragment), [])
+    }
+  }
+
+  to_check.all((use, movements) => {
+    had_comments = before.comments.count_by(it => it.fragment, use.1) > 0
+    ends = poses(after, use)
+
+    // Each movement has all the older comments or none, so one id can stand for them all.
+    movements.all(movement => has_fitting_range(movement, before, after))
+      and (not had_comments or leads(movements, 1, poses(before, use), ends))
+      and (new_comments.get(use.1) else []).all(id => leads(movements, id, none, ends))
+  })
+}
+
+// A range that went past the newest comment would later tell of pins that weren't there.
+fn has_fitting_range(movement: Movement, before: State, after: State) -> Bool {
+  Movement { first_comment, last_comment, .. } = movement
+  has_all_older = first_comment == 1 and last_comment >= before.last_comment()
+  (has_all_older or first_comment > before.last_comment()) and last_comment <= after.last_comment()
+}
+
+// Whether the movements that have this comment lead from `start` to `end`, with no jump.
+fn leads(movements: [Movement], comment: Int, start: List<Pose>?, end: List<Pose>?) -> Bool {
+  var reached = start
+  for movement in movements {
+    if comment < movement.first_comment or comment > movement.last_comment { continue }
+    if movement.before != reached { return false }
+    reached = movement.after
+  }
+
+  reached == end
+}
+
+// Each use's are in the order of their numbers.
+fn new_movements(before: State, after: State) -> Map<Use, List<Movement>> {
+  var added = List<(Int, Text, Movement)>()
+  _ = after.movements.all_changes(before.movements, ((reconstruction, number), _, movement) => {
+    if movement is some(row) { added.push((number, reconstruction, row)) }
+    true
+  })
+
+  added.sort_by_int(row => row.0)
+  var by_use = Map<Use, List<Movement>>()
+  for (_, reconstruction, movement) in take added {
+    by_use.get_or_insert((reconstruction, movement.fragment), []).push(movement)
+  }
+
+  by_use
+}
+
+// Returns each fragment whose piece has changed, or is now within one that has.
+fn moved_fragments(before: State, after: State) -> List<Use> {
+  var uses = List<Use>()
+  for key in after.moved_pieces(before) {
+    if before.pieces.get(key)?.fragment is some(fragment) { uses.push((key.0, fragment)) }
+    if after.pieces.get(key)?.fragment is some(fragment) { uses.push((key.0, fragment)) }
+  }
+
+  uses
+}
+
+// Returns none if the fragment isn't in the reconstruction.
+fn poses(state: State, use: Use) -> List<Pose>? {
+  (reconstruction, fragment) = use
+  keys = state.pieces.all_with_key(it => it.fragment, (fragment, reconstruction)).keys()
+  (_, name) = try keys.first()
+  lineage = try state.lineage(reconstruction, name)
+  lineage.map(((_, pose)) => pose)
+}
