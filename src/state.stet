@@ -202,6 +202,14 @@ pub fn State.moved_pieces(self, before: State) -> Set<(Text, Text)> {
   found
 }
 
+// Whether the pieces within this one take up no more than this many levels.
+fn State.has_room_within(self, key: (Text, Text), levels: Int) -> Bool {
+  within = @pieces.all_with_key(it => it.within, key).keys()
+
+  // allow(may-not-terminate): `levels` starts below `max_depth`, and counts down.
+  within.all(inner => levels > 0 and @has_room_within(inner, levels - 1))
+}
+
 pub const database = saved_state.Database<State>.new()
 
 pub State is saved_state.Stored {
@@ -248,11 +256,12 @@ pub State is saved_state.Stored {
     proved require kept_by_author
 
     is_tree = pieces.all_changes(before.pieces, (key, _, piece) => match piece {
-      some(_) => after.lineage(key.0, key.1) is not none
+      some(_) => after.lineage(key.0, key.1) is some(found)
+        and after.has_room_within(key, max_depth - found.size)
       none => pieces.count_by(it => it.within, key) == 0
     })
 
-    tx.guard_rule("no piece is within itself, or within a missing assembly", is_tree)
+    tx.guard_rule("no piece is within itself or a missing assembly, or is too deep", is_tree)
 
     own_watches = watches.all_changes(before.watches, ((owner, _), _, watch) => {
       owner == tx.user_id and (watch?.owner else owner) == owner

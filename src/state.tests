@@ -123,6 +123,21 @@ test "no piece is within itself, or within a missing assembly" {
   expect not is_allowed("rex", roles.researcher, state => state.pieces.remove(body))
 }
 
+test "an assembly can't take the pieces within it past the deepest level" {
+  var before = sample_state()
+  before.pieces.put(("upright", "1"), piece(none, none))
+  for level in 2..=16 {
+    before.pieces.put(("upright", "{level}"), piece(none, PieceName("{level - 1}")))
+  }
+
+  level = each(1..=16)
+  fits = is_allowed_from(before, "rex", roles.researcher, state => {
+    state.pieces.put(("upright", "body"), piece(none, PieceName("{level}")))
+  })
+
+  expect fits == (level <= 14)
+}
+
 test "a reconstruction has a quota of pieces, and a fragment has one of uses" {
   extra = each(0, 1)
   pieces_fit = is_allowed("rex", roles.researcher, state => {
