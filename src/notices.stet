@@ -10,7 +10,7 @@ import server/updates
 import server/verbs { Verbs }
 import ./access { Viewer }
 import ./comments { CommentView }
-import ./geometry { Position }
+import ./geometry { Pose, Position }
 import ./state { database, Cause, Movement, State, Watch }
 
 pub fn add_routes(edit router: http.Router<Text>) {
@@ -119,15 +119,43 @@ fn crossed_pins(
   movement: Movement,
   watching: [(Text, Watch)],
 ) -> List<CrossedPin> {
+  claim every pin in result {
+    has_carried(state, movement, pin.comment.id) and is_told_right(state, movement, watching, pin)
+  }
+
+  // No pin that entered or left a watch is left out.
+  claim every id: Int {
+    if has_carried(state, movement, id) and has_crossed(state, movement, watching, id) {
+      any pin in result { pin.comment.id == id }
+    }
+  }
+
+  claim every pin in result {
+    pin.comment.is_read == (state.reads.row((viewer.id(), pin.comment.id)) is not none)
+  }
+
   var crossed = List<CrossedPin>()
   on_fragment = state.comments.all_with_key(it => it.fragment, movement.fragment)
   for row in on_fragment.from(movement.first_comment).through(movement.last_comment) {
+    invariant every id: Int {
+      if has_carried(state, movement, id) and has_crossed(state, movement, watching, id) {
+        _rest.rows_left().has(id) or any pin in crossed { pin.comment.id == id }
+      }
+    }
+
+    invariant every pin in crossed {
+      has_carried(state, movement, pin.comment.id) and is_told_right(state, movement, watching, pin)
+    }
+
     point = row.value().point
     before = movement.before.map(poses => geometry.carry(point, poses))
     after = movement.after.map(poses => geometry.carry(point, poses))
 
     var entered = List<Text>(), left = List<Text>()
-    for (id, watch) in watching {
+    for done, (id, watch) in watching {
+      invariant entered == only_around(watching[..done], after, before)
+      invariant left == only_around(watching[..done], before, after)
+
       match watch.region.crossing(before, after) {
         :entered => entered.push(id)
         :left => left.push(id)
@@ -141,4 +169,44 @@ fn crossed_pins(
   }
 
   crossed
+}
+
+spec fn has_carried(state: State, movement: Movement, id: Int) -> Bool {
+  state.comments.row(id)?.fragment == movement.fragment
+    and movement.first_comment <= id <= movement.last_comment
+}
+
+spec fn position_by(state: State, id: Int, poses: List<Pose>?) -> Position? {
+  comment = state.comments.row(id) else return none
+  known = poses else return none
+  geometry.carried(comment.point, known)
+}
+
+// The ids of the watches that have the first position, and not the second.
+spec fn only_around(watching: [(Text, Watch)], inside: Position?, outside: Position?) -> [Text] {
+  watching
+    .filter(((_, watch)) => watch.region.has(inside) and not watch.region.has(outside))
+    .map(((id, _)) => id)
+}
+
+spec fn has_crossed(state: State, movement: Movement, watching: [(Text, Watch)], id: Int) -> Bool {
+  (before, after) =
+    (position_by(state, id, movement.before), position_by(state, id, movement.after))
+  not only_around(watching, after, before).is_empty()
+    or not only_around(watching, before, after).is_empty()
+}
+
+spec fn is_told_right(
+  state: State,
+  movement: Movement,
+  watching: [(Text, Watch)],
+  pin: CrossedPin,
+) -> Bool {
+  id = pin.comment.id
+  (before, after) =
+    (position_by(state, id, movement.before), position_by(state, id, movement.after))
+  has_crossed(state, movement, watching, id)
+    and pin.position == after
+    and pin.entered == only_around(watching, after, before)
+    and pin.left == only_around(watching, before, after)
 }

@@ -38,16 +38,20 @@ pub type Crossing = entered | left | neither
 
 // A position is none while the pin isn't in the reconstruction.
 pub fn Region.crossing(self, before: Position?, after: Position?) -> Crossing {
-  spec was_inside = before is some(from) and is_inside(self, from)
-  spec ends_inside = after is some(to) and is_inside(self, to)
-  claim (result is :entered) == (ends_inside and not was_inside)
-  claim (result is :left) == (was_inside and not ends_inside)
+  claim (result is :entered) == (@has(after) and not @has(before))
+  claim (result is :left) == (@has(before) and not @has(after))
 
   match (before is some(start) and @contains(start), after is some(end) and @contains(end)) {
     (false, true) => :entered
     (true, false) => :left
     (false, false) | (true, true) => :neither
   }
+}
+
+pub spec fn Region.has(self, position: Position?) -> Bool {
+  opaque
+
+  position is some(known) and is_inside(self, known)
 }
 
 spec fn is_inside(region: Region, p: Position) -> Bool {
