@@ -80,6 +80,32 @@ test "a watcher who was away gets a long backlog in order" with scenarios {
   })
 }
 
+test "a backlog from several reconstructions loses nothing where its batches end" with scenarios {
+  // With one pin, a batch ends at its most movements. With seven, it ends at its most pins.
+  pin_count = each(1, 7)
+  with_server(() => {
+    (cora, ann) = (curator(), sign_up("ann"))
+    jaw = register(cora, "Jaw")
+    ids = List.filled_by(Size(pin_count), _ => museum.pin(cora, jaw, 0, 0, 0))
+    three = List.filled_by(3, _ => start_reconstruction(cora))
+    for one in three { one.place("jaw", fragment(jaw)) }
+
+    // She watches the first all along, the second from partway, and the third never.
+    var watches: List<Text> = [three[0].watch(ann, box(0, 0))]
+    var expected: List<List<Text>> = [[], []]
+    for step in 1..=max_batch_movements * 2 / 3 {
+      if step == 10 { watches.push(three[1].watch(ann, box(0, 0))) }
+      for one in three { one.place("jaw", fragment(jaw).at(step % 3, 0, 0)) }
+      if step % 3 == 2 { continue }  // from outside the box to outside it
+      sign = if step % 3 == 0 { "+" } else { "-" }
+      for which in 0..watches.size { expected[which] += ids.map(id => "moved {sign}{id}") }
+    }
+
+    expect ann.get("/notices").json_at("has_more") == "true"
+    expect watches.map(watch => heard(ann, watch)) == expected
+  })
+}
+
 test "a waiting watcher is told at once, and can resume after a crash" with scenarios {
   with_server(() => {
     (cora, ann) = (curator(), sign_up("ann"))
