@@ -117,3 +117,19 @@ test "nobody else can tell what Ann watches" with scenarios {
     _ = museum.pin(cora, jaw, 1, 1, 1)
   })
 }
+
+test "what Ann has read makes no difference to anyone else" with scenarios {
+  set_time_limit(5m)
+  two_worlds.run(with_server, worlds => {
+    (cora, ann, bo) = (curator(), sign_up("ann"), sign_up("bo"))
+    (jaw, upright) = (register(cora, "Jaw"), start_reconstruction(cora))
+    upright.place("jaw", fragment(jaw))
+    for watcher in [cora, ann, bo] { _ = upright.watch(watcher, box(0, 5)) }
+    id = museum.pin(cora, jaw, 1, 1, 1)
+    _ = worlds.secretly(
+      owner: ann,
+      outsiders: [bo, cora, anonymous()],
+      () => ann.put("/comments/{id}/read", ""),
+    )
+  })
+}
