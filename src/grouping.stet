@@ -140,11 +140,7 @@ fn Tree.add_node(edit self, start: Size, end: Size) -> Size {
   claim @has_linked(start, end, start, end)
 
   var bounds = Bounds.at(@items[start].position)
-  for done, item in @items[start..end] {
-    invariant bounds.holds(@items, start, start + done)
-
-    bounds.include(item.position)
-  }
+  for item in @items[start..end] { bounds.include(item.position) }
 
   var node = Node { start, end, bounds, halves: none, is_one_group: false }
   if end - start <= max_leaf_size {
@@ -177,11 +173,6 @@ fn Tree.split(edit self, node: Node) -> Size {
   var middle = node.start
   for at in node.start..node.end {
     invariant node.start <= middle <= at
-    invariant is_shuffled_within(@items, old @items, node.start, node.end)
-    invariant every item in @items { @positions.get(item.index) == item.position }
-    invariant every index in 0..@positions.size {
-      any item in @items { item.index == index }
-    }
 
     if along(@items[at].position, axis) <= threshold {
       @items.swap(at, middle)
@@ -225,11 +216,12 @@ fn Tree.link_pairs(edit self, a: Node, b: Node) {
 
   for i, one in @items[a.start..a.end] {
     invariant has_only_merged(@groups, old @groups) and spans_no_cut(@groups, @positions, @radius)
+
+    // The first node's earlier items are linked to all of the second's.
     invariant @has_linked(a.start, a.start + i, b.start, b.end)
 
     for j, other in @items[b.start..b.end] {
-      invariant has_only_merged(@groups, old @groups) and spans_no_cut(@groups, @positions, @radius)
-      invariant @has_linked(a.start, a.start + i, b.start, b.end)
+      // This one is linked to the second's earlier items.
       invariant @has_linked(a.start + i, a.start + i + 1, b.start, b.start + j)
 
       if Bounds.at(one.position).is_near(Bounds.at(other.position), @radius) {

@@ -140,7 +140,6 @@ pub fn State.lineage(self, reconstruction: Str, name: Str) -> List<(Text, Pose)>
 
   var found = List<(Text, Pose)>(), next: Text = name
   while found.size < max_depth {
-    invariant found.size <= max_depth
     invariant @is_rooted(reconstruction, name, max_depth)
       == @is_rooted(reconstruction, next, max_depth - found.size)
     invariant @poses_outward(reconstruction, name, max_depth)
