@@ -37,6 +37,7 @@
 - A watch gets notices only of what happens after it begins. Ending it drops those not yet fetched.
 - A notice has the pin's position at the time, and whether it's read now. Fetching one marks nothing
   as read.
+- Comments are numbered from 1 across all fragments, with no gap.
 - Your own comments start as read, and still send you notices.
 - A discussion's id is that of its oldest comment, so it can change when discussions join or split.
 - A curator can't be demoted. An author who is demoted to scholar can no longer move their pieces.
