@@ -1,3 +1,4 @@
+import math { tau }
 import random
 
 // The plain version: it spreads the lowest index along every near pair until nothing changes.
@@ -55,4 +56,25 @@ test "two crowds that are almost near stay apart, without comparing every pair" 
     List.filled_by(100_000, i => Position { x: i % 2 * 1_001, y: i / 2 % 200, z: i / 400 })
   labels = group(positions, 1_000)
   for i, label in labels { expect label == i % 2 }
+}
+
+// ## Crowds that are almost near everywhere
+
+// A position that's this far from the origin, to the nearest whole numbers, in any direction.
+fn on_sphere(edit rng: random.Rng, radius: Int) -> Position {
+  (z, angle) = (2.0 * rng.float() - 1.0, tau * rng.float())
+  (size, across) = (F64(radius), (1.0 - z * z).sqrt())
+  rounded(size * across * angle.cos(), size * across * angle.sin(), size * z)
+}
+
+fn rounded(x: F64, y: F64, z: F64) -> Position {
+  Position { x: whole(x), y: whole(y), z: whole(z) }
+}
+
+fn whole(number: F64) -> Int { number.round().to_int() else panic("it's in range") }
+
+test "a crowd on one spot stays apart from a shell around it, without comparing every pair" {
+  var rng = random.new(1)
+  positions = List.filled_by(100_000, i => on_sphere(edit rng, i % 2 * 5_002))
+  for i, label in group(positions, 5_000) { expect label == i % 2 }
 }
