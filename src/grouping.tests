@@ -78,3 +78,37 @@ test "a crowd on one spot stays apart from a shell around it, without comparing 
   positions = List.filled_by(100_000, i => on_sphere(edit rng, i % 2 * 5_002))
   for i, label in group(positions, 5_000) { expect label == i % 2 }
 }
+
+// Returns two crowds, at the even and the odd indexes, that are `gap` apart all over. The first
+// coats a spot, a rod or a plate, which lies at any angle, and the second is wrapped around it.
+fn wrapped_crowds(
+  edit rng: random.Rng,
+  count: Size,
+  dimensions: Int,
+  coat: Int,
+  gap: Int,
+) -> List<Position> {
+  rotation = geometry.Rotation { w: 100, x: rng.below(200), y: rng.below(200), z: rng.below(200) }
+  tilt = geometry.Pose { position: geometry.Point { x: 0, y: 0, z: 0 }, rotation }
+  (length, width) = (if dimensions >= 1 { 300 } else { 0 }, if dimensions >= 2 { 300 } else { 0 })
+  List.filled_by(count, i => {
+    // Go toward any far point, from the part of the core that's nearest to it.
+    far = on_sphere(edit rng, 400)
+    core = Position { x: far.x.clamp(-length, length), y: far.y.clamp(-width, width), z: 0 }
+    height = F64(far.z) + 0.5  // never 0, so that there's always a way out
+    (x, y) = (F64(far.x - core.x), F64(far.y - core.y))
+    scale = F64(coat + i % 2 * gap) / (x * x + y * y + height * height).sqrt()
+    out = rounded(x * scale, y * scale, height * scale)
+    tilt.apply(Position { x: core.x + out.x, y: core.y + out.y, z: out.z })
+  })
+}
+
+// Comparing every pair would take this far past its time limit.
+test "crowds of any shape and angle that are almost near stay apart, in good time" {
+  (dimensions, coat, radius) = (each(0..=2), each(0, 100), each(5_000, 1_000_000))
+  var rng = random.new(u64(dimensions + coat + radius))
+
+  // Rounding can bring two positions up to 3.5 closer.
+  positions = wrapped_crowds(edit rng, 100_000, dimensions, coat, radius + 4)
+  for i, label in group(positions, radius) { expect label == i % 2 }
+}
