@@ -2,7 +2,8 @@
 //
 // Comparing every pair would take too long, and so would a grid, when two crowded cells are almost
 // near. So this splits the positions into a tree of boxes, and skips any two boxes that are too far
-// apart, or are already known to be in one group.
+// apart, or are already known to be in one group. A box fits a slanted or curved crowd loosely, so
+// where two small boxes are near, it also looks at what's in them.
 part proofs/grouping
 
 import graph { UnionFind }
@@ -97,6 +98,39 @@ fn Bounds.width(self, axis: Axis) -> Int { along(@max, axis) - along(@min, axis)
 
 fn Bounds.widest_axis(self) -> Axis {
   Axis.all.max_by(axis => @width(axis)) else panic("there are three axes")
+}
+
+fn Bounds.longest_side(self) -> Int { @width(@widest_axis()) }
+
+// No part of the box is further than this from its center, along the axis.
+fn Bounds.reach(self, axis: Axis) -> Int { (@width(axis) + 1) / 2 }
+
+fn Bounds.center(self) -> Position {
+  Position { x: @min.x + @reach(:x), y: @min.y + @reach(:y), z: @min.z + @reach(:z) }
+}
+
+// The most that (p - c)·(q - d) can be, for p and q in boxes whose centers are c and d.
+fn Bounds.slack(self, other: Bounds) -> i128 {
+  claim every p: Position {
+    every q: Position {
+      if @has(p) and other.has(q) { cross_term(p, @center(), q, other.center()) <= result }
+    }
+  } by {
+    products_keep_order(p.x - @center().x, @reach(:x), q.x - other.center().x, other.reach(:x))
+    products_keep_order(p.y - @center().y, @reach(:y), q.y - other.center().y, other.reach(:y))
+    products_keep_order(p.z - @center().z, @reach(:z), q.z - other.center().z, other.reach(:z))
+  }
+
+  i128(@reach(:x)) * other.reach(:x)
+    + i128(@reach(:y)) * other.reach(:y)
+    + i128(@reach(:z)) * other.reach(:z)
+}
+
+fn distance_squared(p: Position, q: Position) -> i128 {
+  claim result == squared_distance(p, q)
+
+  (x, y, z) = (i128(p.x - q.x), i128(p.y - q.y), i128(p.z - q.z))
+  x * x + y * y + z * z
 }
 
 data Item { index: Size, position: Position }
@@ -194,8 +228,17 @@ fn Tree.link(edit self, first: Size, second: Size) {
   if not a.bounds.is_near(b.bounds, @radius) { return }
   if a.is_one_group and b.is_one_group and @group_at(a.start) == @group_at(b.start) { return }
 
-  is_wider = a.bounds.width(a.bounds.widest_axis()) >= b.bounds.width(b.bounds.widest_axis())
-  (halves, other) = if a.halves is not none and (is_wider or b.halves is none) {
+  are_small = max(a.bounds.longest_side(), b.bounds.longest_side()) <= @radius
+  if are_small and @are_apart(a, b) { return }
+
+  // `are_apart` reads both nodes' items, so a large crowd mustn't meet many small ones in turn.
+  is_larger = if are_small {
+    a.end - a.start >= b.end - b.start
+  } else {
+    a.bounds.longest_side() >= b.bounds.longest_side()
+  }
+
+  (halves, other) = if a.halves is not none and (is_larger or b.halves is none) {
     (a.halves, second)
   } else {
     (b.halves, first)
@@ -208,6 +251,54 @@ fn Tree.link(edit self, first: Size, second: Size) {
 
   // allow(may-not-terminate): so does this one.
   @link(high, other)
+}
+
+// Returns true only if no item of one node is near an item of the other. For p in a box whose
+// center is c, and q in one whose center is d,
+//
+//     |p - q|² = |p - d|² + |q - c|² - |c - d|² - 2 (p - c)·(q - d)
+//
+// Only the last term needs both p and q, and it's small if either box is. So this takes the worst
+// case for that term, and the exact least of each of the others.
+fn Tree.are_apart(self, a: Node, b: Node) -> Bool {
+  proved require a.bounds.holds(@items, a.start, a.end) and b.bounds.holds(@items, b.start, b.end)
+  claim if result {
+    every i, one in @items {
+      every j, other in @items {
+        if a.start <= i < a.end and b.start <= j < b.end {
+          not are_near(one.position, other.position, @radius)
+        }
+      }
+    }
+  }
+
+  (c, d) = (a.bounds.center(), b.bounds.center())
+  least = @nearest(a, d) + @nearest(b, c) - distance_squared(c, d) - 2 * a.bounds.slack(b.bounds)
+  prove every p: Position {
+    every q: Position {
+      squared_distance(p, q)
+        == squared_distance(p, d)
+          + squared_distance(q, c)
+          - squared_distance(c, d)
+          - 2 * cross_term(p, c, q, d)
+    }
+  }
+
+  least > @radius * @radius
+}
+
+// The square of the distance from the target to the nearest of the node's items.
+fn Tree.nearest(self, node: Node, target: Position) -> i128 {
+  claim every i, item in @items {
+    if node.start <= i < node.end { result <= squared_distance(item.position, target) }
+  }
+
+  var least = distance_squared(@items[node.start].position, target)
+  for item in @items[node.start..node.end] {
+    least = min(least, distance_squared(item.position, target))
+  }
+
+  least
 }
 
 fn Tree.link_pairs(edit self, a: Node, b: Node) {

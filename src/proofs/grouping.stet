@@ -6,6 +6,16 @@ proof fn squares_keep_order(gap: Int, difference: Int) {
   claim gap * gap <= difference * difference
 }
 
+proof fn products_keep_order(u: Int, most_u: Int, v: Int, most_v: Int) {
+  require -most_u <= u <= most_u and -most_v <= v <= most_v
+  claim u * v <= most_u * most_v
+}
+
+// (p - c)·(q - d)
+spec fn cross_term(p: Position, c: Position, q: Position, d: Position) -> Int {
+  (p.x - c.x) * (q.x - d.x) + (p.y - c.y) * (q.y - d.y) + (p.z - c.z) * (q.z - d.z)
+}
+
 // Whether the box has each item from `start` up to `end`.
 spec fn Bounds.holds(self, items: [Item], start: Int, end: Int) -> Bool {
   every at, item in items {
