@@ -160,6 +160,32 @@ def check_lists(ann, path, watch_id):
     assert len(get(f"{path}/discussions/{discussions[0]['id']}")) == 200
 
 
+def check_lists_in_a_flood(ann, path, watch_id):
+    """While one member asks for the costliest lists on 200 connections, Ann still gets hers."""
+    mal, is_over = join("mal"), threading.Event()
+    his_watch = watch(mal, path, {"shape": "sphere", "center": point(-10**9), "radius": 0})
+    costly = [f"{path}/discussions", f"{path}/discussions/1"]
+    costly += [f"/watches/{his_watch}/discussions", f"/watches/{his_watch}/pins"]
+
+    def flood(index):
+        connection, statuses = connect(), set()
+        while not is_over.wait(0.1):
+            connection.request("GET", costly[index % 4], headers={"authorization": f"Bearer {mal}"})
+            reply = connection.getresponse()
+            reply.read()
+            statuses.add(reply.status)
+        return statuses
+
+    with ThreadPoolExecutor(200) as pool:
+        floods = pool.map(flood, range(200))
+        try:
+            time.sleep(3)
+            check_lists(ann, path, watch_id)
+        finally:
+            is_over.set()
+        assert set().union(*floods) <= {200, 429}
+
+
 def share_widely(cora):
     """Returns a fragment that's in as many reconstructions as it may be."""
     fragment = call(cora, "POST", "/fragments", {"name": "Type specimen"})["id"]
@@ -196,6 +222,7 @@ def main():
         server = timed("start again after a kill", start)
         assert timed("read the notices again", lambda: read_notices(ann, "/notices")) == every_id
         check_lists(ann, path, watches[0])
+        timed("read those lists in a flood", lambda: check_lists_in_a_flood(ann, path, watches[0]))
 
         shared = share_widely(cora)
         timed("pin a comment in 1,000 reconstructions", lambda: pin(ann, shared, point(0)))
