@@ -44,4 +44,6 @@
 - Quotas, past which a write gets 409: a fragment has 1,000 comments, and is in 1,000
   reconstructions. A reconstruction has 1,000 pieces. A member has 10,000 comments, 100 watches and
   1,000 reconstructions.
+- A member's lists of discussions, and of a watch's pins, run two at a time. The rest wait their
+  turn, and get 429 after 15 s, or at once if the member has 100 of them open.
 - A name has up to 200 characters, and a comment or a scan's reference up to 2,000.

@@ -7,9 +7,10 @@ import server/verbs { Verbs }
 import ./access
 import ./geometry { Distance, Position }
 import ./grouping { Bounds, are_near, is_cut_off }
+import ./long_reads
 import ./paging { Page, Wanted }
 import ./pins { Pin, PinView }
-import ./state { database, State }
+import ./state { State }
 
 pub fn add_routes(edit router: http.Router<Text>) {
   // A million pins that are spread unevenly may need more memory than the usual limit.
@@ -113,7 +114,7 @@ fn view(state: State, reader_id: Str, discussion: Discussion) -> DiscussionView 
 }
 
 fn list(caller: SignedIn<Text>, request: Request, id: Str, wanted: Wanted) -> Page<DiscussionView> {
-  database.read(request, state => {
+  long_reads.read(caller, request, state => {
     wanted.page_of(discussions_in(state, id), it => it.id(), it => view(state, caller.id, it))
   })
 }
@@ -125,7 +126,7 @@ fn list_watched(
   id: Str,
   wanted: Wanted,
 ) -> Page<DiscussionView> {
-  database.read(request, state => {
+  long_reads.read(caller, request, state => {
     watch = access.watch(state, access.viewer_for(caller), id)
     var watched = discussions_in(state, watch.reconstruction)
     watched.retain(it => it.pins.any(pin => watch.region.contains(pin.position)))
@@ -141,7 +142,7 @@ fn list_pins(
   comment: Int,
   wanted: Wanted,
 ) -> Page<PinView> {
-  database.read(request, state => {
+  long_reads.read(caller, request, state => {
     all = discussions_in(state, id)
     found =
       all.first_where(it => it.pins.any(pin => pin.comment == comment)) else fail error.not_found()

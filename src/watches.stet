@@ -5,6 +5,7 @@ import server/http { Created, Reply, Request, Response, SignedIn }
 import server/private_rows { Private }
 import server/verbs { Verbs }
 import ./access
+import ./long_reads
 import ./paging { Page, Wanted }
 import ./pins { PinView }
 import ./region { Region }
@@ -61,7 +62,7 @@ fn list_pins(
   wanted: Wanted,
   filter: Filter,
 ) -> Page<PinView> {
-  database.read(request, state => {
+  long_reads.read(caller, request, state => {
     watch = access.watch(state, access.viewer_for(caller), id)
     pins.page(state, caller.id, watch.reconstruction, wanted, pin => {
       watch.region.contains(pin.position)

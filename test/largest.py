@@ -183,7 +183,8 @@ def check_lists_in_a_flood(ann, path, watch_id):
             check_lists(ann, path, watch_id)
         finally:
             is_over.set()
-        assert set().union(*floods) <= {200, 429}
+        # The last two are how the library holds off a caller who has kept a core busy.
+        assert set().union(*floods) <= {200, 429, 503, 504}
 
 
 def share_widely(cora):
