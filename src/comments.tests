@@ -56,3 +56,14 @@ test "a comment is unread for all but its author, until each marks it" with scen
     expect bo.put("/comments/2/read", "").status() == 404
   })
 }
+
+test "a scholar who pins all that they can on a fragment leaves room for others" with scenarios {
+  set_time_limit(120s)
+  with_server(() => {
+    (jaw, mal, ann) = (register(curator(), "Jaw"), sign_up("mal"), sign_up("ann"))
+    (path, body) = ("/fragments/{jaw}/comments", museum.comment_json(0, 0, 0))
+    for _ in 0..1_000 { expect mal.post(path, body).status() == 201 }
+    expect mal.post(path, body).status() == 409
+    expect ann.post(path, body).status() == 201
+  })
+}

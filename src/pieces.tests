@@ -67,3 +67,14 @@ test "of two assemblies put within each other at once, one is refused" with scen
     expect statuses.sorted() == [200, 409]
   })
 }
+
+test "a researcher who uses a fragment in every reconstruction leaves room for a rival"
+    with scenarios {
+  set_time_limit(120s)
+  with_server(() => {
+    cora = curator()
+    (jaw, rex) = (register(cora, "Jaw"), researcher(cora, "rex"))
+    for _ in 0..1_000 { start_reconstruction(rex).place("jaw", fragment(jaw)) }
+    expect start_reconstruction(cora).put("jaw", fragment(jaw)).status() == 201
+  })
+}
