@@ -153,6 +153,49 @@ test "a reconstruction has a quota of pieces, and a fragment has one of uses" {
   expect pieces_fit == (extra == 0) and uses_fit == (extra == 0)
 }
 
+// What all members draw on together: the comments on a fragment, and its uses in reconstructions.
+type Shared = comments | uses
+
+// Has a member take one more of the rib's, and returns whether the rules allowed that.
+fn State.take_one(edit self, shared: Shared, member: Str) -> Bool {
+  var after = copy self, tx = saved_state.fake_tx(member, Moment.epoch(), roles.researcher)
+  match shared {
+    :comments => after.comments.insert(@last_comment() + 1, comment_by(member, "rib"))
+    :uses => {
+      id = "{@reconstructions.size()}"
+      after.reconstructions.insert(id, reconstruction_by(member))
+      after.pieces.insert((id, "rib"), piece("rib", none))
+    }
+  }
+
+  saved_state.run_rules(self, after, edit tx)
+  if tx.broken_rule is not none { return false }
+  self = after
+  true
+}
+
+type Member = Int where 0 <= it < 10
+type Wanted = Int where 0 <= it <= 1_100
+type Turns = List<(Member, Wanted)> where it.size <= 5
+
+test "whatever ten members take of a fragment, a newcomer can still have some" (
+  shared: Shared,
+  turns: Turns,
+) {
+  var state = sample_state()
+  for (member, wanted) in turns {
+    for _ in 0..wanted {
+      if not state.take_one(shared, "{member}") { break }
+    }
+  }
+
+  for member in 0..10 {
+    while state.take_one(shared, "{member}") {}
+  }
+
+  expect state.take_one(shared, "newcomer")
+}
+
 test "a member changes only their own watches" {
   sphere = region.Sphere { center: region.Spot { x: 0, y: 0, z: 0 }, radius: 1 }
   (key_owner, row_owner) = (each("ann", "bo"), each("ann", "bo"))
