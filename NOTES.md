@@ -41,9 +41,11 @@
 - Your own comments start as read, and still send you notices.
 - A discussion's id is that of its oldest comment, so it can change when discussions join or split.
 - A curator can't be demoted. An author who is demoted to scholar can no longer move their pieces.
-- Quotas, past which a write gets 409: a fragment has 1,000 comments, and is in 1,000
+- Quotas, past which a write gets 409: a fragment has 1,200 comments, and is in 1,200
   reconstructions. A reconstruction has 1,000 pieces. A member has 10,000 comments, 100 watches and
   1,000 reconstructions.
+- Once a fragment has 1,000 comments, only members with fewer than 10 on it can add one. The same
+  goes for the reconstructions that use it.
 - A member's lists of discussions, and of a watch's pins, run two at a time. The rest wait their
   turn, and get 429 after 15 s, or at once if the member has 100 of them open.
 - A name has up to 200 characters, and a comment or a scan's reference up to 2,000.

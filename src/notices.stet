@@ -15,7 +15,9 @@ import ./state { database, Cause, Movement, State, Watch }
 
 pub fn add_routes(edit router: http.Router<Text>) {
   router.read("GET /notices", list)
-  router.stream("GET /notices/wait", wait_and_list)
+
+  // Unlike a read, a stream can't go past its CPU limit, and the largest batch takes over 100 ms.
+  router.with(http.Options { cpu: 1s }, group => group.stream("GET /notices/wait", wait_and_list))
 }
 
 // What one movement of one fragment means to a watcher. Its id is the movement's number.

@@ -8,13 +8,18 @@ import ./region { Region }
 import ./roles
 
 // These quotas keep one member from filling the server, and bound the work that a move can cause.
-pub const max_comments_per_fragment = 1_000
+pub const max_comments_per_fragment = 1_200
 pub const max_comments_per_member = 10_000
 pub const max_watches_per_member = 100
 pub const max_reconstructions_per_member = 1_000
-pub const max_reconstructions_per_fragment = 1_000
+pub const max_reconstructions_per_fragment = 1_200
 pub const max_pieces_per_reconstruction = 1_000
 pub const max_depth = 16  // a piece and the assemblies around it
+
+// All members share a fragment's two quotas. So that a few can't use one up, its last places are
+// kept for those who end up with a small share.
+const reserved_places = 200
+const small_share = 10
 
 pub type Name = Text
   where not it.is_blank() and it.char_count() <= 200, "must have 1 to 200 characters"
@@ -337,7 +342,10 @@ fn guard_quotas(before: State, after: State, edit tx: Tx) {
     before.comments,
     it => it.fragment,
     id => {
-      comments.count_by(it => it.fragment, id) <= max_comments_per_fragment
+      fits_shared_quota(comments.count_by(it => it.fragment, id), max_comments_per_fragment, () => {
+        rows = comments.all_with_key(it => it.fragment, id)
+        rows.map(row => row.value().author_id == tx.user_id).count(is_own => is_own)
+      })
     },
   )
 
@@ -374,7 +382,11 @@ fn guard_quotas(before: State, after: State, edit tx: Tx) {
     it => it.fragment,
     fragment => {
       id = fragment else return true
-      pieces.all_by(it => it.fragment).under(id).count() <= max_reconstructions_per_fragment
+      total = pieces.all_by(it => it.fragment).under(id).count()
+      fits_shared_quota(total, max_reconstructions_per_fragment, () => {
+        uses = pieces.all_by(it => it.fragment).under(id).keys()
+        uses.count(((used_in, _)) => reconstructions.get(used_in)?.author_id == tx.user_id)
+      })
     },
   )
 
@@ -383,4 +395,9 @@ fn guard_quotas(before: State, after: State, edit tx: Tx) {
     uses_fit,
     message: "Too many reconstructions use the fragment.",
   )
+}
+
+// `total` and the member's own count both include what they're adding.
+fn fits_shared_quota(total: Int, quota: Int, count_own: fn() -> Int) -> Bool {
+  total <= quota - reserved_places or (total <= quota and count_own() <= small_share)
 }

@@ -145,7 +145,7 @@ test "a reconstruction has a quota of pieces, and a fragment has one of uses" {
   })
 
   var before = sample_state()
-  for i in 1..1_000 + extra { before.pieces.put(("{i}", "rib"), piece("rib", none)) }
+  for i in 1..1_200 + extra { before.pieces.put(("{i}", "rib"), piece("rib", none)) }
   uses_fit = is_allowed_from(before, "rex", roles.researcher, state => {
     state.pieces.put(("upright", "rib"), piece("rib", none))
   })
@@ -156,15 +156,17 @@ test "a reconstruction has a quota of pieces, and a fragment has one of uses" {
 // What all members draw on together: the comments on a fragment, and its uses in reconstructions.
 type Shared = comments | uses
 
-// Has a member take one more of the rib's, and returns whether the rules allowed that.
-fn State.take_one(edit self, shared: Shared, member: Str) -> Bool {
+// Has a member take this many more of the rib's in one change, and returns whether that's allowed.
+fn State.try_take(edit self, shared: Shared, member: Str, count: Int) -> Bool {
   var after = copy self, tx = saved_state.fake_tx(member, Moment.epoch(), roles.researcher)
-  match shared {
-    :comments => after.comments.insert(@last_comment() + 1, comment_by(member, "rib"))
-    :uses => {
-      id = "{@reconstructions.size()}"
-      after.reconstructions.insert(id, reconstruction_by(member))
-      after.pieces.insert((id, "rib"), piece("rib", none))
+  for _ in 0..count {
+    match shared {
+      :comments => after.comments.insert(after.last_comment() + 1, comment_by(member, "rib"))
+      :uses => {
+        id = "{after.reconstructions.size()}"
+        after.reconstructions.insert(id, reconstruction_by(member))
+        after.pieces.insert((id, "rib"), piece("rib", none))
+      }
     }
   }
 
@@ -172,6 +174,23 @@ fn State.take_one(edit self, shared: Shared, member: Str) -> Bool {
   if tx.broken_rule is not none { return false }
   self = after
   true
+}
+
+// Takes more until the member has what they want, or is refused even one. Returns how many it took.
+fn State.take_up_to(edit self, shared: Shared, member: Str, wanted: Int) -> Int {
+  var taken = 0
+  for step in [100, 10, 1] {
+    while taken + step <= wanted and @try_take(shared, member, step) { taken += step }
+  }
+
+  taken
+}
+
+test "after the first 1,000 of a fragment's places, twenty members get ten each" {
+  shared = each(Shared.all)
+  var state = sample_state(), taken = List<Int>()
+  for member in 0..22 { taken.push(state.take_up_to(shared, "{member}", 2_000)) }
+  expect taken == [1_000] + List.filled(20, 10) + [0]
 }
 
 type Member = Int where 0 <= it < 10
@@ -183,17 +202,9 @@ test "whatever ten members take of a fragment, a newcomer can still have some" (
   turns: Turns,
 ) {
   var state = sample_state()
-  for (member, wanted) in turns {
-    for _ in 0..wanted {
-      if not state.take_one(shared, "{member}") { break }
-    }
-  }
-
-  for member in 0..10 {
-    while state.take_one(shared, "{member}") {}
-  }
-
-  expect state.take_one(shared, "newcomer")
+  for (member, wanted) in turns { _ = state.take_up_to(shared, "{member}", wanted) }
+  for member in 0..10 { _ = state.take_up_to(shared, "{member}", 2_000) }
+  expect state.try_take(shared, "newcomer", 1)
 }
 
 test "a member changes only their own watches" {

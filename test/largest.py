@@ -2,7 +2,7 @@
 """Runs the built server on real sockets and files, with the largest things that its quotas allow.
 
 A reconstruction gets 1,000 pieces, 16 levels deep, and a watcher has 100 watches on it. Only a few
-of its fragments get their full 1,000 comments, unless FULL_FRAGMENTS asks for more.
+of its fragments get their full 1,200 comments, unless FULL_FRAGMENTS asks for more.
 """
 import http.client
 import json
@@ -126,15 +126,21 @@ def add_comments(fragments):
     """Returns how many it added. The first fragment's are near each other, and as long as can be."""
     wanted = [(i, n) for i in range(FRAGMENTS) for n in range(1000 if i < FULL_FRAGMENTS else 1)]
     scholars = [join(f"scholar{i}") for i in range(len(wanted) // 10_000 + 1)]
+    first = [(scholars[index // 10_000], i, n) for index, (i, n) in enumerate(wanted)]
 
-    def add(index):
-        i, n = wanted[index]
+    # A fragment's last 200 places only go to members who have few comments on it.
+    latecomers = [join(f"latecomer{i}") for i in range(20)]
+    last = [(latecomers[n % 20], i, n) for i in range(FULL_FRAGMENTS) for n in range(1000, 1200)]
+
+    def add(comment):
+        token, i, n = comment
         step, text = (1, "\x01" * 2000) if i == 0 else (50, "A tooth mark")
         at = point(n % 10 * step, n // 10 % 10 * step, n // 100 * step)
-        pin(scholars[index // 10_000], fragments[i], at, text)
+        pin(token, fragments[i], at, text)
 
-    in_processes(add, range(len(wanted)))
-    return len(wanted)
+    in_processes(add, first)
+    in_processes(add, last)
+    return len(first) + len(last)
 
 
 def read_notices(token, path):
@@ -156,7 +162,7 @@ def check_lists(ann, path, watch_id):
     assert get(f"/watches/{watch_id}/pins") == get(f"{path}/pins")
     discussions = get(f"{path}/discussions")
     assert get(f"/watches/{watch_id}/discussions") == discussions
-    assert discussions[0]["size"] == discussions[0]["unread"] == 1000
+    assert discussions[0]["size"] == discussions[0]["unread"] == 1200
     assert len(get(f"{path}/discussions/{discussions[0]['id']}")) == 200
 
 
@@ -190,10 +196,12 @@ def check_lists_in_a_flood(ann, path, watch_id):
 def share_widely(cora):
     """Returns a fragment that's in as many reconstructions as it may be."""
     fragment = call(cora, "POST", "/fragments", {"name": "Type specimen"})["id"]
-    login = call(None, "POST", "/join", {"name": "rex", "password": PASSWORD})
-    call(cora, "PUT", f"/members/{login['id']}/role", {"role": "researcher"})
-    rex = login["token"]
-    in_threads(lambda _: place(rex, new_reconstruction(rex), "it", 0, fragment=fragment), range(1000))
+    for number, count in enumerate([1000] + [10] * 20):
+        login = call(None, "POST", "/join", {"name": f"rex{number}", "password": PASSWORD})
+        call(cora, "PUT", f"/members/{login['id']}/role", {"role": "researcher"})
+        rex = login["token"]
+        in_threads(lambda _: place(rex, new_reconstruction(rex), "it", 0, fragment=fragment), range(count))
+    place(cora, new_reconstruction(cora), "it", 0, status=409, fragment=fragment)
     return fragment
 
 
@@ -226,7 +234,7 @@ def main():
         timed("read those lists in a flood", lambda: check_lists_in_a_flood(ann, path, watches[0]))
 
         shared = share_widely(cora)
-        timed("pin a comment in 1,000 reconstructions", lambda: pin(ann, shared, point(0)))
+        timed("pin a comment in 1,200 reconstructions", lambda: pin(ann, shared, point(0)))
 
         server.terminate()
         assert server.wait(60) == 0, "the server didn't stop cleanly"
