@@ -132,6 +132,8 @@ fn crossed_pins(
     }
   }
 
+  claim has_no_repeat(result)
+
   claim every pin in result {
     pin.comment.is_read == (state.reads.row((viewer.id(), pin.comment.id)) is not none)
   }
@@ -148,6 +150,9 @@ fn crossed_pins(
     invariant every pin in crossed {
       has_carried(state, movement, pin.comment.id) and is_told_right(state, movement, watching, pin)
     }
+
+    invariant has_no_repeat(crossed)
+    invariant every pin in crossed { not _rest.rows_left().has(pin.comment.id) }
 
     point = row.value().point
     before = movement.before.map(poses => geometry.carry(point, poses))
@@ -171,6 +176,14 @@ fn crossed_pins(
   }
 
   crossed
+}
+
+spec fn has_no_repeat(pins: [CrossedPin]) -> Bool {
+  every i, pin in pins {
+    every j, other in pins {
+      if i != j { pin.comment.id != other.comment.id }
+    }
+  }
 }
 
 spec fn has_carried(state: State, movement: Movement, id: Int) -> Bool {

@@ -42,6 +42,7 @@ pub fn page(
   claim if succeeds {
     every item in result.items {
       is_in(state, reconstruction, Pin { comment: item.comment.id, position: item.position })
+        and keep(Pin { comment: item.comment.id, position: item.position })
     }
   }
 
