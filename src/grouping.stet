@@ -116,6 +116,7 @@ fn Bounds.slack(self, other: Bounds) -> i128 {
       if @has(p) and other.has(q) { cross_term(p, @center(), q, other.center()) <= result }
     }
   } by {
+    // On each axis, neither offset from a center is more than its box's reach.
     products_keep_order(p.x - @center().x, @reach(:x), q.x - other.center().x, other.reach(:x))
     products_keep_order(p.y - @center().y, @reach(:y), q.y - other.center().y, other.reach(:y))
     products_keep_order(p.z - @center().z, @reach(:z), q.z - other.center().z, other.reach(:z))
