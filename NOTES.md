@@ -1,6 +1,20 @@
 # Notes
 
 ## Open questions
+- **Should joining need a curator's approval, or curators be able to remove comments?** Today anyone
+  may join, and nothing is removed. So one person with 21 accounts can fill a fragment's comments
+  for good. They can also take a name that looks like someone else's, such as "cora" with a Cyrillic
+  first letter, and a comment shows only the name.
+- **How long must unfetched notices be kept?** Today it's forever, and moves have no quota. Moving
+  an assembly of 985 commented fragments, 16 levels deep, adds 1.1 MB to the disk each time, even if
+  nobody watches. The alternative is to drop old history, and tell those who were away to start over.
+- **Will a reconstruction have over 100,000 pins?** Each page of discussions takes about 3 s for a
+  million pins, so reading thousands of pages would take hours. A cache would mend that, at the cost
+  of memory and of more to keep right.
+- **Must notices survive a restore from a backup?** Today a restore reuses the numbers of comments
+  and notices. A watcher's old cursor is refused only until the numbers catch up with it, and then
+  skips notices without warning. So after a restore, watchers have to start again from `after=0`.
+  The alternative is a cursor that names its history, which changes the API.
 - **Does a watcher get the pins in their region, or the discussions?** Both. Pins are listed and
   notified one by one. A discussion is listed, whole, if any of its pins is in the region. A new pin
   outside the region sends no notice, even if it joins such a discussion.
@@ -27,8 +41,9 @@
 
 ## Other rules
 - A pin's position is rounded to the nearest whole numbers, with halves going up, once for its piece
-  and once for each assembly around it. So a turn can join or part two pins that are almost exactly
-  the radius apart.
+  and once for each assembly around it. Each rounding can change the distance between two pins by
+  nearly 2, so a turn can join or part them, even on one fragment. Pins 10 apart have ended up 6.5
+  to 14 apart, 16 levels deep. So choose a unit that makes the radius hundreds or more.
 - A fragment is at most one piece of a reconstruction, and a piece can't become another fragment.
 - A PUT replaces a piece's whole placement, so leaving out `within` takes it out of its assembly.
 - An assembly has to be empty before it's removed. Pieces nest at most 16 levels deep.
