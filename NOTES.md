@@ -7,7 +7,7 @@
   first letter, and a comment shows only the name.
 - **How long must unfetched notices be kept?** Today it's forever, and moves have no quota. Moving
   an assembly of 985 commented fragments, 16 levels deep, adds 1.1 MB to the disk each time, even if
-  nobody watches. The alternative is to drop old history, and tell those who were away to start over.
+  nobody watches. The alternative is to drop old history, and have absent watchers start over.
 - **Will a reconstruction have over 100,000 pins?** Each page of discussions takes about 3 s for a
   million pins, so reading thousands of pages would take hours. A cache would mend that, at the cost
   of memory and of more to keep right.
