@@ -5,28 +5,10 @@
   may join, and nothing is removed. So one person with 21 accounts can fill a fragment's comments
   for good. They can also take a name that looks like someone else's, such as "cora" with a Cyrillic
   first letter, and a comment shows only the name.
-- **How long must unfetched notices be kept?** Today it's forever, and moves have no quota. Moving
-  an assembly of 985 commented fragments, 16 levels deep, adds 1.1 MB to the disk each time, even if
-  nobody watches. The alternative is to drop old history, and have absent watchers start over.
-- **Will a reconstruction have over 100,000 pins?** Each page of discussions takes about 3 s for a
-  million pins, so reading thousands of pages would take hours. A cache would mend that, at the cost
-  of memory and of more to keep right.
 - **Must notices survive a restore from a backup?** Today a restore reuses the numbers of comments
   and notices. A watcher's old cursor is refused only until the numbers catch up with it, and then
   skips notices without warning. So after a restore, watchers have to start again from `after=0`.
   The alternative is a cursor that names its history, which changes the API.
-- **Does a watcher get the pins in their region, or the discussions?** Both. Pins are listed and
-  notified one by one. A discussion is listed, whole, if any of its pins is in the region. A new pin
-  outside the region sends no notice, even if it joins such a discussion.
-- **How near is "nearby"?** Each reconstruction has its own radius. Pins at most that far apart are
-  in one discussion, even on different fragments, and so a chain of near pins is one discussion.
-- **Which rotations are there?** Any, since bones don't meet at right angles. A pin's place in a
-  reconstruction is therefore rounded to whole numbers. Its point on its fragment never is.
-- **Who may do what?** Anyone may join as a scholar, and see every fragment, reconstruction and
-  comment. Curators appoint researchers and other curators. Only its author changes a
-  reconstruction, so that a rival can't.
-- **Can anything be taken back?** The spec has no editing or deleting, so fragments,
-  reconstructions, comments and accounts are permanent. There is no moderation.
 
 ## Rules that must always hold
 1. My pin stays on the exact point of the fragment where I put it, whatever is moved.
@@ -40,6 +22,19 @@
 7. Nobody else sees or changes what I watch.
 
 ## Other rules
+- Anyone may join as a scholar, and see every fragment, reconstruction and comment. Curators appoint
+  researchers and other curators. Only its author changes a reconstruction, so that a rival can't.
+- Fragments, reconstructions, comments and accounts are permanent. There is no moderation.
+- The history of moves is kept forever, and has no quota, since only appointed members can move
+  pieces. The largest move adds 1.1 MB to the disk.
+- A reconstruction is expected to have under 100,000 pins, so discussions have no cache.
+- A watcher gets both pins and discussions. Pins are listed and notified one by one. A discussion is
+  listed, whole, if any of its pins is in the region. A new pin outside the region sends no notice,
+  even if it joins such a discussion.
+- Each reconstruction has its own radius. Pins at most that far apart are in one discussion, even on
+  different fragments, and so a chain of near pins is one discussion.
+- A piece can have any rotation, since bones don't meet at right angles. A pin's point on its
+  fragment is never rounded.
 - A pin's position is rounded to the nearest whole numbers, with halves going up, once for its piece
   and once for each assembly around it. Each rounding can change the distance between two pins by
   nearly 2, so a turn can join or part them, even on one fragment. Pins 10 apart have ended up 6.5
