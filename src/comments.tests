@@ -67,3 +67,16 @@ test "a scholar who pins all that they can on a fragment leaves room for others"
     expect ann.post(path, body).status() == 201
   })
 }
+
+test "strangers who join can't pin anything on a fragment" with scenarios {
+  with_server(() => {
+    cora = curator()
+    (path, body) = ("/fragments/{register(cora, "Jaw")}/comments", museum.comment_json(0, 0, 0))
+    for i in 0..21 {
+      expect sign_up("stranger{i}").post(path, body).status() == 403
+    }
+
+    pinned = cora.post(path, body)
+    expect pinned.status() == 201 and pinned.int_at("id") == 1
+  })
+}
