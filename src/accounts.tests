@@ -1,4 +1,5 @@
-import server/scenarios
+import json
+import server/scenarios { power_loss, start }
 import ./museum { curator, sign_up, with_server }
 
 test "only a curator appoints, and can't demote a curator" with scenarios {
@@ -14,5 +15,45 @@ test "only a curator appoints, and can't demote a curator" with scenarios {
     expect museum.appoint(cora, "ann", "curator").status() == 204
     expect ann.post("/fragments", `{"name":"Jaw"}`).status() == 201
     expect museum.appoint(ann, "cora", "scholar").status() == 403
+  })
+}
+
+type Person = Int where 0 <= it < 3
+type RoleWord = visitor | scholar | researcher | curator
+type Step = appoint(by: Person, whom: Person, role: RoleWord) | restart
+type Steps = List<Step> where it.size <= 12
+
+// After each step everyone tries to pin, with the token that they've had from the start.
+test "a member can pin just while a curator has them admitted" (steps: Steps) with scenarios {
+  set_time_limit(120s)
+  with_server(() => {
+    names = ["cora", "ann", "bo"]
+    people = [curator(), sign_up("ann"), sign_up("bo")]
+    ids = names.map(name => museum.member_id(name))
+    path = "/fragments/{museum.register(people[0], "Jaw")}/comments"
+    var given: List<RoleWord> = [:curator, :visitor, :visitor], pinned = 0
+    for step in steps {
+      match step {
+        :appoint(by, whom, role) => {
+          may = given[by] is :curator and given[whom] is not :curator
+          body = json.object().put("role", role.name).finish()
+          expect people[by].put("/members/{ids[whom]}/role", body).status()
+            == if may { 204 } else { 403 }
+          if may { given[whom] = role }
+        }
+        :restart => {
+          power_loss()
+          start([])
+        }
+      }
+
+      for who, person in people {
+        status = person.post(path, museum.comment_json(0, 0, 0)).status()
+        expect status == if given[who] is :visitor { 403 } else { 201 }
+        if status == 201 { pinned += 1 }
+      }
+    }
+
+    expect people[1].get(path).int_at("items.size") == pinned
   })
 }
