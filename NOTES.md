@@ -1,10 +1,8 @@
 # Notes
 
 ## Open questions
-- **Should joining need a curator's approval, or curators be able to remove comments?** Today anyone
-  may join, and nothing is removed. So one person with 21 accounts can fill a fragment's comments
-  for good. They can also take a name that looks like someone else's, such as "cora" with a Cyrillic
-  first letter, and a comment shows only the name.
+- **How are look-alike names told apart?** Someone can take a name that looks like another's, such as
+  "cora" with a Cyrillic first letter, and a comment shows only the name.
 - **Must notices survive a restore from a backup?** Today a restore reuses the numbers of comments
   and notices. A watcher's old cursor is refused only until the numbers catch up with it, and then
   skips notices without warning. So after a restore, watchers have to start again from `after=0`.
@@ -20,10 +18,16 @@
 5. A comment that I've read in one reconstruction is read in all of them, and only for me.
 6. Only curators register fragments, and nobody else rearranges my reconstruction.
 7. Nobody else sees or changes what I watch.
+8. Nobody pins a comment unless a curator has admitted them, or they joined before there were
+   visitors and haven't been made one.
 
 ## Other rules
-- Anyone may join as a scholar, and see every fragment, reconstruction and comment. Curators appoint
-  researchers and other curators. Only its author changes a reconstruction, so that a rival can't.
+- Anyone may join as a visitor, and see every fragment, reconstruction and comment. Curators appoint
+  scholars, researchers and other curators. Only its author changes a reconstruction, so that a
+  rival can't.
+- A visitor's comment gets 403 `not_admitted`, before its fragment or its body is looked at.
+- A new role applies from the member's next request. Someone who is set back to visitor keeps their
+  comments, marks and watches.
 - Fragments, reconstructions, comments and accounts are permanent. There is no moderation.
 - The history of moves is kept forever, and has no quota, since only appointed members can move
   pieces. The largest move adds 1.1 MB to the disk.
@@ -50,7 +54,7 @@
 - Comments are numbered from 1 across all fragments, with no gap.
 - Your own comments start as read, and still send you notices.
 - A discussion's id is that of its oldest comment, so it can change when discussions join or split.
-- A curator can't be demoted. An author who is demoted to scholar can no longer move their pieces.
+- A curator can't be demoted. An author who is no longer a researcher can't move their pieces.
 - Quotas, past which a write gets 409: a fragment has 1,200 comments, and is in 1,200
   reconstructions. A reconstruction has 1,000 pieces. A member has 10,000 comments, 100 watches and
   1,000 reconstructions.

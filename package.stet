@@ -9,3 +9,7 @@ limits src/main.stet
   // The proofs about src/state.stet's rules count on these.
   only src/accounts may use members.set_role
   nobody may use saved_state.Tx.skip_proof
+  // A member who has no row in `State.visitors` can comment, so each way of joining has to add one.
+  only src/accounts may use members.sign_up_and_log_in
+  nobody may use members.sign_up, members.sign_up_by_name, members.add_account
+  nobody may use members.sign_up_as_guest, members.sign_up_with_identity

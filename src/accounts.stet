@@ -1,7 +1,8 @@
-// Signing up, logging in and out, and appointing researchers and curators.
+// Signing up, logging in and out, and giving members their roles.
 import json { Json }
 import server/http { Anyone, NoLimit, Request, Response, SignedIn, Staff }
 import server/members
+import server/saved_state { Draft }
 import server/verbs { Verbs }
 import ./roles
 import ./state { database }
@@ -19,7 +20,11 @@ pub fn add_routes(edit router: http.Router<Text>) {
 
 // server/members limits the rate of these two itself.
 fn join(_: Anyone<NoLimit>, request: Request) -> Response {
-  members.sign_up_by_name(request, database)
+  login = members.login_in(request, "name")
+  members.sign_up_and_log_in(request, login, database, (Draft { state, tx }, member) => {
+    state.visitors.put(tx.user_id, tx.now)
+    member.to_member().to_response()
+  })
 }
 
 fn log_in(_: Anyone<NoLimit>, request: Request) -> Response {
@@ -34,8 +39,15 @@ data Appointment is Json { role: roles.Role }
 
 // The library refuses to change the role of a curator, so the last one can't be demoted.
 fn appoint(curator: Staff<Text>, request: Request, id: Str, appointment: Appointment) -> Response {
-  database.write(request, curator, (_, tx) => {
+  database.write(request, curator, (state, tx) => {
+    roles.check_at_least(tx, roles.curator)
     members.set_role(edit tx, id, appointment.role.rank, members.as_staff(curator), database)
+    if appointment.role is :visitor {
+      state.visitors.put(id, tx.now)
+    } else {
+      state.visitors.remove(id)
+    }
+
     http.empty(204)
   })
 }

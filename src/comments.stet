@@ -45,10 +45,29 @@ pub fn view(state: State, reader_id: Str, id: Int) -> CommentView {
   }
 }
 
+// A caller who isn't a visitor. As with other roles, they're refused before the request is read.
+check Admitted { caller: SignedIn<Text> }
+
+Admitted is verbs.Caller<Text> {
+  checks = ["admitted"]
+
+  fn admit(take by: SignedIn<Text>, _given: (), edit _tx: verbs.NoDatabase) -> Admitted {
+    check_admitted(database.state(), by.id)
+    Admitted { caller: by }
+  }
+}
+
+fn check_admitted(state: State, member_id: Str) {
+  if state.visitors.has(member_id) {
+    fail error.forbidden("A curator has to admit you before you can comment.", code: "not_admitted")
+  }
+}
+
 data NewComment is Json { point: Point, text: CommentText }
 
-fn pin(caller: SignedIn<Text>, request: Request, id: Str, new: NewComment) -> Response {
-  database.write(request, caller, (state, tx) => {
+fn pin(admitted: Admitted, request: Request, id: Str, new: NewComment) -> Response {
+  database.write(request, admitted.caller, (state, tx) => {
+    check_admitted(state, tx.user_id)  // A curator may have set them back since the request began.
     if not state.fragments.has(id) { fail error.not_found() }
     author = tx.members.get(tx.user_id) else panic("members are never removed")
     comment_id = state.last_comment() + 1

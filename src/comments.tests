@@ -1,10 +1,10 @@
 import tasks
 import server/scenarios { power_loss, start }
-import ./museum { curator, point_json, register, sign_up, with_server }
+import ./museum { curator, point_json, register, scholar, sign_up, with_server }
 
 test "a comment keeps its exact point, even through a power failure" with scenarios {
   with_server(() => {
-    (jaw, ann) = (register(curator(), "Jaw"), sign_up("ann"))
+    (jaw, ann) = (register(curator(), "Jaw"), scholar(curator(), "ann"))
     id = museum.pin(ann, jaw, 1_000_000_000, -1_000_000_000, 7)
 
     power_loss()
@@ -18,7 +18,7 @@ test "a comment keeps its exact point, even through a power failure" with scenar
 
 test "a comment needs a fragment, some text and a whole point in range" with scenarios {
   with_server(() => {
-    (jaw, ann) = (register(curator(), "Jaw"), sign_up("ann"))
+    (jaw, ann) = (register(curator(), "Jaw"), scholar(curator(), "ann"))
     for (x, text) in [("1.5", "a"), ("1000000001", "a"), ("null", "a"), ("1", " ")] {
       body = `{"point":{"x":` + x + `,"y":0,"z":0},"text":"` + text + `"}`
       expect ann.post("/fragments/{jaw}/comments", body).status() == 400
@@ -32,7 +32,7 @@ test "a comment needs a fragment, some text and a whole point in range" with sce
 
 test "comments that are pinned at once get different ids" with scenarios {
   with_server(() => {
-    (jaw, ann) = (register(curator(), "Jaw"), sign_up("ann"))
+    (jaw, ann) = (register(curator(), "Jaw"), scholar(curator(), "ann"))
     ids = simulate(only: [], () => tasks.map_index(3, x => museum.pin(ann, jaw, x, 0, 0)))
     expect ids.sorted() == [1, 2, 3]
   })
@@ -40,7 +40,7 @@ test "comments that are pinned at once get different ids" with scenarios {
 
 test "a comment is unread for all but its author, until each marks it" with scenarios {
   with_server(() => {
-    (cora, ann, bo) = (curator(), sign_up("ann"), sign_up("bo"))
+    (cora, ann, bo) = (curator(), scholar(curator(), "ann"), sign_up("bo"))
     path = "/comments/{museum.pin(ann, register(cora, "Jaw"), 0, 0, 0)}"
     expect ann.get(path).json_at("is_read") == "true"
     expect bo.get(path).json_at("is_read") == "false"
@@ -60,7 +60,8 @@ test "a comment is unread for all but its author, until each marks it" with scen
 test "a scholar who pins all that they can on a fragment leaves room for others" with scenarios {
   set_time_limit(120s)
   with_server(() => {
-    (jaw, mal, ann) = (register(curator(), "Jaw"), sign_up("mal"), sign_up("ann"))
+    cora = curator()
+    (jaw, mal, ann) = (register(cora, "Jaw"), scholar(cora, "mal"), scholar(cora, "ann"))
     (path, body) = ("/fragments/{jaw}/comments", museum.comment_json(0, 0, 0))
     for _ in 0..1_000 { expect mal.post(path, body).status() == 201 }
     expect mal.post(path, body).status() == 409
@@ -78,5 +79,61 @@ test "strangers who join can't pin anything on a fragment" with scenarios {
 
     pinned = cora.post(path, body)
     expect pinned.status() == 201 and pinned.int_at("id") == 1
+  })
+}
+
+test "a visitor can watch, be told and mark, but has to be admitted to pin" with scenarios {
+  with_server(() => {
+    (cora, ann) = (curator(), sign_up("ann"))
+    (jaw, upright) = (register(cora, "Jaw"), museum.start_reconstruction(cora))
+    upright.place("jaw", museum.fragment(jaw))
+    expect upright.try_watch(ann, museum.sphere(0, 100)).status() == 201
+
+    path = "/fragments/{jaw}/comments"
+    refused = ann.post(path, museum.comment_json(1, 0, 0))
+    expect refused.status() == 403 and refused.contains("A curator has to admit you")
+    expect ann.post("/fragments/nothing/comments", "[]").status() == 403
+    expect museum.pin(cora, jaw, 1, 0, 0) == 1
+
+    told = ann.get("/notices")
+    expect told.int_at("notices.size") == 1 and told.int_at("notices.0.pins.0.comment.id") == 1
+    expect ann.put("/comments/1/read", "").status() == 204
+    expect museum.ids_listed(ann, path, "id") == [1]
+    expect ann.get(path).json_at("items.0.is_read") == "true"
+  })
+}
+
+test "a member who is set back to visitor keeps their comments, marks and watches" with scenarios {
+  role = each("scholar", "researcher")
+  with_server(() => {
+    (cora, ann) = (curator(), sign_up("ann"))
+    jaw = register(cora, "Jaw")
+    expect museum.appoint(cora, "ann", role).status() == 204
+    id = museum.pin(ann, jaw, 0, 0, 0)
+    watch = museum.start_reconstruction(cora).watch(ann, museum.sphere(0, 100))
+
+    expect museum.appoint(cora, "ann", "visitor").status() == 204
+    start([])
+    expect ann.post("/fragments/{jaw}/comments", museum.comment_json(0, 0, 0)).status() == 403
+    expect ann.post("/reconstructions", `{"name":"Upright","discussion_radius":1}`).status() == 403
+    expect museum.ids_listed(ann, "/fragments/{jaw}/comments", "id") == [id]
+    expect ann.get("/comments/{id}").json_at("is_read") == "true"
+    expect ann.get("/watches").text_at("items.0.id") == watch
+  })
+}
+
+test "a comment that's still arriving when its author is set back is refused" with scenarios {
+  with_server(() => {
+    cora = curator()
+    (path, ann) = ("/fragments/{register(cora, "Jaw")}/comments", scholar(cora, "ann"))
+    (pinned, _) = tasks.all(
+      () => ann.with_slow_body(10s).post(path, museum.comment_json(0, 0, 0)),
+      () => {
+        scenarios.wait(2s)
+        expect museum.appoint(cora, "ann", "visitor").status() == 204
+      },
+    )
+
+    expect pinned.status() == 403 and ann.get(path).int_at("items.size") == 0
   })
 }

@@ -5,7 +5,7 @@ test "only a curator registers a fragment" with scenarios {
   with_server(() => {
     jaw = `{"name":"Left jaw","scan":"scans/17.ply"}`
     expect anonymous().post("/fragments", jaw).status() == 401
-    expect sign_up("ann").post("/fragments", jaw).status() == 403
+    expect museum.scholar(curator(), "ann").post("/fragments", jaw).status() == 403
     expect curator().post("/fragments", `{"name":" "}`).status() == 400
 
     registered = curator().post("/fragments", jaw)

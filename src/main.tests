@@ -34,7 +34,7 @@ test "whatever fails while pins and a move race, no comment or notice is lost or
     with scenarios {
   set_time_limit(120s)
   with_server(() => {
-    (cora, ann) = (curator(), sign_up("ann"))
+    (cora, ann) = (curator(), museum.scholar(curator(), "ann"))
     (jaw, upright) = (register(cora, "Jaw"), start_reconstruction(cora))
     upright.place("jaw", fragment(jaw))
     watch = upright.watch(ann, box(0, 5))

@@ -374,7 +374,7 @@ test "the server agrees with a plain model" with scenarios {
       rng: random.new(u64(seed)),
       fragments: ["Jaw", "Rib", "Tooth"].map(name => museum.register(cora, name)),
       reconstructions: List.filled_by(2, _ => museum.start_reconstruction(cora, radius)),
-      watchers: [museum.sign_up("ann"), museum.sign_up("bo")],
+      watchers: [museum.scholar(cora, "ann"), museum.scholar(cora, "bo")],
     }
 
     for _ in 0..120 { world.step() }

@@ -44,6 +44,12 @@ pub fn pin(by: TestClient, fragment: Str, x: Int, y: Int, z: Int) -> Int {
   by.post("/fragments/{fragment}/comments", comment_json(x, y, z)).int_at("id")
 }
 
+pub fn scholar(cora: TestClient, name: Str) -> TestClient {
+  member = sign_up(name)
+  expect appoint(cora, name, "scholar").status() == 204
+  member
+}
+
 pub fn researcher(cora: TestClient, name: Str) -> TestClient {
   member = sign_up(name)
   expect appoint(cora, name, "researcher").status() == 204

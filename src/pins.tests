@@ -5,7 +5,7 @@ import ./museum {
 
 test "a pin is carried into each arrangement, and keeps its own point" with scenarios {
   with_server(() => {
-    (cora, ann) = (curator(), sign_up("ann"))
+    (cora, ann) = (curator(), museum.scholar(curator(), "ann"))
     jaw = register(cora, "Jaw")
     (upright, sprawling) = (start_reconstruction(cora), start_reconstruction(cora))
     upright.place("jaw", fragment(jaw).at(100, 0, 0))

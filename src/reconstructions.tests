@@ -1,9 +1,9 @@
 import server/scenarios
-import ./museum { curator, researcher, sign_up, with_server }
+import ./museum { curator, researcher, scholar, with_server }
 
 test "a researcher starts a reconstruction, which any member can see" with scenarios {
   with_server(() => {
-    (rex, ann) = (researcher(curator(), "rex"), sign_up("ann"))
+    (rex, ann) = (researcher(curator(), "rex"), scholar(curator(), "ann"))
     upright = `{"name":"Upright","discussion_radius":10}`
     expect ann.post("/reconstructions", upright).status() == 403
     expect rex.post("/reconstructions", upright.replace("10", "-1")).status() == 400

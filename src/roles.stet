@@ -7,7 +7,10 @@ pub const scholar = 0
 pub const researcher = 1
 pub const curator = 2
 
+// The library gives whoever joins rank 0, and has none lower. So a visitor shares a scholar's rank,
+// and is told apart by `State.visitors`.
 pub table Role | rank: Int {
+  visitor      | scholar
   scholar      | scholar
   researcher   | researcher
   curator      | curator

@@ -121,6 +121,10 @@ pub type State {
 
   // By reconstruction and number. The numbers start at 1, and run across all reconstructions.
   pub movements: store.Table<(Text, Int), Movement, store.OnDisk> = store.Table(),
+
+  // The members who can't comment, and since when. Those who joined before there were visitors
+  // start with no row, and so are still scholars.
+  pub visitors: store.Table<Text, Moment> = store.Table(),
 }
 
 pub State is store.Tables
@@ -222,7 +226,21 @@ pub State is saved_state.Stored {
   // This runs after every change, whichever route made it. If a rule is broken, nothing is saved.
   fn rules(before: State, after: State, edit tx: Tx) {
     // A new table won't compile until it's listed here.
-    State { fragments, comments, reads, reconstructions, pieces, watches, movements } = after
+    State { fragments, comments, reads, reconstructions, pieces, watches, movements, visitors } =
+      after
+
+    curators_admit = visitors.all_changes(before.visitors, (id, _, since) => {
+      tx.role >= roles.curator or (id == tx.user_id and since is not none)
+    })
+
+    kept_curators_admit =
+      tx.keeps_rule("only a curator admits a visitor, or makes someone else one", curators_admit)
+    proved require kept_curators_admit
+
+    by_admitted =
+      comments.all_changes(before.comments, (_, _, _) => not before.visitors.has(tx.user_id))
+    kept_by_admitted = tx.keeps_rule("a visitor pins no comment", by_admitted)
+    proved require kept_by_admitted
 
     by_curators = fragments.all_changes(before.fragments, (_, old_fragment, _) => {
       old_fragment is none and tx.role >= roles.curator

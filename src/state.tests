@@ -68,6 +68,20 @@ test "nobody comments in another's name" {
   )
 }
 
+test "a visitor pins no comment, and only a curator admits them" {
+  var before = sample_state()
+  before.visitors.put("bo", Moment.epoch())
+  expect not is_allowed_from(before, "bo", roles.scholar, state => {
+    state.comments.put(2, comment_by("bo", "jaw"))
+  })
+
+  (by, role) = (each("ann", "bo"), each(roles.scholar, roles.researcher, roles.curator))
+  expect is_allowed_from(before, by, role, state => state.visitors.remove("bo"))
+    == (role == roles.curator)
+  expect is_allowed(by, role, state => state.visitors.put("bo", Moment.epoch()))
+    == (role == roles.curator or by == "bo")
+}
+
 test "a fragment and a member each have a quota of comments" {
   extra = each(0, 1)
   fits_fragment = is_allowed("bo", roles.scholar, state => {

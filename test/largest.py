@@ -85,6 +85,12 @@ def join(name):
     return call(None, "POST", "/join", {"name": name, "password": PASSWORD})["token"]
 
 
+def join_as(cora, name, role):
+    login = call(None, "POST", "/join", {"name": name, "password": PASSWORD})
+    call(cora, "PUT", f"/members/{login['id']}/role", {"role": role})
+    return login["token"]
+
+
 def point(x, y=0, z=0):
     return {"x": x, "y": y, "z": z}
 
@@ -122,14 +128,14 @@ def build_skeleton(cora):
     return path, fragments
 
 
-def add_comments(fragments):
+def add_comments(cora, fragments):
     """Returns how many it added. The first fragment's are near each other, and as long as can be."""
     wanted = [(i, n) for i in range(FRAGMENTS) for n in range(1000 if i < FULL_FRAGMENTS else 1)]
-    scholars = [join(f"scholar{i}") for i in range(len(wanted) // 10_000 + 1)]
+    scholars = [join_as(cora, f"scholar{i}", "scholar") for i in range(len(wanted) // 10_000 + 1)]
     first = [(scholars[index // 10_000], i, n) for index, (i, n) in enumerate(wanted)]
 
     # A fragment's last 200 places only go to members who have few comments on it.
-    latecomers = [join(f"latecomer{i}") for i in range(20)]
+    latecomers = [join_as(cora, f"latecomer{i}", "scholar") for i in range(20)]
     last = [(latecomers[n % 20], i, n) for i in range(FULL_FRAGMENTS) for n in range(1000, 1200)]
 
     def add(comment):
@@ -197,9 +203,7 @@ def share_widely(cora):
     """Returns a fragment that's in as many reconstructions as it may be."""
     fragment = call(cora, "POST", "/fragments", {"name": "Type specimen"})["id"]
     for number, count in enumerate([1000] + [10] * 20):
-        login = call(None, "POST", "/join", {"name": f"rex{number}", "password": PASSWORD})
-        call(cora, "PUT", f"/members/{login['id']}/role", {"role": "researcher"})
-        rex = login["token"]
+        rex = join_as(cora, f"rex{number}", "researcher")
         in_threads(lambda _: place(rex, new_reconstruction(rex), "it", 0, fragment=fragment), range(count))
     place(cora, new_reconstruction(cora), "it", 0, status=409, fragment=fragment)
     return fragment
@@ -209,9 +213,9 @@ def main():
     server = start()
     try:
         cora = call(None, "POST", "/login", {"name": "cora", "password": PASSWORD})["token"]
-        ann, bo = join("ann"), join("bo")
+        ann, bo = join_as(cora, "ann", "scholar"), join("bo")
         path, fragments = timed("place 1,000 pieces", lambda: build_skeleton(cora))
-        pin_count = timed("pin the comments", lambda: add_comments(fragments))
+        pin_count = timed("pin the comments", lambda: add_comments(cora, fragments))
         every_id = list(range(1, pin_count + 1))
 
         region = {"shape": "sphere", "center": point(10**9), "radius": 10**8}
