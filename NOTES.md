@@ -26,6 +26,8 @@
   scholars, researchers and other curators. Only its author changes a reconstruction, so that a
   rival can't.
 - A visitor's comment gets 403 `not_admitted`, before its fragment or its body is looked at.
+- The `role` in the reply to joining or logging in is a number: 2 for a curator, 1 for a researcher,
+  and 0 for a scholar or a visitor.
 - A new role applies from the member's next request. Someone who is set back to visitor keeps their
   comments, marks and watches.
 - Fragments, reconstructions, comments and accounts are permanent. There is no moderation.

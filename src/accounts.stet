@@ -4,11 +4,13 @@ import server/http { Anyone, NoLimit, Request, Response, SignedIn, Staff }
 import server/members
 import server/saved_state { Draft }
 import server/verbs { Verbs }
-import ./roles
+import ./paging { Page, Wanted }
+import ./roles { Role }
 import ./state { database }
 
 pub fn add_routes(edit router: http.Router<Text>) {
   router.write("POST /logout", log_out)
+  router.read("GET /members", list)
   router.write("PUT /members/:id/role", appoint)
 
   // These hash a password, so they get a longer time limit.
@@ -35,7 +37,21 @@ fn log_out(caller: SignedIn<Text>, request: Request) -> Response {
   members.log_out(request, caller, database)
 }
 
-data Appointment is Json { role: roles.Role }
+data MemberView is Json { id: Text, name: Text, role: Role }
+
+fn list(_: Staff<Text>, wanted: Wanted) -> Page<MemberView> {
+  // The state is read second, so that it has the row of any visitor on this page.
+  page = database.members().list(wanted.from, wanted.limit)
+  state = database.state()
+  items = page.items.map(member => {
+    role = Role.of_member(member.role, is_visitor: state.visitors.has(member.id))
+    MemberView { id: member.id, name: member.name, role }
+  })
+
+  Page { items, next: page.next }
+}
+
+data Appointment is Json { role: Role }
 
 // The library refuses to change the role of a curator, so the last one can't be demoted.
 fn appoint(curator: Staff<Text>, request: Request, id: Str, appointment: Appointment) -> Response {

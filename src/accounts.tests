@@ -18,6 +18,26 @@ test "only a curator appoints, and can't demote a curator" with scenarios {
   })
 }
 
+test "only a curator lists the members, a page at a time" with scenarios {
+  with_server(() => {
+    (cora, ann) = (curator(), sign_up("ann"))
+    shown = [("cora", "curator"), ("ann", "visitor")].map(((name, role)) => {
+      json.object().put("id", museum.member_id(name)).put("name", name).put("role", role).finish()
+    })
+
+    expect cora.get("/members").body == `{"items":[` + shown.join(",") + `],"next":null}`
+    first = cora.get("/members?limit=1")
+    expect first.json_at("items") == "[{shown[0]}]"
+    second = cora.get("/members?limit=1&from={first.text_at("next")}")
+    expect second.json_at("items") == "[{shown[1]}]" and second.json_at("next") == "null"
+
+    for role in ["visitor", "scholar", "researcher"] {
+      expect museum.appoint(cora, "ann", role).status() == 204
+      expect ann.get("/members").status() == 403
+    }
+  })
+}
+
 type Person = Int where 0 <= it < 3
 type RoleWord = visitor | scholar | researcher | curator
 type Step = appoint(by: Person, whom: Person, role: RoleWord) | restart
@@ -47,7 +67,9 @@ test "a member can pin just while a curator has them admitted" (steps: Steps) wi
         }
       }
 
+      listed = people[0].get("/members")
       for who, person in people {
+        expect listed.text_at("items.{who}.role") == given[who].name
         status = person.post(path, museum.comment_json(0, 0, 0)).status()
         expect status == if given[who] is :visitor { 403 } else { 201 }
         if status == 201 { pinned += 1 }

@@ -79,7 +79,7 @@ fn set_up_customer(name: Str) -> Customer {
   Customer {
     people: [owner],
     staff: [cora],
-    staff_only: ["POST /fragments", "PUT /members/:id/role"],
+    staff_only: ["POST /fragments", "GET /members", "PUT /members/:id/role"],
     leavers: [(spare, spare.new_request("POST", "/logout", ""))],
   }
 }

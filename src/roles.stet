@@ -16,6 +16,11 @@ pub table Role | rank: Int {
   curator      | curator
 }
 
+pub fn Role.of_member(rank: Int, is_visitor: Bool) -> Role {
+  if is_visitor { return :visitor }
+  if rank >= curator { :curator } else if rank >= researcher { :researcher } else { :scholar }
+}
+
 // A caller who is a researcher or a curator. One who has to be a curator is an `http.Staff`.
 pub type Researcher = verbs.HasRole<Text, researcher>
 
