@@ -137,3 +137,27 @@ test "a comment that's still arriving when its author is set back is refused" wi
     expect pinned.status() == 403 and ann.get(path).int_at("items.size") == 0
   })
 }
+
+test "a comment by a look-alike name has its own author's id" with scenarios {
+  with_server(() => {
+    cora = curator()
+    (jaw, upright) = (register(cora, "Jaw"), museum.start_reconstruction(cora))
+    upright.place("jaw", museum.fragment(jaw))
+    _ = upright.watch(cora, museum.sphere(0, 100))
+
+    look_alike = "\u{441}ora"  // Its first letter is Cyrillic.
+    authors = [cora, scholar(cora, look_alike)]
+    ids = [museum.member_id("cora"), museum.member_id(look_alike)]
+    expect ids[0] != ids[1] and cora.get(upright.path()).text_at("author_id") == ids[0]
+    for at, id in ids {
+      pinned = authors[at].post("/fragments/{jaw}/comments", museum.comment_json(0, 0, 0))
+      expect pinned.text_at("author_id") == id
+      expect cora.get("/fragments/{jaw}/comments").text_at("items.{at}.author_id") == id
+      for path in ["{upright.path()}/pins", "{upright.path()}/discussions/1"] {
+        expect cora.get(path).text_at("items.{at}.comment.author_id") == id
+      }
+
+      expect cora.get("/notices").text_at("notices.{at}.pins.0.comment.author_id") == id
+    }
+  })
+}
