@@ -133,3 +133,41 @@ test "what Ann has read makes no difference to anyone else" with scenarios {
     )
   })
 }
+
+// Returns the `author` and the `author_id` of each object in the JSON that has either.
+fn authors_in(node: json.Node) -> List<(Text, Text)> {
+  var found = List<(Text, Text)>()
+  (name, id) = (node.at("author").as_text(), node.at("author_id").as_text())
+  if name is not none or id is not none { found.push((name else "", id else "")) }
+  if node.as_list() is some(items) {
+    for item in items { found += authors_in(item) }
+  }
+
+  if node.as_object() is some(fields) {
+    for field in fields { found += authors_in(field.value) }
+  }
+
+  found
+}
+
+test "wherever any route names an author, it gives that member's id" with scenarios {
+  with_server(() => {
+    cora = curator()
+    (rex, ann) = (museum.researcher(cora, "rex"), museum.scholar(cora, "ann"))
+    (jaw, upright) = (register(cora, "Jaw"), start_reconstruction(rex))
+    upright.place("jaw", fragment(jaw))
+    watch = upright.watch(cora, box(0, 100))
+    for x, author in [ann, rex, cora] { _ = museum.pin(author, jaw, x * 50, 0, 0) }
+
+    var shown = Set<(Text, Text)>()
+    for (method, pattern) in scenarios.served_routes() {
+      if method != "GET" { continue }
+      for path in scenarios.fill_in_path(pattern, [jaw, upright.id, watch, "1", "2", "3"]) {
+        body = cora.get(path).body
+        if body.starts_with("\{") { shown.extend(authors_in(json.parse(body).root())) }
+      }
+    }
+
+    expect shown == Set.of(["cora", "rex", "ann"].map(name => (Text(name), museum.member_id(name))))
+  })
+}
