@@ -1,8 +1,6 @@
 # Notes
 
 ## Open questions
-- **How are look-alike names told apart?** Someone can take a name that looks like another's, such as
-  "cora" with a Cyrillic first letter, and a comment shows only the name.
 - **Must notices survive a restore from a backup?** Today a restore reuses the numbers of comments
   and notices. A watcher's old cursor is refused only until the numbers catch up with it, and then
   skips notices without warning. So after a restore, watchers have to start again from `after=0`.
@@ -20,6 +18,7 @@
 7. Nobody else sees or changes what I watch.
 8. Nobody pins a comment unless a curator has admitted them, or they joined before there were
    visitors and haven't been made one.
+9. A comment's `author_id` is that of the member who pinned it.
 
 ## Other rules
 - Anyone may join as a visitor, and see every fragment, reconstruction and comment. Curators appoint

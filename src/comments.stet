@@ -22,6 +22,7 @@ pub data CommentView is Json {
   point: Point,
   text: Text,
   author: Text,
+  author_id: Text,
   posted_at: Moment,
   is_read: Bool,
 }
@@ -31,6 +32,7 @@ pub fn view(state: State, reader_id: Str, id: Int) -> CommentView {
   claim state.comments.row(id) is some(stored)
     and result.point == stored.point
     and result.fragment == stored.fragment
+    and result.author_id == stored.author_id
   claim result.is_read == (state.reads.row((reader_id, id)) is not none)
 
   comment = state.comments.get(id) else panic("comments are never removed")
@@ -40,6 +42,7 @@ pub fn view(state: State, reader_id: Str, id: Int) -> CommentView {
     point: comment.point,
     text: comment.text,
     author: comment.author_name,
+    author_id: comment.author_id,
     posted_at: comment.posted_at,
     is_read: state.has_read(reader_id, id),
   }

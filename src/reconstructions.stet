@@ -16,13 +16,21 @@ pub fn add_routes(edit router: http.Router<Text>) {
 }
 
 data NewReconstruction is Json { name: Name, discussion_radius: Distance }
-data ReconstructionView is Json { id: Text, name: Text, author: Text, discussion_radius: Int }
+
+data ReconstructionView is Json {
+  id: Text,
+  name: Text,
+  author: Text,
+  author_id: Text,
+  discussion_radius: Int,
+}
 
 fn view(id: Str, row: Reconstruction) -> ReconstructionView {
   ReconstructionView {
     id,
     name: row.name,
     author: row.author_name,
+    author_id: row.author_id,
     discussion_radius: row.discussion_radius,
   }
 }
