@@ -19,6 +19,7 @@
 8. Nobody pins a comment unless a curator has admitted them, or they joined before there were
    visitors and haven't been made one.
 9. A comment's `author_id` is that of the member who pinned it.
+10. One member's flood of costly reads doesn't shut others out.
 
 ## Other rules
 - Anyone may join as a visitor, and see every fragment, reconstruction and comment. Curators appoint

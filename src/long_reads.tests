@@ -16,3 +16,17 @@ test "a member can list all of their watches at once, even after many refusals" 
     }
   })
 }
+
+test "a member gets a page of discussions while another asks on 200 connections" with scenarios {
+  with_server(() => {
+    (cora, ann, mal) = (curator(), sign_up("ann"), sign_up("mal"))
+    (jaw, upright) = (register(cora, "Jaw"), start_reconstruction(cora))
+    upright.place("jaw", fragment(jaw))
+    _ = museum.pin(cora, jaw, 0, 0, 0)
+
+    path = "{upright.path()}/discussions"
+    replies = tasks.map_index(201, i => if i < 200 { mal.get(path) } else { ann.get(path) })
+    expect replies[200].int_at("items.size") == 1
+    expect replies.all(reply => reply.status() is 200 | 429)
+  })
+}

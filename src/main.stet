@@ -16,16 +16,26 @@ import ./accounts
 import ./comments
 import ./discussions
 import ./fragments
+import ./grouping
+import ./long_reads
 import ./notices
 import ./pieces
 import ./pins
 import ./reconstructions
+import ./region
 import ./roles
 import ./state { database }
 import ./watches
 
 // A saved watch can only be read for its owner. That takes this claim and the two in access.stet.
 claim never uses private_rows.read_as except [access.viewer_for]
+
+// One member's flood mustn't shut others out, so a read waits for its member's turn if it groups
+// pins, goes through a reconstruction's pins or searches a region. The plain list of pins needn't,
+// since it stops after a page, and nor need a batch of notices, which has its own limits.
+claim before grouping.group(_, _) inside long_reads.read { true }
+claim before pins.on_fragment(_, _) inside long_reads.read, pins.list { true }
+claim before region.Region.contains(_, _) inside long_reads.read, notices.next_batch { true }
 
 fn add_routes(edit router: http.Router<Text>) {
   accounts.add_routes(edit router)
