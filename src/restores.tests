@@ -1,4 +1,5 @@
 import json
+import random
 import server/scenarios { TestClient, kill, main_host, send_sigterm, start }
 import ./museum { curator, fragment, register, sign_up, sphere, start_reconstruction, with_server }
 
@@ -94,5 +95,68 @@ test "a cursor outlasts a backup and a crash" with scenarios {
     pin_letters(cora, jaw, "EFGH")
     (texts, next) = fetch(ann, late)
     expect texts == "EFGH" and fetch(ann, next).0 == ""
+  })
+}
+
+type Step = pin | move | back_up | restore | crash
+
+// A cursor, with the steps that had led to it and how many notices those had made.
+data Given { cursor: Text, history: List<Int>, told: Size }
+
+fn notices_in(reply: scenarios.Reply) -> List<Text> {
+  json.parse(reply.body).at("notices").list(notice => notice.json())
+}
+
+// The pins are all alike, and so are the moves, so two histories can differ only in when they were
+// made.
+test "after any restores, a cursor gives all that follows it, unless its own history is lost"
+    with scenarios {
+  set_time_limit(5m)
+  seed = each(0..8)
+  with_server(() => {
+    (cora, ann) = (curator(), sign_up("ann"))
+    jaw = register(cora, "Jaw")
+    (upright, unwatched) = (start_reconstruction(cora), start_reconstruction(cora))
+    for one in [upright, unwatched] { one.place("jaw", fragment(jaw)) }
+    _ = upright.watch(ann, sphere(0, 100))
+    pin_letters(cora, jaw, "A")
+
+    var history = List<Int>(), given = List<Given>()
+    var rng = random.new(u64(seed)), backups: List<(Backup, List<Int>)> = [(back_up(), [])]
+    for number in 0..30 {
+      step = Step.all[rng.below(Step.all.size)]
+      match step {
+        :pin => pin_letters(cora, jaw, "A")
+        :move => {
+          x = cora.get("{upright.path()}/pieces").int_at("items.0.position.x")
+          upright.place("jaw", fragment(jaw).at(500 - x, 0, 0))
+        }
+        :back_up => backups.push((back_up(), history))
+        :restore => {
+          (backup, its_history) = backups[rng.below(backups.size)]
+          backup.restore()
+          history = its_history
+        }
+        :crash => {
+          scenarios.power_loss()
+          start([])
+        }
+      }
+
+      if step is :pin | :move { history.push(number) }
+      from_start = ann.get("/notices")
+      all = notices_in(from_start)
+      for one in given {
+        if history.first_items(one.history.size) == one.history {
+          reply = ann.get("/notices?after={one.cursor}")
+          expect notices_in(reply) == all[one.told..]
+          expect reply.text_at("next") == from_start.text_at("next")
+        } else {
+          expect_refused(ann, one.cursor)
+        }
+      }
+
+      given.push_unique(Given { cursor: from_start.text_at("next"), history, told: all.size })
+    }
   })
 }
