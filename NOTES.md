@@ -1,10 +1,7 @@
 # Notes
 
 ## Open questions
-- **Must notices survive a restore from a backup?** Today a restore reuses the numbers of comments
-  and notices. A watcher's old cursor is refused only until the numbers catch up with it, and then
-  skips notices without warning. So after a restore, watchers have to start again from `after=0`.
-  The alternative is a cursor that names its history, which changes the API.
+None.
 
 ## Rules that must always hold
 1. My pin stays on the exact point of the fragment where I put it, whatever is moved.
@@ -20,6 +17,8 @@
    visitors and haven't been made one.
 9. A comment's `author_id` is that of the member who pinned it.
 10. One member's flood of costly reads doesn't shut others out.
+11. If the server accepts a cursor that it gave me, I miss no notice after it, even across a restore
+    from a backup. A plain number from an earlier version doesn't count.
 
 ## Other rules
 - Anyone may join as a visitor, and see every fragment, reconstruction and comment. Curators appoint
@@ -51,6 +50,9 @@
 - Placing or removing a piece notifies watchers as moving it does. A pin that moves but stays inside
   a region, or passes right over it, sends no notice.
 - A watch gets notices only of what happens after it begins. Ending it drops those not yet fetched.
+- A cursor is refused only for the pins and moves that a restore has lost. A restore also loses the
+  watches, marks and appointments made since the backup, and nobody is told of that.
+- Restoring a backup from before cursors had stamps refuses every cursor that has one.
 - A notice has the pin's position at the time, and whether it's read now. Fetching one marks nothing
   as read.
 - Comments are numbered from 1 across all fragments, with no gap.

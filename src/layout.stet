@@ -59,6 +59,8 @@ fn fragments_within(state: State, reconstruction: Str, name: Str) -> List<Placed
 
 // Adds a piece, or moves one along with all that's within it.
 pub fn place(edit state: State, reconstruction: Str, name: Str, piece: Piece) {
+  claim identical(state.stamps, old state.stamps)
+
   if state.pieces.get((reconstruction, name)) is some(existing) {
     if existing.fragment != piece.fragment {
       fail error.conflict("A piece can't change which fragment it is.", code: "other_fragment")
@@ -77,6 +79,8 @@ pub fn place(edit state: State, reconstruction: Str, name: Str, piece: Piece) {
 }
 
 pub fn remove(edit state: State, reconstruction: Str, name: Str) {
+  claim identical(state.stamps, old state.stamps)
+
   if not state.pieces.has((reconstruction, name)) { fail error.not_found() }
   if not children(state, reconstruction, name).is_empty() {
     fail error.conflict("The assembly still has pieces.", code: "not_empty")

@@ -14,6 +14,7 @@ import server/saved_state_disk
 import ./access
 import ./accounts
 import ./comments
+import ./cursors
 import ./discussions
 import ./fragments
 import ./grouping
@@ -64,6 +65,7 @@ pub fn main() {
   // Check the settings first, since opening the data may upgrade it, and that can't be undone.
   http_config.validate(host)
   with saved_state.Store = saved_state_disk.open(database) {
+    cursors.stamp_old_history()
     members.add_admin_from_env("CURATOR_NAME", "CURATOR_PASSWORD", database, role: roles.curator)
     cores.each(config.core_count(port), _ => {
       http.serve(

@@ -90,6 +90,9 @@ test "each route keeps members apart, except for what they share" with scenarios
     :shared("/fragments/*"),
     :shared("/comments/*"),
     :shared("/reconstructions/*"),
+
+    // A cursor is a place in the history that all members share. Its notices are the caller's own.
+    :shared_input("GET /notices/*", "after"),
   ])
 }
 

@@ -123,7 +123,7 @@ data ShownCrossing {
 }
 
 data ShownNotice { cause: Text, reconstruction: Text, fragment: Text, pins: List<ShownCrossing> }
-data ShownBatch is json.Json { notices: List<ShownNotice>, next: Int, has_more: Bool }
+data ShownBatch is json.Json { notices: List<ShownNotice>, next: Text, has_more: Bool }
 
 fn Model.shown_comment(self, reader: Size, id: Int) -> ShownComment {
   Comment { fragment, point, .. } = @comments[id - 1]
@@ -158,7 +158,7 @@ type World {
   fragments: List<Text>,
   reconstructions: List<museum.Reconstruction>,
   watchers: List<TestClient>,
-  cursors: List<Int> = [0, 0],
+  cursors: List<Text> = ["0", "0"],
   model: Model = Model {},
 }
 

@@ -2,7 +2,6 @@
 //
 // A change saves only how each fragment moved, so it costs the same however many people watch. Each
 // watcher's notices are worked out from those movements when they ask.
-import error
 import json { Json }
 import server/http { Request, SignedIn }
 import server/store
@@ -10,6 +9,7 @@ import server/updates
 import server/verbs { Verbs }
 import ./access { Viewer }
 import ./comments { CommentView }
+import ./cursors { Cursor }
 import ./geometry { Pose, Position }
 import ./state { database, Cause, Movement, State, Watch }
 
@@ -26,37 +26,30 @@ data Notice { id: Int, cause: Cause, reconstruction: Text, fragment: Text, pins:
 // `entered` and `left` have the ids of watches. There's no position if the piece was removed.
 data CrossedPin { entered: List<Text>, left: List<Text>, position: Position?, comment: CommentView }
 
-// `next` is the last movement that was looked at, whether or not it led to a notice.
-data Batch { notices: List<Notice>, next: Int, has_more: Bool }
+// `next` is at the last movement that was looked at, whether or not it led to a notice.
+data Batch { notices: List<Notice>, next: Cursor, has_more: Bool }
 Batch is Json { writes_null = true }
 
-data Resume is http.Query { after: Size = 0 }
+data Resume is http.Query { after: Cursor = Cursor {} }
 
 fn list(caller: SignedIn<Text>, request: Request, resume: Resume) -> Batch {
   database.read(request, state => {
-    check_cursor(state, resume.after)
-    next_batch(state, access.viewer_for(caller), resume.after)
+    resume.after.check(state)
+    next_batch(state, access.viewer_for(caller), resume.after.number)
   })
 }
 
 // The same, as a long poll. It first waits for a pin to appear or move in a watched reconstruction.
 fn wait_and_list(caller: SignedIn<Text>, edit out: http.Stream, request: Request, resume: Resume) {
-  database.read(request, state => check_cursor(state, resume.after))
+  database.read(request, state => resume.after.check(state))
   _ = updates.long_poll(request, caller.id, updates.PollOptions {}, edit out, () => {
     store.read_state(database.state(), state => {
       watches = access.watches(state, access.viewer_for(caller))
-      not first_movements(state, watches, resume.after).is_empty()
+      not first_movements(state, watches, resume.after.number).is_empty()
     })
   })
 
   out.send(http.json_of(200, list(caller, request, resume)))
-}
-
-// A cursor from the future, as after a restore from a backup, would silently skip notices.
-fn check_cursor(state: State, after: Int) {
-  if after > state.last_movement() {
-    fail error.bad_request("There is no notice with that id yet.", code: "bad_cursor")
-  }
 }
 
 // A batch ends with the movement that reaches one of these.
@@ -90,7 +83,7 @@ fn next_batch(state: State, viewer: Viewer, after: Int) -> Batch {
     if pins_carried >= max_batch_pins_carried or pins_sent >= max_batch_pins_sent { break }
   }
 
-  Batch { notices, next, has_more: not pending.is_empty() }
+  Batch { notices, next: cursors.at(state, Size(next)), has_more: not pending.is_empty() }
 }
 
 // Returns the key of the first movement to look at in each watched reconstruction that has one.

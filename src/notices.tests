@@ -7,7 +7,7 @@ import ./museum {
 // Follows a watcher's notices from the start, and returns a line for each pin that crossed the edge
 // of this watch.
 fn heard(watcher: TestClient, watch: Str) -> List<Text> {
-  var lines = List<Text>(), after = 0
+  var lines = List<Text>(), after = Cursor {}
   loop {
     batch = json.decode<Batch>(watcher.get("/notices?after={after}").body)
     for notice in batch.notices {
@@ -127,13 +127,14 @@ test "a waiting watcher is told at once, and can resume after a crash" with scen
     expect pinned.body == ann.get("/notices").body
 
     upright.place("jaw", fragment(jaw).at(1, 0, 0))
-    stayed = ann.get("/notices/wait?after={pinned.int_at("next")}")
-    expect stayed.int_at("notices.size") == 0 and stayed.int_at("next") > pinned.int_at("next")
+    stayed = ann.get("/notices/wait?after={pinned.text_at("next")}")
+    expect stayed.int_at("notices.size") == 0
+    expect json.decode<Batch>(stayed.body).next.number > json.decode<Batch>(pinned.body).next.number
 
     upright.place("jaw", fragment(jaw).at(50, 0, 0))
     kill()
     start([])
-    missed = ann.get("/notices/wait?after={stayed.int_at("next")}")
+    missed = ann.get("/notices/wait?after={stayed.text_at("next")}")
     expect missed.int_at("notices.size") == 1 and missed.text_at("notices.0.pins.0.left.0") == watch
     expect missed.int_at("notices.0.pins.0.position.x") == 51
   })

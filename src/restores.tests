@@ -160,3 +160,33 @@ test "after any restores, a cursor gives all that follows it, unless its own his
     }
   })
 }
+
+test "a plain number is accepted up to the newest movement, and answered with a full cursor"
+    with scenarios {
+  with_server(() => {
+    (cora, ann, jaw) = watch_a_jaw()
+    (_, empty) = fetch(ann, "0")
+    backup = back_up()
+    pin_letters(cora, jaw, "AB")
+    expect fetch(ann, "1").0 == "B"
+    expect_refused(ann, "3")
+
+    // Neither of these has any movement to look at, and Cora watches nothing.
+    given = [fetch(ann, "2").1, fetch(cora, "1").1]
+    backup.restore()
+    pin_letters(cora, jaw, "CDE")
+    for cursor in given { expect_refused(ann, cursor) }
+    expect fetch(ann, "2").0 == "E" and fetch(ann, empty).0 == "CDE"
+  })
+}
+
+test "a cursor that was never given gets 400" with scenarios {
+  with_server(() => {
+    (cora, ann, jaw) = watch_a_jaw()
+    pin_letters(cora, jaw, "AB")
+    (_, next) = fetch(ann, "0")
+    for odd in ["", "-1", "x", "_", "0_", "2_", "1{next[1..]}", "{next}0", "9".repeat(30)] {
+      expect ann.get("/notices?after={odd}").status() == 400
+    }
+  })
+}

@@ -122,6 +122,10 @@ pub type State {
   // By reconstruction and number. The numbers start at 1, and run across all reconstructions.
   pub movements: store.Table<(Text, Int), Movement, store.OnDisk> = store.Table(),
 
+  // A random id for each change that added movements, by the number of its last one. Any state that
+  // has the same stamp has the same movements up to there, whatever backups have been restored.
+  pub stamps: store.Table<Int, Text, store.OnDisk> = store.Table(),
+
   // The members who can't comment, and since when. Those who joined before there were visitors
   // start with no row, and so are still scholars.
   pub visitors: store.Table<Text, Moment> = store.Table(),
@@ -134,6 +138,8 @@ pub fn State.last_comment(self) -> Int { @comments.size() }
 
 // The number of the newest movement, or 0 if there are none.
 pub fn State.last_movement(self) -> Int { @movements.size() }
+
+pub fn State.stamp_history(edit self, edit tx: Tx) { @stamps.insert(@last_movement(), tx.new_id()) }
 
 pub fn State.has_read(self, member_id: Str, comment_id: Int) -> Bool {
   @reads.has((member_id, comment_id))
@@ -223,11 +229,24 @@ pub const database = saved_state.Database<State>.new()
 pub State is saved_state.Stored {
   keeps_members = true
 
+  fn add_to_change(before: State, edit after: State, edit tx: Tx) {
+    if after.last_movement() > before.last_movement() { after.stamp_history(edit tx) }
+  }
+
   // This runs after every change, whichever route made it. If a rule is broken, nothing is saved.
   fn rules(before: State, after: State, edit tx: Tx) {
     // A new table won't compile until it's listed here.
-    State { fragments, comments, reads, reconstructions, pieces, watches, movements, visitors } =
-      after
+    State {
+      fragments,
+      comments,
+      reads,
+      reconstructions,
+      pieces,
+      watches,
+      movements,
+      stamps,
+      visitors,
+    } = after
 
     curators_admit = visitors.all_changes(before.visitors, (id, _, since) => {
       tx.role >= roles.curator or (id == tx.user_id and since is not none)
@@ -295,6 +314,13 @@ pub State is saved_state.Stored {
     history_stays = movements.all_old_rows(before.movements, _ => false)
     kept_history_stays = tx.keeps_rule("a movement is never edited or removed", history_stays)
     proved require kept_history_stays
+
+    stamps_stay = stamps.all_old_rows(before.stamps, _ => false)
+    kept_stamps_stay = tx.keeps_rule("a stamp is never edited or removed", stamps_stay)
+    proved require kept_stamps_stay
+
+    on_newest = stamps.all_changes(before.stamps, (number, _, _) => number == after.last_movement())
+    tx.guard_rule("a stamp goes on the newest movement", on_newest)
 
     comments_in_order = comments.all_changes(before.comments, (id, _, _) => {
       before.last_comment() < id <= after.last_comment()

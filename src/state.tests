@@ -250,6 +250,17 @@ test "a movement is never edited or removed" {
   expect not is_allowed_from(before, "rex", roles.curator, state => state.movements.remove(key))
 }
 
+test "a stamp goes on the newest movement, and is then permanent" {
+  var before = sample_state()
+  for number in 1..=2 { before.movements.put(("upright", number), idle_movement()) }
+  number = each(1..=3)
+  expect is_allowed_from(before, "", 0, state => state.stamps.put(number, "new")) == (number == 2)
+
+  before.stamps.put(2, "old")
+  expect not is_allowed_from(before, "", 0, state => state.stamps.put(2, "new"))
+  expect not is_allowed_from(before, "", 0, state => state.stamps.remove(2))
+}
+
 test "new comments take the next ids" {
   ids = each<List<Int>>([2], [2, 3], [3], [0], [-1], [2, 4])
   is_in_order = is_allowed("bo", roles.scholar, state => {
