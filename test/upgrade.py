@@ -1,0 +1,97 @@
+#!/usr/bin/env python3
+"""Runs the built server on folders that were saved before there were visitors or stamps.
+
+data/before_stamps.tar.gz has two, which commit 9155a18 wrote, without the files that only reserve
+room. In both, the curator cora has placed a jaw at (0, 0, 0), rex is a researcher, and the scholar
+ann watches a sphere around the jaw. Ann then pinned "A" in `kept`. After a restore, she pinned "Z"
+in its place in `forked`. Her cursor in each was 1.
+"""
+import contextlib
+import http.client
+import json
+import os
+import pathlib
+import shutil
+import subprocess
+import tarfile
+
+PASSWORD = "a long password"
+
+
+def restore(folder):
+    shutil.rmtree("data", ignore_errors=True)
+    shutil.copytree(folder, "data")
+
+
+@contextlib.contextmanager
+def running():
+    """Kills the server at the end."""
+    with open("server.log", "a") as log:
+        server = subprocess.Popen([os.environ["PROGRAM"]], stdout=subprocess.PIPE, stderr=log)
+    try:
+        assert server.stdout.readline(), "the server didn't start"
+        yield
+    finally:
+        server.kill()
+        server.wait()
+
+
+def call(member, method, path, body=None, status=200):
+    headers = {"content-type": "application/json"}
+    if member:
+        headers["authorization"] = f"Bearer {member['token']}"
+    connection = http.client.HTTPConnection("127.0.0.1", int(os.environ["PORT"]), timeout=120)
+    connection.request(method, path, body and json.dumps(body).encode(), headers)
+    reply = connection.getresponse()
+    text = reply.read()
+    assert reply.status == status, (method, path, reply.status, text[:200])
+    return json.loads(text)
+
+
+def enter(name, path="/login"):
+    return call(None, "POST", path, {"name": name, "password": PASSWORD})
+
+
+def pin(member, text, status=201):
+    [jaw] = call(member, "GET", "/fragments")["items"]
+    body = {"point": {"x": 0, "y": 0, "z": 0}, "text": text}
+    call(member, "POST", f"/fragments/{jaw['id']}/comments", body, status)
+
+
+def fetch(member, after):
+    """Returns the texts of the comments in a batch, and its `next`."""
+    batch = call(member, "GET", f"/notices?after={after}")
+    pins = [pin for notice in batch["notices"] for pin in notice["pins"]]
+    return "".join(pin["comment"]["text"] for pin in pins), batch["next"]
+
+
+def main():
+    with tarfile.open(pathlib.Path(__file__).parent / "data" / "before_stamps.tar.gz") as folders:
+        folders.extractall()
+
+    restore("kept")
+    with running():
+        cora, ann, bo = enter("cora"), enter("ann"), enter("bo", "/join")
+        roles = [(it["name"], it["role"]) for it in call(cora, "GET", "/members")["items"]]
+        assert roles == [("cora", "curator"), ("ann", "scholar"), ("rex", "researcher"), ("bo", "visitor")]
+        assert call(bo, "GET", "/comments/1")["author_id"] == ann["id"]
+        assert call(bo, "GET", "/reconstructions")["items"][0]["author_id"] == cora["id"]
+
+        texts, after_a = fetch(ann, 1)
+        assert texts == ""
+        pin(bo, "X", status=403)
+        pin(ann, "B")
+        assert fetch(ann, 1)[0] == "B"
+
+    with running():
+        assert fetch(ann, after_a)[0] == "B"
+
+    # This has as many old movements, so accepting her cursor would skip Z.
+    restore("forked")
+    with running():
+        ann = enter("ann")
+        assert call(ann, "GET", f"/notices?after={after_a}", status=400)["error"] == "bad_cursor"
+        assert fetch(ann, 0)[0] == "Z"
+
+
+main()
