@@ -239,6 +239,7 @@ def main():
 
         shared = share_widely(cora)
         timed("pin a comment in 1,200 reconstructions", lambda: pin(ann, shared, point(0)))
+        assert len(timed("list the members", lambda: call(cora, "GET", "/members?limit=200"))["items"]) > 40
 
         server.terminate()
         assert server.wait(60) == 0, "the server didn't stop cleanly"
