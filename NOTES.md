@@ -1,7 +1,9 @@
 # Notes
 
 ## Open questions
-None.
+- **Should visitors share one allowance of costly reads?** Each member has their own, and anyone may
+  join. So a stranger with many accounts has many, and might still crowd others out of a large
+  reconstruction's discussions. One shared allowance would let a visitor crowd out other visitors.
 
 ## Rules that must always hold
 1. My pin stays on the exact point of the fragment where I put it, whatever is moved.
