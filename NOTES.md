@@ -1,37 +1,52 @@
 # Notes
 
 ## Open questions
-- **Should visitors share one allowance of costly reads?** Each member has their own, and anyone may
-  join. So a stranger with many accounts has many, and might still crowd others out of a large
-  reconstruction's discussions. One shared allowance would let a visitor crowd out other visitors.
+- **Which comes first for a visitor who answers an unknown comment, 403 or 404?** It's 403, as when
+  they pin on an unknown fragment. Correcting or withdrawing an unknown comment gets 404 for anyone.
 
 ## Rules that must always hold
-1. My pin stays on the exact point of the fragment where I put it, whatever is moved.
-2. A pin shows up in every reconstruction that uses its fragment, where that fragment and the
-   assemblies around it put it.
+1. My pin stays on the exact point of the fragment where I put it, whatever is moved or corrected.
+2. Until it's withdrawn, a pin shows up in every reconstruction that uses its fragment, where that
+   fragment and the assemblies around it put it. After that, it's in none.
 3. I'm told once of each pin that enters or leaves a region that I watch, and of no other, even if
-   I was away or the server crashed.
+   I was away or the server crashed. So if I begin with the pins in my region and apply my notices
+   in order, I end with just the pins that are there now.
 4. Pins that are near each other are in one discussion, and pins that nothing links are not.
-5. A comment that I've read in one reconstruction is read in all of them, and only for me.
+5. A comment that I've read in one reconstruction is read in all of them, and only for me, until
+   it's corrected.
 6. Only curators register fragments, and nobody else rearranges my reconstruction.
 7. Nobody else sees or changes what I watch.
-8. Nobody pins a comment unless a curator has admitted them, or they joined before there were
-   visitors and haven't been made one.
+8. Nobody pins, answers or corrects a comment unless a curator has admitted them, or they joined
+   before there were visitors and haven't been made one.
 9. A comment's `author_id` is that of the member who pinned it.
-10. One member's flood of costly reads doesn't shut others out.
+10. One member's flood of costly reads doesn't shut others out, and all visitors together run just
+    two at a time.
 11. If the server accepts a cursor that it gave me, I miss no notice after it, even across a restore
     from a backup. A plain number from an earlier version doesn't count.
+12. Once a comment is withdrawn, the server gives nobody any version of its text.
+13. Only its author changes a comment's words, and only its author or a curator withdraws it.
 
 ## Other rules
 - Anyone may join as a visitor, and see every fragment, reconstruction and comment. Curators appoint
   scholars, researchers and other curators. Only its author changes a reconstruction, so that a
   rival can't.
-- A visitor's comment gets 403 `not_admitted`, before its fragment or its body is looked at.
+- A visitor's comment or answer gets 403 `not_admitted`, before its path or its body is looked at.
 - The `role` in the reply to joining or logging in is a number: 2 for a curator, 1 for a researcher,
   and 0 for a scholar or a visitor.
 - A new role applies from the member's next request. Someone who is set back to visitor keeps their
-  comments, marks and watches.
-- Fragments, reconstructions, comments and accounts are permanent. There is no moderation.
+  comments, marks and watches, and can still withdraw their comments and list the replies to them.
+- Fragments, reconstructions and accounts are permanent, and so are a comment's id, point and author.
+- An answer is a comment on the same point of the same fragment, with the same ids, quotas, marks and
+  notices. It stays if what it answers is withdrawn.
+- A comment has up to 20 versions. Sending its current text changes nothing, not even a mark.
+- A correction makes the comment read for its author, and unread for everyone else. A mark is for
+  the version that the comment has when the mark arrives.
+- A watcher gets one `corrected` notice for each reconstruction where their watches have the pin.
+- A withdrawal can't be undone, and repeating it changes nothing. The comment is then in no list or
+  discussion, and no later move, placing or removal mentions it. Answering or correcting it gets 409,
+  unless the caller would get 403. It keeps its `version` and its marks, and can still be marked.
+- A write that's repeated under its `idempotency-key` gets its first reply. But if that had a comment
+  which has since been withdrawn, it gets the comment as it is now.
 - The history of moves is kept forever, and has no quota, since only appointed members can move
   pieces. The largest move adds 1.1 MB to the disk.
 - A reconstruction is expected to have under 100,000 pins, so discussions have no cache.
@@ -52,11 +67,12 @@
 - Placing or removing a piece notifies watchers as moving it does. A pin that moves but stays inside
   a region, or passes right over it, sends no notice.
 - A watch gets notices only of what happens after it begins. Ending it drops those not yet fetched.
-- A cursor is refused only for the pins and moves that a restore has lost. A restore also loses the
-  watches, marks and appointments made since the backup, and nobody is told of that.
+- A cursor is refused only for the pins, moves, corrections and withdrawals that a restore has lost.
+  A restore also loses the watches, marks and appointments made since the backup, and nobody is told
+  of that.
 - Restoring a backup from before cursors had stamps refuses every cursor that has one.
-- A notice has the pin's position at the time, and whether it's read now. Fetching one marks nothing
-  as read.
+- A notice has the pins and positions of its time, even those that were withdrawn later, and each
+  comment as it is now. Fetching one marks nothing as read.
 - Comments are numbered from 1 across all fragments, with no gap.
 - Your own comments start as read, and still send you notices.
 - A discussion's id is that of its oldest comment, so it can change when discussions join or split.
@@ -64,8 +80,11 @@
 - Quotas, past which a write gets 409: a fragment has 1,200 comments, and is in 1,200
   reconstructions. A reconstruction has 1,000 pieces. A member has 10,000 comments, 100 watches and
   1,000 reconstructions.
+- A withdrawn comment counts toward its author's 10,000, but not toward its fragment's quota or its
+  author's share of that.
 - Once a fragment has 1,000 comments, only members with fewer than 10 on it can add one. The same
   goes for the reconstructions that use it.
-- A member's lists of discussions, and of a watch's pins, run two at a time. The rest wait their
-  turn, and get 429 after 15 s, or at once if the member has 100 of them open.
+- A member's lists of discussions, and of a watch's pins, run two at a time, and so do those of all
+  visitors together. The rest wait their turn, and get 429 after 15 s in all, or at once if the
+  member has 100 of them open.
 - A name has up to 200 characters, and a comment or a scan's reference up to 2,000.
