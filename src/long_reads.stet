@@ -7,6 +7,9 @@ import ./state { database, max_watches_per_member, State }
 
 const max_running_per_member = 2
 
+// Anyone may join, so one stranger can be many visitors.
+const max_running_for_visitors = 2
+
 // This counts those that wait too, since each holds one of the server's places for a request. It
 // lets a member ask about all of their watches at once.
 const open_per_member = slots.Limit { name: "long_reads", max_per_key: max_watches_per_member }
@@ -19,17 +22,30 @@ pub fn read<T: Copy + Owned>(
   request: Request,
   f: pure fn(State) -> T fails error.Error,
 ) -> T {
-  slots.try_run(open_per_member, caller.id, () => {
-    slots.run_when_free(
-      "long_reads/{caller.id}",
-      () => max_running_per_member,
-      max_wait,
-      () => database.read(request, state => f(state)),
-    ) else fail too_many()
-  }) else fail too_many()
+  in_turn(caller.id, is_visitor: database.state().visitors.has(caller.id), () => {
+    database.read(request, state => f(state))
+  })
 }
 
-fn too_many() -> error.Error {
-  refusal = error.new(429, "Wait for your other lists first.", code: "too_many")
-  error.with_retry_after(refusal, 1s)
+// A visitor waits for their own turn first. So each has at most two reads in the visitors' queue,
+// and one's flood can't push another to the back of it.
+fn in_turn<T>(member_id: Str, is_visitor: Bool, f: fn() -> T fails error.Error) -> T {
+  deadline = Clock.monotonic() + max_wait
+  slots.try_run(open_per_member, member_id, () => {
+    slots.run_when_free("long_reads/{member_id}", () => max_running_per_member, max_wait, () => {
+      if not is_visitor { return f() }
+      slots.run_when_free(
+        "visitors",
+        () => max_running_for_visitors,
+        deadline - Clock.monotonic(),
+        f,
+      ) else fail too_many("Visitors are asking for too many lists.")
+    }) else fail too_many(own_lists_first)
+  }) else fail too_many(own_lists_first)
+}
+
+const own_lists_first: error.Sentence = "Wait for your other lists first."
+
+fn too_many(message: error.Sentence) -> error.Error {
+  error.with_retry_after(error.new(429, message, code: "too_many"), 1s)
 }
