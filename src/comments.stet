@@ -2,21 +2,24 @@
 import error
 import json { Json }
 import server/http { Created, Reply, Request, Response, SignedIn }
+import server/saved_state { Tx }
 import server/verbs { Verbs }
 import ./geometry { Point }
 import ./movements
-import ./paging { Page, Wanted }
-import ./state { database, Comment, CommentText, State }
+import ./paging { Filter, Page, Wanted }
+import ./state { database, Comment, CommentText, Parent, State }
 
 pub fn add_routes(edit router: http.Router<Text>) {
   router.write("POST /fragments/:id/comments", pin)
   router.read("GET /fragments/:id/comments", list)
   router.read("GET /comments/:id", show)
+  router.write("POST /comments/:id/replies", pin_reply)
+  router.read("GET /replies", list_replies)
   router.write("PUT /comments/:id/read", mark_read)
   router.write("DELETE /comments/:id/read", mark_unread)
 }
 
-pub data CommentView is Json {
+pub data CommentView {
   id: Int,
   fragment: Text,
   point: Point,
@@ -24,8 +27,11 @@ pub data CommentView is Json {
   author: Text,
   author_id: Text,
   posted_at: Moment,
+  reply_to: Int?,
   is_read: Bool,
 }
+
+pub CommentView is Json { writes_null = true }
 
 // Every reply that has a comment gets it from here. `id` has to be that of a stored comment.
 pub fn view(state: State, reader_id: Str, id: Int) -> CommentView {
@@ -44,6 +50,7 @@ pub fn view(state: State, reader_id: Str, id: Int) -> CommentView {
     author: comment.author_name,
     author_id: comment.author_id,
     posted_at: comment.posted_at,
+    reply_to: comment.parent?.id,
     is_read: state.has_read(reader_id, id),
   }
 }
@@ -72,21 +79,47 @@ fn pin(admitted: Admitted, request: Request, id: Str, new: NewComment) -> Respon
   database.write(request, admitted.caller, (state, tx) => {
     check_admitted(state, tx.user_id)  // A curator may have set them back since the request began.
     if not state.fragments.has(id) { fail error.not_found() }
-    author = tx.members.get(tx.user_id) else panic("members are never removed")
-    comment_id = state.last_comment() + 1
-    state.comments.insert(comment_id, Comment {
-      fragment: id,
-      point: new.point,
-      text: new.text,
-      author_id: tx.user_id,
-      author_name: author.name,
-      posted_at: tx.now,
-    })
-
-    movements.record_comment(edit state, id, comment_id)
-    state.reads.put((tx.user_id, comment_id), tx.now)
+    comment_id = add(edit state, tx, id, new.point, new.text, parent: none)
     Created(view(state, tx.user_id, comment_id)).respond()
   })
+}
+
+data NewText is Json { text: CommentText }
+
+fn pin_reply(admitted: Admitted, request: Request, id: Int, new: NewText) -> Response {
+  database.write(request, admitted.caller, (state, tx) => {
+    check_admitted(state, tx.user_id)
+    answered = error.found(state.comments.get(id))
+    parent = Parent { id, author_id: answered.author_id }
+    comment_id = add(edit state, tx, answered.fragment, answered.point, new.text, parent)
+    Created(view(state, tx.user_id, comment_id)).respond()
+  })
+}
+
+// Pins a comment by the change's member, and returns its id.
+fn add(
+  edit state: State,
+  tx: Tx,
+  fragment: Str,
+  point: Point,
+  take text: CommentText,
+  take parent: Parent?,
+) -> Int {
+  author = tx.members.get(tx.user_id) else panic("members are never removed")
+  id = state.last_comment() + 1
+  state.comments.insert(id, Comment {
+    fragment,
+    point,
+    text,
+    author_id: tx.user_id,
+    author_name: author.name,
+    posted_at: tx.now,
+    parent,
+  })
+
+  movements.record_comment(edit state, fragment, id)
+  state.reads.put((tx.user_id, id), tx.now)
+  id
 }
 
 fn list(caller: SignedIn<Text>, request: Request, id: Str, wanted: Wanted) -> Page<CommentView> {
@@ -96,6 +129,24 @@ fn list(caller: SignedIn<Text>, request: Request, id: Str, wanted: Wanted) -> Pa
     paging.of_rows(
       rows.page(wanted.from, wanted.limit, (comment_id, _) => view(state, caller.id, comment_id))
     )
+  })
+}
+
+fn list_replies(
+  caller: SignedIn<Text>,
+  request: Request,
+  wanted: Wanted,
+  filter: Filter,
+) -> Page<CommentView> {
+  database.read(request, state => {
+    rows = state.comments.all_with_key(it => it.answered, caller.id)
+    paging.of_rows(rows.page<CommentView>(wanted.from, wanted.limit, (id, _) => {
+      if filter.unread and state.has_read(caller.id, id) {
+        none
+      } else {
+        view(state, caller.id, id)
+      }
+    }))
   })
 }
 

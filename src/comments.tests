@@ -1,6 +1,7 @@
 import tasks
 import server/scenarios { power_loss, start }
-import ./museum { curator, point_json, register, scholar, sign_up, with_server }
+import ./hall { Hall, with_hall }
+import ./museum { answer, ids_listed, curator, point_json, register, scholar, sign_up, with_server }
 
 test "a comment keeps its exact point, even through a power failure" with scenarios {
   with_server(() => {
@@ -159,5 +160,51 @@ test "a comment by a look-alike name has its own author's id" with scenarios {
 
       expect cora.get("/notices").text_at("notices.{at}.pins.0.comment.author_id") == id
     }
+  })
+}
+
+test "an answer is pinned on the same point, and listed for the author of what it answers"
+    with scenarios {
+  with_hall(hall => {
+    Hall { ann, bob, vic, v, .. } = hall
+    first = hall.pin(ann, 10)
+    expect first.int_at("id") == 1 and first.json_at("reply_to") == "null"
+
+    second = answer(bob, 1)
+    expect second.status() == 201 and second.int_at("id") == 2 and second.int_at("reply_to") == 1
+    expect second.json_at("point") == point_json(10, 0, 0) and second.json_at("is_read") == "true"
+    expect second.text_at("author") == "bob" and second.text_at("text") == "I agree"
+    expect bob.get("{v.path()}/discussions/1").json_at("items.1.position") == point_json(100, 10, 0)
+    expect hall.told() == [
+      "pinned: 1 entered wu",
+      "pinned: 1 entered wv",
+      "pinned: 2 entered wu",
+      "pinned: 2 entered wv",
+    ]
+
+    expect answer(ann, 2).int_at("id") == 3 and answer(ann, 1).int_at("id") == 4
+    expect ids_listed(ann, "/replies", "id") == [2] and ids_listed(bob, "/replies", "id") == [3]
+    expect ann.get("/replies?unread=true").int_at("items.0.id") == 2
+    expect ann.put("/comments/2/read", "").status() == 204
+    expect ann.get("/replies?unread=true").int_at("items.size") == 0
+    expect ann.get("/replies").json_at("items.0.is_read") == "true"
+
+    expect answer(vic, 1).status() == 403 and answer(bob, 99).status() == 404
+    expect answer(bob, 1, " ").status() == 400 and answer(bob, 1, "a".repeat(2_001)).status() == 400
+    expect bob.post("/comments/1/replies", museum.comment_json(0, 0, 0)).status() == 400
+  })
+}
+
+test "replies come oldest first and in pages, whichever comment they answer" with scenarios {
+  with_hall(hall => {
+    for x in [0, 30] { expect hall.pin(hall.ann, x).status() == 201 }
+    for id in [2, 1, 3, 2, 1] { expect answer(hall.bob, id).status() == 201 }
+    expect ids_listed(hall.ann, "/replies", "id") == [3, 4, 6, 7]
+
+    expect hall.ann.put("/comments/4/read", "").status() == 204
+    page = hall.ann.get("/replies?unread=true&limit=2")
+    expect page.int_at("items.0.id") == 3 and page.int_at("items.1.id") == 6
+    rest = hall.ann.get("/replies?unread=true&limit=2&from={page.text_at("next")}")
+    expect rest.int_at("items.0.id") == 7 and rest.json_at("next") == "null"
   })
 }

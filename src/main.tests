@@ -75,7 +75,7 @@ fn set_up_customer(name: Str) -> Customer {
   upright.place("skull", museum.assembly())
   upright.place("jaw", fragment(jaw).inside("skull"))
   _ = upright.watch(owner, box(0, 5))
-  _ = museum.pin(owner, jaw, 1, 1, 1)
+  expect museum.answer(cora, museum.pin(owner, jaw, 1, 1, 1), "Well seen, {name}").status() == 201
   Customer {
     people: [owner],
     staff: [cora],

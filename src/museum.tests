@@ -44,6 +44,12 @@ pub fn pin(by: TestClient, fragment: Str, x: Int, y: Int, z: Int) -> Int {
   by.post("/fragments/{fragment}/comments", comment_json(x, y, z)).int_at("id")
 }
 
+pub fn text_json(text: Str) -> Text { json.object().put("text", text).finish() }
+
+pub fn answer(by: TestClient, id: Int, text: Str = "I agree") -> Reply {
+  by.post("/comments/{id}/replies", text_json(text))
+}
+
 pub fn scholar(cora: TestClient, name: Str) -> TestClient {
   member = sign_up(name)
   expect appoint(cora, name, "scholar").status() == 204

@@ -8,6 +8,8 @@ pub type PageSize = Int where 1 <= it <= 200
 
 pub data Wanted is http.Query { from: Text = "", limit: PageSize = 50 }
 
+pub data Filter is http.Query { unread: Bool = false }
+
 // For a list whose cursors are the ids of comments. It's 0 for the first page.
 pub fn Wanted.first_id(self) -> Int {
   if @from.is_empty() { 0 } else { @from.to_int() else fail bad_cursor() }

@@ -32,6 +32,10 @@ pub data Fragment { name: Name, scan: ScanReference }
 pub type CommentText = Text
   where not it.is_blank() and it.char_count() <= 2_000, "must have 1 to 2,000 characters"
 
+// The comment that a reply answers. Its author is kept here, so that an index can find their
+// replies.
+pub data Parent { id: Int, author_id: Text }
+
 // `point` is in the fragment's own coordinates. Where it is in a reconstruction is never stored.
 pub data Comment {
   fragment: Text,
@@ -40,14 +44,22 @@ pub data Comment {
   author_id: Text,
   author_name: Text,
   posted_at: Moment,
+  parent: Parent? = none,
 }
 
-pub data CommentIndexes { fragment: store.Index<Text>, author: store.Index<Text> }
+pub data CommentIndexes {
+  fragment: store.Index<Text>,
+  author: store.Index<Text>,
+  answered: store.Index<Text>,  // by the parent's author, if that's someone else
+}
 
 pub CommentIndexes is store.Indexes<Int, Comment> {
   fn add_keys(edit self, _id: Int, comment: Comment) {
     @fragment.add(comment.fragment)
     @author.add(comment.author_id)
+    if comment.parent is some(parent) and parent.author_id != comment.author_id {
+      @answered.add(parent.author_id)
+    }
   }
 }
 

@@ -6,7 +6,7 @@ import server/private_rows { Private }
 import server/verbs { Verbs }
 import ./access
 import ./long_reads
-import ./paging { Page, Wanted }
+import ./paging { Filter, Page, Wanted }
 import ./pins { PinView }
 import ./region { Region }
 import ./state { database, Watch }
@@ -52,8 +52,6 @@ fn delete(caller: SignedIn<Text>, request: Request, id: Str) -> Response {
     http.empty(204)
   })
 }
-
-data Filter is http.Query { unread: Bool = false }
 
 fn list_pins(
   caller: SignedIn<Text>,

@@ -1,0 +1,57 @@
+// A scene with one jaw in two reconstructions, for the tests of what can happen to a comment.
+import json
+import server/scenarios { TestClient }
+import ./museum { Reconstruction, fragment, sphere }
+
+// Cora is the curator, Ann and Bob are scholars, and Vic is a visitor. He has the watch `wu` around
+// the jaw in `u`, where it's at the origin, and `wv` around it in `v`, where it's moved and turned.
+pub data Hall {
+  cora: TestClient,
+  ann: TestClient,
+  bob: TestClient,
+  vic: TestClient,
+  jaw: Text,
+  u: Reconstruction,
+  v: Reconstruction,
+  wu: Text,
+  wv: Text,
+}
+
+pub fn with_hall(scene: fn(Hall)) {
+  museum.with_server(() => {
+    cora = museum.curator()
+    (ann, bob) = (museum.scholar(cora, "ann"), museum.scholar(cora, "bob"))
+    (vic, jaw) = (museum.sign_up("vic"), museum.register(cora, "Jaw"))
+    (u, v) = (museum.start_reconstruction(cora), museum.start_reconstruction(cora))
+    u.place("jaw", fragment(jaw))
+    v.place("jaw", fragment(jaw).at(100, 0, 0).turned(1, 0, 0, 1))
+    (wu, wv) = (u.watch(vic, sphere(0, 50)), v.watch(vic, sphere(100, 50)))
+    scene(Hall { cora, ann, bob, vic, jaw, u, v, wu, wv })
+  })
+}
+
+// Pins a comment at (x, 0, 0) on the jaw.
+pub fn Hall.pin(self, by: TestClient, x: Int, text: Str = "A tooth mark") -> scenarios.Reply {
+  by.post("/fragments/{@jaw}/comments", museum.comment_json(x, 0, 0).replace("A tooth mark", text))
+}
+
+// Returns a line for each of Vic's notices, such as "moved: 1 left wu, 2 left wu".
+pub fn Hall.told(self, after: Str = "0") -> List<Text> {
+  json.parse(@vic.get("/notices?after={after}").body).at("notices").list(notice => {
+    pins = notice.at("pins").list(pin => {
+      var words = "{pin.at("comment").at("id").int()}"
+      for list in ["entered", "left"] {
+        for id in pin.at(list).decode<List<Text>>() {
+          words += " {list} {id.replace(@wu, "wu").replace(@wv, "wv")}"
+        }
+      }
+
+      words
+    })
+
+    "{notice.at("cause").text()}: {pins.join(", ")}"
+  })
+}
+
+// The cursor that's past all of Vic's notices so far.
+pub fn Hall.cursor(self) -> Text { @vic.get("/notices").text_at("next") }
