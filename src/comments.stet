@@ -28,6 +28,7 @@ pub data CommentView {
   author_id: Text,
   posted_at: Moment,
   reply_to: Int?,
+  version: Int,
   is_read: Bool,
 }
 
@@ -39,7 +40,7 @@ pub fn view(state: State, reader_id: Str, id: Int) -> CommentView {
     and result.point == stored.point
     and result.fragment == stored.fragment
     and result.author_id == stored.author_id
-  claim result.is_read == (state.reads.row((reader_id, id)) is not none)
+  claim result.is_read == state.is_marked(reader_id, id)
 
   comment = state.comments.get(id) else panic("comments are never removed")
   CommentView {
@@ -51,6 +52,7 @@ pub fn view(state: State, reader_id: Str, id: Int) -> CommentView {
     author_id: comment.author_id,
     posted_at: comment.posted_at,
     reply_to: comment.parent?.id,
+    version: comment.version,
     is_read: state.has_read(reader_id, id),
   }
 }
@@ -67,7 +69,7 @@ Admitted is verbs.Caller<Text> {
   }
 }
 
-fn check_admitted(state: State, member_id: Str) {
+pub fn check_admitted(state: State, member_id: Str) {
   if state.visitors.has(member_id) {
     fail error.forbidden("A curator has to admit you before you can comment.", code: "not_admitted")
   }
@@ -84,7 +86,7 @@ fn pin(admitted: Admitted, request: Request, id: Str, new: NewComment) -> Respon
   })
 }
 
-data NewText is Json { text: CommentText }
+pub data NewText is Json { text: CommentText }
 
 fn pin_reply(admitted: Admitted, request: Request, id: Int, new: NewText) -> Response {
   database.write(request, admitted.caller, (state, tx) => {
@@ -118,7 +120,7 @@ fn add(
   })
 
   movements.record_comment(edit state, fragment, id)
-  state.reads.put((tx.user_id, id), tx.now)
+  state.mark_read(tx, id)
   id
 }
 
@@ -160,7 +162,7 @@ fn show(caller: SignedIn<Text>, request: Request, id: Int) -> CommentView {
 fn mark_read(caller: SignedIn<Text>, request: Request, id: Int) -> Response {
   database.write(request, caller, (state, tx) => {
     if not state.comments.has(id) { fail error.not_found() }
-    state.reads.put((tx.user_id, id), tx.now)
+    state.mark_read(tx, id)
     http.empty(204)
   })
 }
@@ -168,7 +170,7 @@ fn mark_read(caller: SignedIn<Text>, request: Request, id: Int) -> Response {
 fn mark_unread(caller: SignedIn<Text>, request: Request, id: Int) -> Response {
   database.write(request, caller, (state, tx) => {
     if not state.comments.has(id) { fail error.not_found() }
-    state.reads.remove((tx.user_id, id))
+    state.mark_unread(tx, id)
     http.empty(204)
   })
 }

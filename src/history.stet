@@ -12,8 +12,11 @@ type Use = (Text, Text)
 // is.
 pub fn is_true_to(before: State, after: State) -> Bool {
   var new_comments = Map<Text, List<Int>>()  // by fragment
-  _ = after.comments.all_changes(before.comments, (id, _, comment) => {
-    if comment is some(row) { new_comments.get_or_insert(row.fragment, []).push(id) }
+  _ = after.comments.all_changes(before.comments, (id, old_row, comment) => {
+    if old_row is none and comment is some(row) {
+      new_comments.get_or_insert(row.fragment, []).push(id)
+    }
+
     true
   })
 

@@ -14,6 +14,7 @@ import server/saved_state_disk
 import ./access
 import ./accounts
 import ./comments
+import ./corrections
 import ./cursors
 import ./discussions
 import ./fragments
@@ -42,6 +43,7 @@ fn add_routes(edit router: http.Router<Text>) {
   accounts.add_routes(edit router)
   fragments.add_routes(edit router)
   comments.add_routes(edit router)
+  corrections.add_routes(edit router)
   reconstructions.add_routes(edit router)
   pieces.add_routes(edit router)
   pins.add_routes(edit router)

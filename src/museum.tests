@@ -50,6 +50,10 @@ pub fn answer(by: TestClient, id: Int, text: Str = "I agree") -> Reply {
   by.post("/comments/{id}/replies", text_json(text))
 }
 
+pub fn correct(by: TestClient, id: Int, text: Str) -> Reply {
+  by.patch("/comments/{id}", text_json(text))
+}
+
 pub fn scholar(cora: TestClient, name: Str) -> TestClient {
   member = sign_up(name)
   expect appoint(cora, name, "scholar").status() == 204

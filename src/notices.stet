@@ -128,7 +128,7 @@ fn crossed_pins(
   claim has_no_repeat(result)
 
   claim every pin in result {
-    pin.comment.is_read == (state.reads.row((viewer.id(), pin.comment.id)) is not none)
+    pin.comment.is_read == state.is_marked(viewer.id(), pin.comment.id)
   }
 
   var crossed = List<CrossedPin>()

@@ -10,6 +10,7 @@ import ./roles
 // These quotas keep one member from filling the server, and bound the work that a move can cause.
 pub const max_comments_per_fragment = 1_200
 pub const max_comments_per_member = 10_000
+pub const max_versions_per_comment = 20
 pub const max_watches_per_member = 100
 pub const max_reconstructions_per_member = 1_000
 pub const max_reconstructions_per_fragment = 1_200
@@ -45,6 +46,19 @@ pub data Comment {
   author_name: Text,
   posted_at: Moment,
   parent: Parent? = none,
+  version: Int = 1,
+  corrected_at: Moment? = none,
+}
+
+pub data Version { text: CommentText, written_at: Moment }
+
+pub fn Comment.latest(self) -> Version {
+  Version { text: @text, written_at: @corrected_at else @posted_at }
+}
+
+// Whether all that can never change about a comment is the same.
+fn Comment.is_pinned_as(self, other: Comment) -> Bool {
+  self == Comment { ..other, text: @text, version: @version, corrected_at: @corrected_at }
 }
 
 pub data CommentIndexes {
@@ -119,8 +133,12 @@ pub type State {
   // Comments are numbered from 1, so a range of ids says which ones there were at some time.
   pub comments: store.Table<Int, Comment, store.InMemory, CommentIndexes> = store.Table(),
 
-  // When a member last marked a comment as read. No reconstruction is part of the key.
-  pub reads: store.Table<(Text, Int), Moment> = store.Table(),
+  // What corrections have replaced, by comment and version.
+  pub earlier_versions: store.Table<(Int, Int), Version, store.OnDisk> = store.Table(),
+
+  // When a member last marked a comment as read, by member, comment and version. So a correction
+  // needn't touch anyone else's marks. No reconstruction is part of the key.
+  pub reads: store.Table<(Text, Int, Int), Moment> = store.Table(),
 
   pub reconstructions: store.Table<Text, Reconstruction, store.InMemory, ReconstructionIndexes> =
     store.Table(),
@@ -143,7 +161,10 @@ pub type State {
   pub visitors: store.Table<Text, Moment> = store.Table(),
 }
 
-pub State is store.Tables
+pub State is store.Tables { reads as store.key_version(2, by: on_first_version) }
+
+// Marks that were saved before there were corrections name no version.
+fn on_first_version(key: (Text, Int)) -> (Text, Int, Int)? { (key.0, key.1, 1) }
 
 // The id of the newest comment, or 0 if there are none.
 pub fn State.last_comment(self) -> Int { @comments.size() }
@@ -154,7 +175,26 @@ pub fn State.last_movement(self) -> Int { @movements.size() }
 pub fn State.stamp_history(edit self, edit tx: Tx) { @stamps.insert(@last_movement(), tx.new_id()) }
 
 pub fn State.has_read(self, member_id: Str, comment_id: Int) -> Bool {
-  @reads.has((member_id, comment_id))
+  @reads.has((member_id, comment_id, @version_of(comment_id)))
+}
+
+pub spec fn State.is_marked(self, member_id: Str, comment_id: Int) -> Bool {
+  @comments.row(comment_id) is some(comment)
+    and @reads.row((member_id, comment_id, comment.version)) is not none
+}
+
+pub fn State.mark_read(edit self, tx: Tx, comment_id: Int) {
+  @mark_unread(tx, comment_id)
+  @reads.put((tx.user_id, comment_id, @version_of(comment_id)), tx.now)
+}
+
+// This also drops a mark on an earlier version, so that those don't pile up.
+pub fn State.mark_unread(edit self, tx: Tx, comment_id: Int) {
+  _ = @reads.remove_range(:under((tx.user_id, comment_id)))
+}
+
+fn State.version_of(self, comment_id: Int) -> Int {
+  @comments.read(comment_id, comment => comment.version) else panic("comments are never removed")
 }
 
 // Returns a piece and the assemblies around it, from the inside out, each with its name. Returns
@@ -251,6 +291,7 @@ pub State is saved_state.Stored {
     State {
       fragments,
       comments,
+      earlier_versions,
       reads,
       reconstructions,
       pieces,
@@ -270,7 +311,7 @@ pub State is saved_state.Stored {
 
     by_admitted =
       comments.all_changes(before.comments, (_, _, _) => not before.visitors.has(tx.user_id))
-    kept_by_admitted = tx.keeps_rule("a visitor pins no comment", by_admitted)
+    kept_by_admitted = tx.keeps_rule("a visitor pins or corrects no comment", by_admitted)
     proved require kept_by_admitted
 
     by_curators = fragments.all_changes(before.fragments, (_, old_fragment, _) => {
@@ -281,15 +322,44 @@ pub State is saved_state.Stored {
       tx.keeps_rule("only a curator registers a fragment, and it's then permanent", by_curators)
     proved require kept_by_curators
 
-    pins_stay = comments.all_old_rows(before.comments, _ => false)
-    kept_pins_stay = tx.keeps_rule("a comment is never moved, edited or removed", pins_stay)
+    pins_stay = comments.all_changes(before.comments, (_, old_row, new_row) => {
+      was = old_row else return true
+      new_row is some(now) and now.is_pinned_as(was)
+    })
+
+    kept_pins_stay = tx.keeps_rule("a comment is never moved, reassigned or removed", pins_stay)
     proved require kept_pins_stay
+
+    authors_correct = comments.all_changes(before.comments, (id, old_row, new_row) => {
+      was = old_row else return true
+      was.author_id == tx.user_id
+        and new_row?.version == was.version + 1
+        and earlier_versions.get((id, was.version)) == was.latest()
+    })
+
+    kept_authors_correct =
+      tx.keeps_rule("only its author corrects a comment, by adding a version", authors_correct)
+    proved require kept_authors_correct
+
+    versions_stay = earlier_versions.all_changes(
+      before.earlier_versions,
+      ((id, number), _, row) => {
+        before.comments.get(id) is some(was)
+          and number == was.version
+          and row == was.latest()
+          and comments.get(id)?.version == number + 1
+      },
+    )
+
+    kept_versions_stay = tx.keeps_rule("an earlier version is what the comment said", versions_stay)
+    proved require kept_versions_stay
 
     is_signed = comments.all_new_values(before.comments, it => it.author_id, id => id == tx.user_id)
     kept_is_signed = tx.keeps_rule("a comment's author is whoever pinned it", is_signed)
     proved require kept_is_signed
 
-    own_reads = reads.all_changes(before.reads, ((reader_id, _), _, _) => reader_id == tx.user_id)
+    own_reads =
+      reads.all_changes(before.reads, ((reader_id, _, _), _, _) => reader_id == tx.user_id)
     kept_own_reads = tx.keeps_rule("a member marks comments only for themselves", own_reads)
     proved require kept_own_reads
 
@@ -334,8 +404,8 @@ pub State is saved_state.Stored {
     on_newest = stamps.all_changes(before.stamps, (number, _, _) => number == after.last_movement())
     tx.guard_rule("a stamp goes on the newest movement", on_newest)
 
-    comments_in_order = comments.all_changes(before.comments, (id, _, _) => {
-      before.last_comment() < id <= after.last_comment()
+    comments_in_order = comments.all_changes(before.comments, (id, old_row, _) => {
+      old_row is not none or before.last_comment() < id <= after.last_comment()
     })
 
     kept_comments_in_order = tx.keeps_rule("new comments take the next ids", comments_in_order)
@@ -413,6 +483,16 @@ fn guard_quotas(before: State, after: State, edit tx: Tx) {
 
   author_has_room = comments.count_by(it => it.author, tx.user_id) <= max_comments_per_member
   tx.guard_rule("a member's comments", author_has_room, message: "You have too many comments.")
+
+  tx.guard_rule(
+    "a comment's versions",
+    comments.all_new_values(
+      before.comments,
+      it => it.version,
+      it => it <= max_versions_per_comment,
+    ),
+    message: "The comment has too many versions.",
+  )
 
   tx.guard_rule(
     "a member's reconstructions",

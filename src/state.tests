@@ -53,10 +53,48 @@ test "only a curator registers a fragment, and it's then permanent" {
   expect not is_allowed("cora", roles.curator, state => state.fragments.remove("jaw"))
 }
 
+fn State.correct(edit self, id: Int) {
+  was = @comments.get(id) else panic("no such comment")
+  @earlier_versions.put((id, was.version), was.latest())
+  @comments.put(id, Comment { ..was, text: "A claw mark", version: was.version + 1 })
+}
+
 test "not even its author can move or remove a comment" {
   moved = Comment { ..comment_by("ann", "jaw"), point: Point { x: 0, y: 2, z: 3 } }
   expect not is_allowed("ann", roles.curator, state => state.comments.put(1, moved))
   expect not is_allowed("ann", roles.curator, state => state.comments.remove(1))
+  expect not is_allowed("ann", roles.curator, state => {
+    state.correct(1)
+    _ = state.comments.update(1, comment => comment.point = moved.point)
+  })
+}
+
+test "only its author corrects a comment, while admitted" {
+  (by, is_visitor) = (each("ann", "cora"), each(false, true))
+  var before = sample_state()
+  if is_visitor { before.visitors.put("ann", Moment.epoch()) }
+  expect is_allowed_from(before, by, roles.curator, state => state.correct(1))
+    == (by == "ann" and not is_visitor)
+}
+
+test "a correction adds a version, and the earlier ones stay as they were" {
+  var before = sample_state()
+  before.correct(1)
+  forged = Version { text: "Forged", written_at: Moment.epoch() }
+  slip = each(0..6)
+  is_saved = is_allowed_from(before, "ann", roles.curator, state => {
+    state.correct(1)
+    match slip {
+      1 => _ = state.comments.update(1, comment => comment.version = 2)
+      2 => state.earlier_versions.remove((1, 2))
+      3 => state.earlier_versions.remove((1, 1))
+      4 => state.earlier_versions.put((1, 1), forged)
+      5 => state.earlier_versions.put((1, 2), forged)
+      else => {}
+    }
+  })
+
+  expect is_saved == (slip == 0)
 }
 
 test "nobody comments in another's name" {
@@ -96,8 +134,8 @@ test "a fragment and a member each have a quota of comments" {
 }
 
 test "a member marks comments only for themselves" {
-  expect is_allowed("bo", roles.scholar, state => state.reads.put(("bo", 1), Moment.epoch()))
-  expect not is_allowed("bo", roles.curator, state => state.reads.put(("cy", 1), Moment.epoch()))
+  expect is_allowed("bo", roles.scholar, state => state.reads.put(("bo", 1, 1), Moment.epoch()))
+  expect not is_allowed("bo", roles.curator, state => state.reads.put(("cy", 1, 1), Moment.epoch()))
 }
 
 test "a reconstruction belongs to the researcher who started it" {

@@ -1,0 +1,101 @@
+import tasks
+import server/scenarios { TestClient, power_loss, start, wait }
+import ./hall { Hall, with_hall }
+import ./museum
+
+fn texts_of(reader: TestClient, id: Int) -> List<Text> {
+  json.parse(reader.get("/comments/{id}/versions").body)
+    .at("items")
+    .list(it => it.at("text").text())
+}
+
+test "a correction is read for its author, and unread for others until they mark it again"
+    with scenarios {
+  with_hall(hall => {
+    Hall { ann, bob, .. } = hall
+    _ = hall.pin(ann, 10, "left")
+    expect bob.put("/comments/1/read", "").status() == 204
+    expect ann.delete("/comments/1/read").status() == 204
+
+    corrected = museum.correct(ann, 1, "right")
+    expect corrected.status() == 200 and corrected.int_at("version") == 2
+    expect corrected.text_at("text") == "right" and corrected.json_at("is_read") == "true"
+    expect corrected.body == ann.get("/comments/1").body
+    for one in [hall.u, hall.v] {
+      expect bob.get("{one.path()}/pins").json_at("items.0.comment.is_read") == "false"
+      expect bob.get("{one.path()}/discussions").int_at("items.0.unread") == 1
+    }
+
+    // The same text changes nothing, not even its author's mark.
+    expect bob.put("/comments/1/read", "").status() == 204
+    expect ann.delete("/comments/1/read").status() == 204
+    again = museum.correct(ann, 1, "right")
+    expect again.status() == 200 and again.int_at("version") == 2
+    expect again.json_at("is_read") == "false"
+    expect bob.get("/comments/1").json_at("is_read") == "true"
+  })
+}
+
+test "any member can list a comment's versions, even after a power failure" with scenarios {
+  with_hall(hall => {
+    posted_at = hall.pin(hall.ann, 10, "left").text_at("posted_at")
+    _ = hall.pin(hall.ann, 10, "another")
+    for text in ["right", "left"] {
+      wait(1h)
+      expect museum.correct(hall.ann, 1, text).text_at("posted_at") == posted_at
+    }
+
+    power_loss()
+    start([])
+    expect texts_of(hall.vic, 1) == ["left", "right", "left"]
+    expect texts_of(hall.vic, 2) == ["another"]
+    expect museum.ids_listed(hall.vic, "/comments/1/versions", "version") == [1, 2, 3]
+    listed = hall.vic.get("/comments/1/versions")
+    times = [0, 1, 2].map(i => listed.text_at("items.{i}.written_at"))
+    expect times[0] == posted_at and times[0] < times[1] < times[2]
+    expect hall.vic.get("/comments/3/versions").status() == 404
+  })
+}
+
+test "only its author corrects a comment, while admitted, and only its text" with scenarios {
+  with_hall(hall => {
+    Hall { cora, ann, bob, vic, .. } = hall
+    _ = hall.pin(ann, 10, "left")
+    for other in [bob, cora, vic] {
+      for text in ["left", "right"] { expect museum.correct(other, 1, text).status() == 403 }
+      expect museum.correct(other, 99, "right").status() == 404
+    }
+
+    for body in [museum.comment_json(0, 0, 0), "\{}", museum.text_json(" ")] {
+      expect ann.patch("/comments/1", body).status() == 400
+    }
+
+    expect museum.appoint(cora, "ann", "visitor").status() == 204
+    for text in ["left", "right"] { expect museum.correct(ann, 1, text).status() == 403 }
+    expect texts_of(bob, 1) == ["left"]
+  })
+}
+
+test "a comment has up to 20 versions" with scenarios {
+  with_hall(hall => {
+    _ = hall.pin(hall.ann, 10, "1")
+    for n in 2..=20 {
+      expect museum.correct(hall.ann, 1, "{n}").int_at("version") == n
+    }
+
+    expect museum.correct(hall.ann, 1, "21").status() == 409
+    expect museum.correct(hall.bob, 1, "21").status() == 403
+    expect museum.correct(hall.ann, 1, "20").int_at("version") == 20
+    expect texts_of(hall.bob, 1) == List.filled_by(20, i => "{i + 1}")
+  })
+}
+
+test "corrections that are made at once each get their own version" with scenarios {
+  with_hall(hall => {
+    _ = hall.pin(hall.ann, 10, "first")
+    replies = simulate(only: [], () => tasks.map_index(3, i => museum.correct(hall.ann, 1, "{i}")))
+    texts = texts_of(hall.bob, 1)
+    expect texts.size == 4
+    for i, reply in replies { expect texts[reply.int_at("version") - 1] == "{i}" }
+  })
+}
