@@ -119,7 +119,7 @@ fn add(
     parent,
   })
 
-  movements.record_comment(edit state, fragment, id)
+  movements.record_comment(edit state, :pinned, fragment, id)
   state.mark_read(tx, id)
   id
 }

@@ -5,6 +5,7 @@ import server/http { Request, Response, SignedIn }
 import server/saved_state { Tx }
 import server/verbs { Verbs }
 import ./comments { NewText }
+import ./movements
 import ./paging { Page, Wanted }
 import ./state { database, Comment, CommentText, State }
 
@@ -29,6 +30,7 @@ fn correct(caller: SignedIn<Text>, request: Request, id: Int, new: NewText) -> R
 fn add_version(edit state: State, tx: Tx, id: Int, was: Comment, take text: CommentText) {
   state.earlier_versions.insert((id, was.version), was.latest())
   state.comments.put(id, Comment { ..was, text, version: was.version + 1, corrected_at: tx.now })
+  movements.record_comment(edit state, :corrected, was.fragment, id)
   state.mark_read(tx, id)
 }
 

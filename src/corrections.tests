@@ -99,3 +99,44 @@ test "corrections that are made at once each get their own version" with scenari
     for i, reply in replies { expect texts[reply.int_at("version") - 1] == "{i}" }
   })
 }
+
+test "a watcher is told of a correction once in each reconstruction where they watch the pin"
+    with scenarios {
+  with_hall(hall => {
+    Hall { ann, bob, vic, u, .. } = hall
+    for x in [10, 20, 500] { _ = hall.pin(ann, x, "left") }
+    (near, _) = (u.watch(bob, museum.sphere(10, 0)), u.watch(bob, museum.sphere(20, 0)))
+    wide = u.watch(bob, museum.sphere(0, 100))
+    before = hall.cursor()
+
+    for id in [1, 1, 3] { expect museum.correct(ann, id, "right").status() == 200 }
+    expect hall.told(before) == ["corrected: 1 inside wu", "corrected: 1 inside wv"]
+    told = vic.get("/notices?after={before}")
+    expect told.json_at("notices.0.pins.0.position") == museum.point_json(10, 0, 0)
+    expect told.json_at("notices.1.pins.0.position") == museum.point_json(100, 10, 0)
+
+    for_bob = bob.get("/notices")
+    expect for_bob.int_at("notices.size") == 1 and for_bob.int_at("notices.0.pins.size") == 1
+    expect for_bob.json_at("notices.0.pins.0.inside") == json.encode([near, wide])
+
+    // An earlier notice shows the comment as it is now.
+    expect vic.get("/notices").text_at("notices.0.pins.0.comment.text") == "right"
+    expect hall.told()[0] == "pinned: 1 entered wu"
+  })
+}
+
+test "a waiting watcher is told of a correction at once" with scenarios {
+  with_hall(hall => {
+    _ = hall.pin(hall.ann, 10, "left")
+    path = "/notices/wait?after={hall.cursor()}"
+    (told, _) = tasks.all(
+      () => hall.vic.with_timeout(6s).get(path),
+      () => {
+        wait(5s)
+        museum.correct(hall.ann, 1, "right")
+      },
+    )
+
+    expect told.text_at("notices.0.cause") == "corrected"
+  })
+}

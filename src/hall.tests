@@ -40,7 +40,7 @@ pub fn Hall.told(self, after: Str = "0") -> List<Text> {
   json.parse(@vic.get("/notices?after={after}").body).at("notices").list(notice => {
     pins = notice.at("pins").list(pin => {
       var words = "{pin.at("comment").at("id").int()}"
-      for list in ["entered", "left"] {
+      for list in ["entered", "left", "inside"] {
         for id in pin.at(list).decode<List<Text>>() {
           words += " {list} {id.replace(@wu, "wu").replace(@wv, "wv")}"
         }

@@ -11,39 +11,42 @@ type Use = (Text, Text)
 // Whether the new movements take each pin, in each reconstruction, from where it was to where it
 // is.
 pub fn is_true_to(before: State, after: State) -> Bool {
-  var new_comments = Map<Text, List<Int>>()  // by fragment
-  _ = after.comments.all_changes(before.comments, (id, old_row, comment) => {
-    if old_row is none and comment is some(row) {
-      new_comments.get_or_insert(row.fragment, []).push(id)
-    }
-
+  var changed = Map<Text, List<Int>>()  // the comments that are new or edited, by fragment
+  _ = after.comments.all_changes(before.comments, (id, _, comment) => {
+    if comment is some(row) { changed.get_or_insert(row.fragment, []).push(id) }
     true
   })
 
   var to_check = new_movements(before, after)
   for use in moved_fragments(before, after) { _ = to_check.get_or_insert(use, []) }
-  for fragment, _ in new_comments {
+  for fragment, _ in changed {
     for (reconstruction, _) in after.pieces.all_by(it => it.fragment).under(fragment).keys() {
       _ = to_check.get_or_insert((reconstruction, fragment), [])
     }
   }
 
   to_check.all((use, movements) => {
-    had_comments = before.comments.count_by(it => it.fragment, use.1) > 0
-    ends = poses(after, use)
+    its_changed: List<Int> = changed.get(use.1) else []
+    (starts, ends) = (poses(before, use), poses(after, use))
 
-    // Each movement has all the older comments or none, so one id can stand for them all.
-    movements.all(movement => has_fitting_range(movement, before, after))
-      and (not had_comments or leads(movements, 1, poses(before, use), ends))
-      and (new_comments.get(use.1) else []).all(id => leads(movements, id, none, ends))
+    // Each movement has all the unchanged comments or none, so one can stand for them all. These
+    // are enough to include one, if there is any.
+    older =
+      before.comments.all_with_key(it => it.fragment, use.1).limit(its_changed.size + 1).keys()
+    movements.all(movement => has_fitting_range(movement, its_changed, before, after))
+      and (its_changed + older).all(id => {
+        leads(movements, id, if before.comments.has(id) { starts } else { none }, ends)
+      })
   })
 }
 
 // A range that went past the newest comment would later tell of pins that weren't there.
-fn has_fitting_range(movement: Movement, before: State, after: State) -> Bool {
+fn has_fitting_range(movement: Movement, changed: [Int], before: State, after: State) -> Bool {
   Movement { first_comment, last_comment, .. } = movement
   has_all_older = first_comment == 1 and last_comment >= before.last_comment()
-  (has_all_older or first_comment > before.last_comment()) and last_comment <= after.last_comment()
+  has_only_changed = first_comment > before.last_comment()
+    or (first_comment == last_comment and changed.has(first_comment))
+  (has_all_older or has_only_changed) and last_comment <= after.last_comment()
 }
 
 // Whether the movements that have this comment lead from `start` to `end`, with no jump.

@@ -19,16 +19,17 @@ pub fn record_piece(
   append(edit state, reconstruction, movement)
 }
 
-// Records that a new comment has appeared in each reconstruction that uses its fragment.
-pub fn record_comment(edit state: State, fragment: Str, comment_id: Int) {
+// Records what has happened to one comment, in each reconstruction that uses its fragment.
+pub fn record_comment(edit state: State, cause: Cause, fragment: Str, comment_id: Int) {
   for (reconstruction, name) in state.pieces.all_by(it => it.fragment).under(fragment).keys() {
+    poses = state.poses(reconstruction, name)
     append(edit state, reconstruction, Movement {
-      cause: :pinned,
+      cause,
       fragment,
       first_comment: comment_id,
       last_comment: comment_id,
-      before: none,
-      after: state.poses(reconstruction, name),
+      before: if cause is :pinned { none } else { poses },
+      after: poses,
     })
   }
 }

@@ -1,4 +1,4 @@
-// Tells watchers which pins have entered or left their regions.
+// Tells watchers which pins have entered or left their regions, or been corrected in them.
 //
 // A change saves only how each fragment moved, so it costs the same however many people watch. Each
 // watcher's notices are worked out from those movements when they ask.
@@ -23,8 +23,15 @@ pub fn add_routes(edit router: http.Router<Text>) {
 // What one movement of one fragment means to a watcher. Its id is the movement's number.
 data Notice { id: Int, cause: Cause, reconstruction: Text, fragment: Text, pins: List<CrossedPin> }
 
-// `entered` and `left` have the ids of watches. There's no position if the piece was removed.
-data CrossedPin { entered: List<Text>, left: List<Text>, position: Position?, comment: CommentView }
+// The lists have the ids of watches, and only a correction has any `inside`. There's no position if
+// the pin is no longer in the reconstruction.
+data CrossedPin {
+  entered: List<Text>,
+  left: List<Text>,
+  inside: List<Text>,
+  position: Position?,
+  comment: CommentView,
+}
 
 // `next` is at the last movement that was looked at, whether or not it led to a notice.
 data Batch { notices: List<Notice>, next: Cursor, has_more: Bool }
@@ -118,9 +125,9 @@ fn crossed_pins(
     has_carried(state, movement, pin.comment.id) and is_told_right(state, movement, watching, pin)
   }
 
-  // No pin that entered or left a watch is left out.
+  // No pin that entered or left a watch, or was corrected in one, is left out.
   claim every id: Int {
-    if has_carried(state, movement, id) and has_crossed(state, movement, watching, id) {
+    if has_carried(state, movement, id) and is_news(state, movement, watching, id) {
       any pin in result { pin.comment.id == id }
     }
   }
@@ -135,7 +142,7 @@ fn crossed_pins(
   on_fragment = state.comments.all_with_key(it => it.fragment, movement.fragment)
   for row in on_fragment.from(movement.first_comment).through(movement.last_comment) {
     invariant every id: Int {
-      if has_carried(state, movement, id) and has_crossed(state, movement, watching, id) {
+      if has_carried(state, movement, id) and is_news(state, movement, watching, id) {
         _rest.rows_left().has(id) or any pin in crossed { pin.comment.id == id }
       }
     }
@@ -163,12 +170,27 @@ fn crossed_pins(
       }
     }
 
-    if entered.is_empty() and left.is_empty() { continue }
+    inside = corrected_in(movement, watching, after)
+    if entered.is_empty() and left.is_empty() and inside.is_empty() { continue }
     comment = comments.view(state, viewer.id(), row.key())
-    crossed.push(CrossedPin { entered, left, position: after, comment })
+    crossed.push(CrossedPin { entered, left, inside, position: after, comment })
   }
 
   crossed
+}
+
+fn corrected_in(movement: Movement, watching: [(Text, Watch)], position: Position?) -> List<Text> {
+  claim result == corrected_around(movement, watching, position)
+
+  if movement.cause is not :corrected { return [] }
+  var inside = List<Text>()
+  for done, (id, watch) in watching {
+    invariant inside == only_around(watching[..done], position, none)
+
+    if watch.region.crossing(none, position) is :entered { inside.push(id) }
+  }
+
+  inside
 }
 
 spec fn has_no_repeat(pins: [CrossedPin]) -> Bool {
@@ -197,11 +219,16 @@ spec fn only_around(watching: [(Text, Watch)], inside: Position?, outside: Posit
     .map(((id, _)) => id)
 }
 
-spec fn has_crossed(state: State, movement: Movement, watching: [(Text, Watch)], id: Int) -> Bool {
+spec fn corrected_around(movement: Movement, watching: [(Text, Watch)], at: Position?) -> [Text] {
+  if movement.cause is :corrected { only_around(watching, at, none) } else { [] }
+}
+
+spec fn is_news(state: State, movement: Movement, watching: [(Text, Watch)], id: Int) -> Bool {
   (before, after) =
     (position_by(state, id, movement.before), position_by(state, id, movement.after))
   not only_around(watching, after, before).is_empty()
     or not only_around(watching, before, after).is_empty()
+    or not corrected_around(movement, watching, after).is_empty()
 }
 
 spec fn is_told_right(
@@ -213,8 +240,9 @@ spec fn is_told_right(
   id = pin.comment.id
   (before, after) =
     (position_by(state, id, movement.before), position_by(state, id, movement.after))
-  has_crossed(state, movement, watching, id)
+  is_news(state, movement, watching, id)
     and pin.position == after
     and pin.entered == only_around(watching, after, before)
     and pin.left == only_around(watching, before, after)
+    and pin.inside == corrected_around(movement, watching, after)
 }

@@ -114,10 +114,11 @@ pub PieceIndexes is store.Indexes<(Text, Text), Piece> {
 // `since` is the number of the last movement before the watch began.
 pub data Watch { reconstruction: Text, region: Region, since: Int }
 
-pub type Cause = pinned | placed | moved | removed
+pub type Cause = pinned | placed | moved | removed | corrected
 
 // How those of a fragment's comments whose ids are in a range moved in one reconstruction. `before`
-// and `after` are the poses that carried them there, or none if they weren't in it.
+// and `after` are the poses that carried them there, or none if they weren't in it. A correction is
+// a movement too, which leaves its pin where it was.
 pub data Movement {
   cause: Cause,
   fragment: Text,

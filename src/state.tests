@@ -345,7 +345,7 @@ fn Piece.at(self, x: geometry.Coordinate) -> Piece {
 fn State.pin_on_jaw(edit self) {
   id = @last_comment() + 1
   @comments.put(id, comment_by("rex", "jaw"))
-  movements.record_comment(edit self, "jaw", id)
+  movements.record_comment(edit self, :pinned, "jaw", id)
 }
 
 test "a change can't move pins without recording it" {
