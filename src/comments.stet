@@ -7,7 +7,7 @@ import server/verbs { Verbs }
 import ./geometry { Point }
 import ./movements
 import ./paging { Filter, Page, Wanted }
-import ./state { database, Comment, CommentText, Parent, State }
+import ./state { database, Comment, CommentText, Parent, State, Withdrawer }
 
 pub fn add_routes(edit router: http.Router<Text>) {
   router.write("POST /fragments/:id/comments", pin)
@@ -23,12 +23,13 @@ pub data CommentView {
   id: Int,
   fragment: Text,
   point: Point,
-  text: Text,
+  text: Text?,
   author: Text,
   author_id: Text,
   posted_at: Moment,
   reply_to: Int?,
   version: Int,
+  withdrawn_by: Withdrawer?,
   is_read: Bool,
 }
 
@@ -40,6 +41,7 @@ pub fn view(state: State, reader_id: Str, id: Int) -> CommentView {
     and result.point == stored.point
     and result.fragment == stored.fragment
     and result.author_id == stored.author_id
+  claim if state.comments.row(id)?.withdrawal is not none { result.text is none }
   claim result.is_read == state.is_marked(reader_id, id)
 
   comment = state.comments.get(id) else panic("comments are never removed")
@@ -53,6 +55,7 @@ pub fn view(state: State, reader_id: Str, id: Int) -> CommentView {
     posted_at: comment.posted_at,
     reply_to: comment.parent?.id,
     version: comment.version,
+    withdrawn_by: comment.withdrawal?.by,
     is_read: state.has_read(reader_id, id),
   }
 }
@@ -75,6 +78,12 @@ pub fn check_admitted(state: State, member_id: Str) {
   }
 }
 
+pub fn check_not_withdrawn(comment: Comment) {
+  if comment.is_withdrawn() {
+    fail error.conflict("The comment is withdrawn.", code: "withdrawn")
+  }
+}
+
 data NewComment is Json { point: Point, text: CommentText }
 
 fn pin(admitted: Admitted, request: Request, id: Str, new: NewComment) -> Response {
@@ -92,6 +101,7 @@ fn pin_reply(admitted: Admitted, request: Request, id: Int, new: NewText) -> Res
   database.write(request, admitted.caller, (state, tx) => {
     check_admitted(state, tx.user_id)
     answered = error.found(state.comments.get(id))
+    check_not_withdrawn(answered)
     parent = Parent { id, author_id: answered.author_id }
     comment_id = add(edit state, tx, answered.fragment, answered.point, new.text, parent)
     Created(view(state, tx.user_id, comment_id)).respond()

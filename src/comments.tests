@@ -169,7 +169,7 @@ test "an answer is pinned on the same point, and listed for the author of what i
     Hall { ann, bob, vic, v, .. } = hall
     first = hall.pin(ann, 10)
     expect first.int_at("id") == 1 and first.json_at("reply_to") == "null"
-    expect first.int_at("version") == 1
+    expect first.int_at("version") == 1 and first.json_at("withdrawn_by") == "null"
 
     second = answer(bob, 1)
     expect second.status() == 201 and second.int_at("id") == 2 and second.int_at("reply_to") == 1

@@ -22,13 +22,15 @@ fn correct(caller: SignedIn<Text>, request: Request, id: Int, new: NewText) -> R
     }
 
     comments.check_admitted(state, tx.user_id)
+    comments.check_not_withdrawn(comment)
     if new.text != comment.text { add_version(edit state, tx, id, comment, new.text) }
     http.json_of(200, comments.view(state, tx.user_id, id))
   })
 }
 
 fn add_version(edit state: State, tx: Tx, id: Int, was: Comment, take text: CommentText) {
-  state.earlier_versions.insert((id, was.version), was.latest())
+  replaced = was.latest() else panic("a withdrawn comment isn't corrected")
+  state.earlier_versions.insert((id, was.version), replaced)
   state.comments.put(id, Comment { ..was, text, version: was.version + 1, corrected_at: tx.now })
   movements.record_comment(edit state, :corrected, was.fragment, id)
   state.mark_read(tx, id)
@@ -40,7 +42,7 @@ fn list(_: SignedIn<Text>, request: Request, id: Int, wanted: Wanted) -> Page<Ve
   database.read(request, state => {
     comment = error.found(state.comments.get(id))
     var all = state.earlier_versions.all().under(id).map(row => (row.key().1, row.value()))
-    all.push((comment.version, comment.latest()))
+    if comment.latest() is some(latest) { all.push((comment.version, latest)) }
     wanted.page_of(
       all,
       it => it.0,

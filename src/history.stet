@@ -35,9 +35,14 @@ pub fn is_true_to(before: State, after: State) -> Bool {
       before.comments.all_with_key(it => it.fragment, use.1).limit(its_changed.size + 1).keys()
     movements.all(movement => has_fitting_range(movement, its_changed, before, after))
       and (its_changed + older).all(id => {
-        leads(movements, id, if before.comments.has(id) { starts } else { none }, ends)
+        leads(movements, id, if_pinned(before, id, starts), if_pinned(after, id, ends))
       })
   })
+}
+
+// Returns none if the comment isn't there yet, or has been withdrawn.
+fn if_pinned(state: State, id: Int, poses: List<Pose>?) -> List<Pose>? {
+  if state.comments.read(id, comment => comment.is_withdrawn()) == false { poses } else { none }
 }
 
 // A range that went past the newest comment would later tell of pins that weren't there.

@@ -28,6 +28,7 @@ import ./region
 import ./roles
 import ./state { database }
 import ./watches
+import ./withdrawals
 
 // A saved watch can only be read for its owner. That takes this claim and the two in access.stet.
 claim never uses private_rows.read_as except [access.viewer_for]
@@ -44,6 +45,7 @@ fn add_routes(edit router: http.Router<Text>) {
   fragments.add_routes(edit router)
   comments.add_routes(edit router)
   corrections.add_routes(edit router)
+  withdrawals.add_routes(edit router)
   reconstructions.add_routes(edit router)
   pieces.add_routes(edit router)
   pins.add_routes(edit router)

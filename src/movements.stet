@@ -29,7 +29,7 @@ pub fn record_comment(edit state: State, cause: Cause, fragment: Str, comment_id
       first_comment: comment_id,
       last_comment: comment_id,
       before: if cause is :pinned { none } else { poses },
-      after: poses,
+      after: if cause is :withdrawn { none } else { poses },
     })
   }
 }

@@ -54,6 +54,8 @@ pub fn correct(by: TestClient, id: Int, text: Str) -> Reply {
   by.patch("/comments/{id}", text_json(text))
 }
 
+pub fn withdraw(by: TestClient, id: Int) -> Reply { by.delete("/comments/{id}") }
+
 pub fn scholar(cora: TestClient, name: Str) -> TestClient {
   member = sign_up(name)
   expect appoint(cora, name, "scholar").status() == 204

@@ -11,7 +11,7 @@ import ./access { Viewer }
 import ./comments { CommentView }
 import ./cursors { Cursor }
 import ./geometry { Pose, Position }
-import ./state { database, Cause, Movement, State, Watch }
+import ./state { database, Cause, Comment, Movement, State, Watch }
 
 pub fn add_routes(edit router: http.Router<Text>) {
   router.read("GET /notices", list)
@@ -79,7 +79,7 @@ fn next_batch(state: State, viewer: Viewer, after: Int) -> Batch {
       watch.reconstruction == reconstruction and watch.since < number
     })
 
-    pins = crossed_pins(state, viewer, movement, watching)
+    pins = crossed_pins(state, viewer, number, movement, watching)
     pins_carried += most_pins(state, movement)
     pins_sent += pins.size
     if not pins.is_empty() {
@@ -109,25 +109,27 @@ fn push_next(edit pending: List<(Text, Int)>, state: State, reconstruction: Str,
   pending.append(later.limit(1).keys())
 }
 
-// The most pins that a movement can have carried.
+// The most comments that have to be looked at for a movement.
 fn most_pins(state: State, movement: Movement) -> Int {
   ids = movement.last_comment - movement.first_comment + 1
-  min(ids, state.comments.count_by(it => it.fragment, movement.fragment))
+  min(ids, state.comments.count_by(it => it.ever_on, movement.fragment))
 }
 
 fn crossed_pins(
   state: State,
   viewer: Viewer,
+  number: Int,
   movement: Movement,
   watching: [(Text, Watch)],
 ) -> List<CrossedPin> {
   claim every pin in result {
-    has_carried(state, movement, pin.comment.id) and is_told_right(state, movement, watching, pin)
+    has_carried(state, number, movement, pin.comment.id)
+      and is_told_right(state, movement, watching, pin)
   }
 
   // No pin that entered or left a watch, or was corrected in one, is left out.
   claim every id: Int {
-    if has_carried(state, movement, id) and is_news(state, movement, watching, id) {
+    if has_carried(state, number, movement, id) and is_news(state, movement, watching, id) {
       any pin in result { pin.comment.id == id }
     }
   }
@@ -139,22 +141,25 @@ fn crossed_pins(
   }
 
   var crossed = List<CrossedPin>()
-  on_fragment = state.comments.all_with_key(it => it.fragment, movement.fragment)
+  on_fragment = state.comments.all_with_key(it => it.ever_on, movement.fragment)
   for row in on_fragment.from(movement.first_comment).through(movement.last_comment) {
     invariant every id: Int {
-      if has_carried(state, movement, id) and is_news(state, movement, watching, id) {
+      if has_carried(state, number, movement, id) and is_news(state, movement, watching, id) {
         _rest.rows_left().has(id) or any pin in crossed { pin.comment.id == id }
       }
     }
 
     invariant every pin in crossed {
-      has_carried(state, movement, pin.comment.id) and is_told_right(state, movement, watching, pin)
+      has_carried(state, number, movement, pin.comment.id)
+        and is_told_right(state, movement, watching, pin)
     }
 
     invariant has_no_repeat(crossed)
     invariant every pin in crossed { not _rest.rows_left().has(pin.comment.id) }
 
-    point = row.value().point
+    Comment { point, withdrawal, .. } = row.value()
+    if withdrawal is some(it) and it.last_movement < number { continue }
+
     before = movement.before.map(poses => geometry.carry(point, poses))
     after = movement.after.map(poses => geometry.carry(point, poses))
 
@@ -201,8 +206,10 @@ spec fn has_no_repeat(pins: [CrossedPin]) -> Bool {
   }
 }
 
-spec fn has_carried(state: State, movement: Movement, id: Int) -> Bool {
-  state.comments.row(id)?.fragment == movement.fragment
+spec fn has_carried(state: State, number: Int, movement: Movement, id: Int) -> Bool {
+  state.comments.row(id) is some(comment)
+    and comment.fragment == movement.fragment
+    and number <= (comment.withdrawal?.last_movement else number)
     and movement.first_comment <= id <= movement.last_comment
 }
 

@@ -8,7 +8,7 @@ import ./comments { CommentView }
 import ./geometry { Position }
 import ./layout
 import ./paging { Page, Wanted }
-import ./state { database, max_depth, State }
+import ./state { database, max_depth, Comment, State }
 
 pub fn add_routes(edit router: http.Router<Text>) {
   router.read("GET /reconstructions/:id/pins", list)
@@ -116,7 +116,7 @@ pub fn oldest_first(state: State, reconstruction: Str) -> List<Pin> {
 fn on_fragment(state: State, placed: layout.Placed) -> List<Pin> {
   claim every pin in result { is_on(state, placed, pin) }
   claim every id: Int {
-    if state.comments.row(id)?.fragment == placed.fragment {
+    if state.comments.row(id) is some(comment) and is_pinned_to(comment, placed.fragment) {
       any pin in result { pin.comment == id }
     }
   }
@@ -127,7 +127,7 @@ fn on_fragment(state: State, placed: layout.Placed) -> List<Pin> {
 }
 
 // Whether the pin is where one of the reconstruction's pieces, and the assemblies around that, put
-// its comment's point.
+// its comment's point. A withdrawn comment is on no piece.
 pub spec fn is_in(state: State, reconstruction: Str, pin: Pin) -> Bool {
   any name: Text {
     is_on_piece(state, pin.comment, reconstruction, name)
@@ -140,14 +140,19 @@ pub spec fn is_in(state: State, reconstruction: Str, pin: Pin) -> Bool {
 
 spec fn is_on(state: State, placed: layout.Placed, pin: Pin) -> Bool {
   state.comments.row(pin.comment) is some(comment)
-    and comment.fragment == placed.fragment
+    and is_pinned_to(comment, placed.fragment)
     and pin.position == geometry.carried(comment.point, placed.poses)
 }
 
 // Whether the piece with this name is the comment's fragment.
 spec fn is_on_piece(state: State, id: Int, reconstruction: Str, name: Str) -> Bool {
   state.comments.row(id) is some(comment)
-    and state.pieces.row((reconstruction, name))?.fragment == comment.fragment
+    and state.pieces.row((reconstruction, name))?.fragment is some(fragment)
+    and is_pinned_to(comment, fragment)
+}
+
+spec fn is_pinned_to(comment: Comment, fragment: Str) -> Bool {
+  comment.fragment == fragment and comment.withdrawal is none
 }
 
 spec fn is_listed(pin: Pin, items: [PinView]) -> Bool {

@@ -37,40 +37,54 @@ pub type CommentText = Text
 // replies.
 pub data Parent { id: Int, author_id: Text }
 
+pub type Withdrawer = author | curator
+
+// Movements up to `last_movement` still have the pin, so that their notices stay as they were.
+pub data Withdrawal { by: Withdrawer, last_movement: Int }
+
 // `point` is in the fragment's own coordinates. Where it is in a reconstruction is never stored.
 pub data Comment {
   fragment: Text,
   point: Point,
-  text: CommentText,
+  text: CommentText?,
   author_id: Text,
   author_name: Text,
   posted_at: Moment,
   parent: Parent? = none,
   version: Int = 1,
   corrected_at: Moment? = none,
-}
+  withdrawal: Withdrawal? = none,
+} where (text is none) == (withdrawal is not none)
+
+pub fn Comment.is_withdrawn(self) -> Bool { @withdrawal is not none }
 
 pub data Version { text: CommentText, written_at: Moment }
 
-pub fn Comment.latest(self) -> Version {
-  Version { text: @text, written_at: @corrected_at else @posted_at }
+pub fn Comment.latest(self) -> Version? {
+  Version { text: try @text, written_at: @corrected_at else @posted_at }
 }
 
 // Whether all that can never change about a comment is the same.
 fn Comment.is_pinned_as(self, other: Comment) -> Bool {
-  self == Comment { ..other, text: @text, version: @version, corrected_at: @corrected_at }
+  Comment { text, version, corrected_at, withdrawal, .. } = self
+  self == Comment { ..other, text, version, corrected_at, withdrawal }
 }
 
+// Only the first two have the comments that are withdrawn.
 pub data CommentIndexes {
-  fragment: store.Index<Text>,
   author: store.Index<Text>,
+  ever_on: store.Index<Text>,  // by fragment
+  fragment: store.Index<Text>,
   answered: store.Index<Text>,  // by the parent's author, if that's someone else
 }
 
 pub CommentIndexes is store.Indexes<Int, Comment> {
   fn add_keys(edit self, _id: Int, comment: Comment) {
-    @fragment.add(comment.fragment)
     @author.add(comment.author_id)
+    @ever_on.add(comment.fragment)
+    if comment.is_withdrawn() { return }
+
+    @fragment.add(comment.fragment)
     if comment.parent is some(parent) and parent.author_id != comment.author_id {
       @answered.add(parent.author_id)
     }
@@ -114,7 +128,7 @@ pub PieceIndexes is store.Indexes<(Text, Text), Piece> {
 // `since` is the number of the last movement before the watch began.
 pub data Watch { reconstruction: Text, region: Region, since: Int }
 
-pub type Cause = pinned | placed | moved | removed | corrected
+pub type Cause = pinned | placed | moved | removed | corrected | withdrawn
 
 // How those of a fragment's comments whose ids are in a range moved in one reconstruction. `before`
 // and `after` are the poses that carried them there, or none if they weren't in it. A correction is
@@ -134,7 +148,7 @@ pub type State {
   // Comments are numbered from 1, so a range of ids says which ones there were at some time.
   pub comments: store.Table<Int, Comment, store.InMemory, CommentIndexes> = store.Table(),
 
-  // What corrections have replaced, by comment and version.
+  // What corrections have replaced, by comment and version. A withdrawn comment has none.
   pub earlier_versions: store.Table<(Int, Int), Version, store.OnDisk> = store.Table(),
 
   // When a member last marked a comment as read, by member, comment and version. So a correction
@@ -310,8 +324,11 @@ pub State is saved_state.Stored {
       tx.keeps_rule("only a curator admits a visitor, or makes someone else one", curators_admit)
     proved require kept_curators_admit
 
-    by_admitted =
-      comments.all_changes(before.comments, (_, _, _) => not before.visitors.has(tx.user_id))
+    by_admitted = comments.all_changes(before.comments, (_, old_row, new_row) => {
+      not before.visitors.has(tx.user_id)
+        or (old_row is not none and new_row?.withdrawal is not none)
+    })
+
     kept_by_admitted = tx.keeps_rule("a visitor pins or corrects no comment", by_admitted)
     proved require kept_by_admitted
 
@@ -333,6 +350,7 @@ pub State is saved_state.Stored {
 
     authors_correct = comments.all_changes(before.comments, (id, old_row, new_row) => {
       was = old_row else return true
+      if new_row?.withdrawal is not none { return true }
       was.author_id == tx.user_id
         and new_row?.version == was.version + 1
         and earlier_versions.get((id, was.version)) == was.latest()
@@ -345,6 +363,7 @@ pub State is saved_state.Stored {
     versions_stay = earlier_versions.all_changes(
       before.earlier_versions,
       ((id, number), _, row) => {
+        if row is none { return comments.get(id)?.withdrawal is not none }
         before.comments.get(id) is some(was)
           and number == was.version
           and row == was.latest()
@@ -354,6 +373,37 @@ pub State is saved_state.Stored {
 
     kept_versions_stay = tx.keeps_rule("an earlier version is what the comment said", versions_stay)
     proved require kept_versions_stay
+
+    may_withdraw = comments.all_changes(before.comments, (_, _, row) => {
+      comment = row else return true
+      match comment.withdrawal?.by {
+        some(:author) => comment.author_id == tx.user_id
+        some(:curator) => comment.author_id != tx.user_id and tx.role >= roles.curator
+        none => true
+      }
+    })
+
+    kept_may_withdraw =
+      tx.keeps_rule("only its author or a curator withdraws a comment", may_withdraw)
+    proved require kept_may_withdraw
+
+    is_final = comments.all_old_rows(before.comments, was => not was.is_withdrawn())
+    kept_is_final = tx.keeps_rule("a withdrawn comment never changes", is_final)
+    proved require kept_is_final
+
+    is_erased = comments.all_changes(before.comments, (id, _, row) => {
+      row?.withdrawal is none or earlier_versions.count_under(id) == 0
+    })
+
+    kept_is_erased = tx.keeps_rule("a withdrawn comment has no earlier versions", is_erased)
+    proved require kept_is_erased
+
+    ends_now = comments.all_changes(before.comments, (_, _, row) => {
+      withdrawal = row?.withdrawal else return true
+      withdrawal.last_movement == after.last_movement()
+    })
+
+    tx.guard_rule("a withdrawn pin is in the movements so far, and in no later one", ends_now)
 
     is_signed = comments.all_new_values(before.comments, it => it.author_id, id => id == tx.user_id)
     kept_is_signed = tx.keeps_rule("a comment's author is whoever pinned it", is_signed)

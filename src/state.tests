@@ -55,7 +55,7 @@ test "only a curator registers a fragment, and it's then permanent" {
 
 fn State.correct(edit self, id: Int) {
   was = @comments.get(id) else panic("no such comment")
-  @earlier_versions.put((id, was.version), was.latest())
+  @earlier_versions.put((id, was.version), was.latest() else panic("it's withdrawn"))
   @comments.put(id, Comment { ..was, text: "A claw mark", version: was.version + 1 })
 }
 
@@ -97,6 +97,43 @@ test "a correction adds a version, and the earlier ones stay as they were" {
   expect is_saved == (slip == 0)
 }
 
+fn State.withdraw(edit self, id: Int, by: Withdrawer) {
+  was = @comments.get(id) else panic("no such comment")
+  withdrawal = Withdrawal { by, last_movement: @last_movement() }
+  @comments.put(id, Comment { ..was, text: none, withdrawal })
+  _ = @earlier_versions.remove_range(:under(id))
+}
+
+test "only its author or a curator withdraws a comment, and it says which" {
+  (member, role) = (each("ann", "bo"), each(roles.scholar, roles.researcher, roles.curator))
+  by = each(Withdrawer.all)
+  var before = sample_state()
+  before.visitors.put("ann", Moment.epoch())
+  expect is_allowed_from(before, member, role, state => state.withdraw(1, by))
+    == if member == "ann" { by is :author } else { by is :curator and role == roles.curator }
+}
+
+test "a withdrawal leaves no version, and is final" {
+  var before = sample_state()
+  before.correct(1)
+  first = before.earlier_versions.get((1, 1)) else panic("it was just corrected")
+  expect is_allowed_from(before, "ann", roles.scholar, state => state.withdraw(1, :author))
+  expect not is_allowed_from(before, "ann", roles.scholar, state => {
+    state.withdraw(1, :author)
+    state.earlier_versions.put((1, 1), first)
+  })
+
+  before.withdraw(1, :author)
+  expect not is_allowed_from(before, "cora", roles.curator, state => state.withdraw(1, :curator))
+  expect not is_allowed_from(before, "ann", roles.curator, state => {
+    state.comments.put(1, Comment { ..comment_by("ann", "jaw"), version: 3 })
+  })
+
+  expect not is_allowed_from(before, "ann", roles.curator, state => {
+    state.earlier_versions.put((1, 1), first)
+  })
+}
+
 test "nobody comments in another's name" {
   expect is_allowed("bo", roles.scholar, state => state.comments.put(2, comment_by("bo", "jaw")))
   expect not is_allowed(
@@ -131,6 +168,15 @@ test "a fragment and a member each have a quota of comments" {
   })
 
   expect fits_fragment == (extra == 0) and fits_member == (extra == 0)
+}
+
+test "a withdrawn comment still counts toward its author's quota" {
+  var before = sample_state()
+  for id in 2..=10_000 { before.comments.put(id, comment_by("ann", "rib {id}")) }
+  before.withdraw(1, :author)
+  expect not is_allowed_from(before, "ann", roles.scholar, state => {
+    state.comments.put(10_001, comment_by("ann", "jaw"))
+  })
 }
 
 test "a member marks comments only for themselves" {
@@ -379,6 +425,26 @@ test "a new comment has to be recorded in each reconstruction that uses its frag
   expect not may_arrange(state => {
     state.pin_on_jaw()
     state.movements.remove(("upright", 2))
+  })
+}
+
+test "a withdrawal has to be recorded in each reconstruction, for just that pin" {
+  (id, recorded) = (each(1..=3), each(0..=3))
+  is_saved = is_allowed_from(arranged_state(), "ann", roles.scholar, state => {
+    if recorded > 0 {
+      movements.record_comment(edit state, :withdrawn, "jaw", recorded)
+    }
+
+    state.withdraw(id, :author)
+  })
+
+  expect is_saved == (recorded == id)
+}
+
+test "a withdrawn pin can't be left out of the movements that withdraw it" {
+  expect not is_allowed_from(arranged_state(), "ann", roles.scholar, state => {
+    state.withdraw(2, :author)
+    movements.record_comment(edit state, :withdrawn, "jaw", 2)
   })
 }
 
