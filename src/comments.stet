@@ -60,6 +60,16 @@ pub fn view(state: State, reader_id: Str, id: Int) -> CommentView {
   }
 }
 
+// A write that repeats an idempotency key gets its first response, which the library has kept. So
+// each write that responds with a comment has to pass its response through here.
+pub fn without_withdrawn_text(caller: SignedIn<Text>, take response: Response) -> Response {
+  if not response.is_repeat or response.status >= 300 { return response }
+  body = response.bytes() else panic("only a plain response is kept")
+  id = json.parse(body).at("id").int() catch _ { panic("a kept response has its comment's id") }
+  now = view(database.state(), caller.id, id)
+  if now.withdrawn_by is none { response } else { http.json_of(response.status, now).as_repeat() }
+}
+
 // A caller who isn't a visitor. As with other roles, they're refused before the request is read.
 check Admitted { caller: SignedIn<Text> }
 
@@ -87,18 +97,20 @@ pub fn check_not_withdrawn(comment: Comment) {
 data NewComment is Json { point: Point, text: CommentText }
 
 fn pin(admitted: Admitted, request: Request, id: Str, new: NewComment) -> Response {
-  database.write(request, admitted.caller, (state, tx) => {
+  response = database.write(request, admitted.caller, (state, tx) => {
     check_admitted(state, tx.user_id)  // A curator may have set them back since the request began.
     if not state.fragments.has(id) { fail error.not_found() }
     comment_id = add(edit state, tx, id, new.point, new.text, parent: none)
     Created(view(state, tx.user_id, comment_id)).respond()
   })
+
+  without_withdrawn_text(admitted.caller, response)
 }
 
 pub data NewText is Json { text: CommentText }
 
 fn pin_reply(admitted: Admitted, request: Request, id: Int, new: NewText) -> Response {
-  database.write(request, admitted.caller, (state, tx) => {
+  response = database.write(request, admitted.caller, (state, tx) => {
     check_admitted(state, tx.user_id)
     answered = error.found(state.comments.get(id))
     check_not_withdrawn(answered)
@@ -106,6 +118,8 @@ fn pin_reply(admitted: Admitted, request: Request, id: Int, new: NewText) -> Res
     comment_id = add(edit state, tx, answered.fragment, answered.point, new.text, parent)
     Created(view(state, tx.user_id, comment_id)).respond()
   })
+
+  without_withdrawn_text(admitted.caller, response)
 }
 
 // Pins a comment by the change's member, and returns its id.

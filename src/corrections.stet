@@ -15,7 +15,7 @@ pub fn add_routes(edit router: http.Router<Text>) {
 }
 
 fn correct(caller: SignedIn<Text>, request: Request, id: Int, new: NewText) -> Response {
-  database.write(request, caller, (state, tx) => {
+  response = database.write(request, caller, (state, tx) => {
     comment = error.found(state.comments.get(id))
     if comment.author_id != tx.user_id {
       fail error.forbidden("Only its author can correct a comment.", code: "not_author")
@@ -26,6 +26,8 @@ fn correct(caller: SignedIn<Text>, request: Request, id: Int, new: NewText) -> R
     if new.text != comment.text { add_version(edit state, tx, id, comment, new.text) }
     http.json_of(200, comments.view(state, tx.user_id, id))
   })
+
+  comments.without_withdrawn_text(caller, response)
 }
 
 fn add_version(edit state: State, tx: Tx, id: Int, was: Comment, take text: CommentText) {

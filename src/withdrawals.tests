@@ -125,3 +125,41 @@ test "a page's cursor still works once the comments around it are withdrawn" wit
     }
   })
 }
+
+test "a write that's repeated under its key doesn't give back withdrawn text" with scenarios {
+  (method, path, id, status) = each<(Text, Text, Int, Int)>(
+    ("POST", "/fragments/JAW/comments", 3, 201),
+    ("POST", "/comments/1/replies", 3, 201),
+    ("PATCH", "/comments/1", 1, 200),
+  )
+
+  with_hall(hall => {
+    for _ in 0..2 { _ = hall.pin(hall.ann, 0) }
+    keyed = hall.ann.with_header("idempotency-key", "once")
+    first = send_quarry(keyed, method, path.replace("JAW", hall.jaw))
+    expect first.status() == status and first.int_at("id") == id
+
+    // Neither of these changes what a repeat gets.
+    expect correct(hall.ann, id, "Quarry 8").status() == 200
+    expect museum.withdraw(hall.ann, 2).status() == 204
+    expect send_quarry(keyed, method, path.replace("JAW", hall.jaw)).body == first.body
+
+    expect museum.withdraw(hall.cora, id).status() == 204
+    start([])
+    repeat = send_quarry(keyed, method, path.replace("JAW", hall.jaw))
+    expect not repeat.contains("Quarry")
+    expect repeat.status() == status and repeat.body == hall.ann.get("/comments/{id}").body
+    expect repeat.header("x-already-done") != "" and hall.ann.get("/comments/4").status() == 404
+    expect keyed.post("/comments/2/replies", museum.text_json("Other")).status() == 409
+  })
+}
+
+fn send_quarry(by: scenarios.TestClient, method: Str, path: Str) -> scenarios.Reply {
+  body = if path.starts_with("/fragments") {
+    museum.comment_json(0, 0, 0).replace("A tooth mark", "Quarry 7")
+  } else {
+    museum.text_json("Quarry 7")
+  }
+
+  if method == "PATCH" { by.patch(path, body) } else { by.post(path, body) }
+}
