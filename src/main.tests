@@ -20,6 +20,11 @@ fn expect_notices_add_up(watcher: TestClient, watch: Str) {
   for notice in json.parse(watcher.get("/notices").body).at("notices").items() {
     for pin in notice.at("pins").items() {
       id = pin.at("comment").at("id").int()
+      if pin.at("inside").item(0).as_text() == watch {
+        expect known.has(id)
+        continue
+      }
+
       has_entered = pin.at("entered").item(0).as_text() == watch
       expect known.has(id) != has_entered
       if has_entered { known.add(id) } else { known.swap_remove(id) }
@@ -63,6 +68,34 @@ test "whatever fails while pins and a move race, no comment or notice is lost or
     // A client that got no reply can't tell if its comment was saved, so it tries again.
     for x in [0, 10] { expect pin_with_key(ann, jaw, x).status() == 201 }
     expect ann.get("/fragments/{jaw}/comments").int_at("items.size") == 2
+    expect_notices_add_up(ann, watch)
+  })
+}
+
+test "whatever fails while a withdrawal races a correction, an answer and a move, it's all or nothing"
+    with scenarios {
+  set_time_limit(120s)
+  with_server(() => {
+    (cora, ann) = (curator(), museum.scholar(curator(), "ann"))
+    (jaw, upright) = (register(cora, "Jaw"), start_reconstruction(cora))
+    upright.place("jaw", fragment(jaw))
+    watch = upright.watch(ann, box(0, 5))
+    for x in [0, 10] { _ = museum.pin(ann, jaw, x, 0, 0) }
+
+    replies = simulate(() => tasks.map_index(4, i => match i {
+      0 => museum.withdraw(cora, 1)
+      1 => museum.correct(ann, 1, "Quarry 8")
+      2 => museum.answer(ann, 1)
+      else => upright.put("jaw", fragment(jaw).at(-10, 0, 0))
+    }))
+
+    comment = ann.get("/comments/1")
+    is_withdrawn = comment.json_at("text") == "null"
+    if replies[0].end is :status(204) { expect is_withdrawn }
+    if replies[1].end is :status(200) { expect comment.int_at("version") == 2 }
+    expect ann.get("/comments/1/versions").int_at("items.size")
+      == if is_withdrawn { 0 } else { comment.int_at("version") }
+    expect museum.ids_listed(ann, "{upright.path()}/pins", "comment.id").has(1) != is_withdrawn
     expect_notices_add_up(ann, watch)
   })
 }

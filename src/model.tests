@@ -11,10 +11,20 @@ data Sphere { center: Triple, radius: Int }
 type Shape = box(Cuboid) | sphere(Sphere)
 Shape is json.Json { tag = :member("shape") }
 
-data Comment { id: Int, fragment: Text, point: Triple }
+// `texts` has each of its versions.
+data Comment {
+  id: Int,
+  fragment: Text,
+  point: Triple,
+  author: Size,
+  texts: List<Text>,
+  reply_to: Int? = none,
+  withdrawn_by: Text? = none,
+}
 
-// A comment entering or leaving a watch, and where that left it.
-data Crossing { comment: Int, has_entered: Bool, cause: Text, position: Triple? }
+// A comment entering or leaving a watch, or being corrected inside it, and where that left it.
+type Way = entered | left | inside
+data Crossing { comment: Int, way: Way, cause: Text, position: Triple? }
 
 // `news` has what has crossed since the watcher last looked.
 data Watch {
@@ -56,6 +66,7 @@ fn moved(p: Triple, by: Placement) -> Triple {
 fn Model.positions(self, reconstruction: Size) -> Map<Int, Triple> {
   var found = Map<Int, Triple>()
   for comment in @comments {
+    if comment.withdrawn_by is not none { continue }
     var name = comment.fragment, point = comment.point
     while @arrangements[reconstruction].get(name) is some(placement) {
       point = moved(point, placement)
@@ -104,7 +115,18 @@ fn Model.discussions(self, reconstruction: Size) -> List<List<Int>> {
 }
 
 // The server's replies, as README.md describes them.
-data ShownComment is json.Json { id: Int, fragment: Text, point: Triple, is_read: Bool }
+data ShownComment is json.Json {
+  id: Int,
+  fragment: Text,
+  point: Triple,
+  text: Text?,
+  version: Int,
+  reply_to: Int?,
+  withdrawn_by: Text?,
+  is_read: Bool,
+}
+
+data ShownVersion is json.Json { version: Int, text: Text }
 data ShownPin is json.Json { position: Triple, comment: ShownComment }
 
 data ShownDiscussion is json.Json {
@@ -118,6 +140,7 @@ data ShownDiscussion is json.Json {
 data ShownCrossing {
   entered: List<Text>,
   left: List<Text>,
+  inside: List<Text>,
   position: Triple?,
   comment: ShownComment,
 }
@@ -126,8 +149,17 @@ data ShownNotice { cause: Text, reconstruction: Text, fragment: Text, pins: List
 data ShownBatch is json.Json { notices: List<ShownNotice>, next: Text, has_more: Bool }
 
 fn Model.shown_comment(self, reader: Size, id: Int) -> ShownComment {
-  Comment { fragment, point, .. } = @comments[id - 1]
-  ShownComment { id, fragment, point, is_read: @reads.has((reader, id)) }
+  Comment { fragment, point, texts, reply_to, withdrawn_by, .. } = @comments[id - 1]
+  ShownComment {
+    id,
+    fragment,
+    point,
+    text: if withdrawn_by is none { texts[texts.size - 1] } else { none },
+    version: texts.size,
+    reply_to,
+    withdrawn_by,
+    is_read: @reads.has((reader, id)),
+  }
 }
 
 fn Model.shown_pins(self, reader: Size, reconstruction: Size) -> List<ShownPin> {
@@ -157,6 +189,7 @@ type World {
   rng: Rng,
   fragments: List<Text>,
   reconstructions: List<museum.Reconstruction>,
+  curator: TestClient,
   watchers: List<TestClient>,
   cursors: List<Text> = ["0", "0"],
   model: Model = Model {},
@@ -203,8 +236,52 @@ fn World.pin(edit self, member: Size) {
   (fragment, point) = (@any_fragment(), @triple())
   id = museum.pin(@watchers[member], fragment, point.x, point.y, point.z)
   expect id == @model.comments.size + 1
-  @model.comments.push(Comment { id, fragment, point })
+  @model.comments.push(Comment { id, fragment, point, author: member, texts: ["A tooth mark"] })
   @model.reads.add((member, id))
+}
+
+fn World.answer(edit self, member: Size) {
+  parent = copy @rng.choice(@model.comments) else return
+  reply = museum.answer(@watchers[member], parent.id, "I agree")
+  expect reply.status() == if parent.withdrawn_by is none { 201 } else { 409 }
+  if reply.status() != 201 { return }
+
+  id = @model.comments.size + 1
+  expect reply.int_at("id") == id
+  @model.comments.push(Comment {
+    ..parent,
+    id,
+    author: member,
+    texts: ["I agree"],
+    reply_to: parent.id,
+  })
+
+  @model.reads.add((member, id))
+}
+
+fn World.correct(edit self, member: Size) {
+  id = @rng.choice(@model.comments)?.id else return
+  text = ["A tooth mark", "A claw mark", "A crack"][@rng.below(3)]
+  edit comment = @model.comments[id - 1]
+  status = museum.correct(@watchers[member], id, text).status()
+  expect status
+    == if comment.author != member { 403 } else if comment.withdrawn_by is none { 200 } else { 409 }
+  if status != 200 or comment.texts[comment.texts.size - 1] == text { return }
+
+  comment.texts.push(text)
+  @model.reads.swap_remove((1 - member, id))
+  @model.reads.add((member, id))
+}
+
+fn World.withdraw(edit self, member: Size) {
+  id = @rng.choice(@model.comments)?.id else return
+  is_curator = @rng.below(4) == 0
+  status = museum.withdraw(if is_curator { @curator } else { @watchers[member] }, id).status()
+  edit comment = @model.comments[id - 1]
+  expect status == if is_curator or comment.author == member { 204 } else { 403 }
+  if status == 204 and comment.withdrawn_by is none {
+    comment.withdrawn_by = if is_curator { "curator" } else { "author" }
+  }
 }
 
 fn World.reach(edit self) -> Int { 4 + @rng.below(8) }
@@ -248,8 +325,8 @@ fn World.step(edit self) {
   before = Map.of(@model.watches, watch => (watch.id, @model.inside(watch)))
   (member, reconstruction) = (@rng.below(2), @rng.below(2))
   were_placed = [0, 1].map(index => @model.positions(Size(index)))
-  comment_count = @model.comments.size
-  match @rng.below(48) {
+  versions = @model.comments.map(comment => comment.texts.size)
+  match @rng.below(64) {
     0..=19 => @place(reconstruction)
     20..=21 => @remove(reconstruction)
     22..=29 => @pin(member)
@@ -259,6 +336,9 @@ fn World.step(edit self) {
     40..=42 => @mark_unread(member)
     43..=44 => @check_notices(member)
     45..=46 => @check_lists(member, reconstruction)
+    47..=50 => @answer(member)
+    51..=58 => @correct(member)
+    59..=62 => @withdraw(member)
     else => {
       kill()
       start([])
@@ -270,8 +350,10 @@ fn World.step(edit self) {
     was = before.get(watch.id) else continue
     (now, positions) = (@model.inside(watch), @model.positions(watch.reconstruction))
     for comment in now.filter(id => not was.has(id)) + was.filter(id => not now.has(id)) {
-      cause = if comment > comment_count {
+      cause = if comment > versions.size {
         "pinned"
+      } else if @model.comments[comment - 1].withdrawn_by is not none {
+        "withdrawn"
       } else if not were_placed[watch.reconstruction].has(comment) {
         "placed"
       } else if positions.has(comment) {
@@ -282,8 +364,19 @@ fn World.step(edit self) {
 
       crossing = Crossing {
         comment,
-        has_entered: now.has(comment),
+        way: if now.has(comment) { :entered } else { :left },
         cause,
+        position: positions.get(comment),
+      }
+
+      @model.watches[index].news.push(crossing)
+    }
+
+    for comment in was.filter(id => @model.comments[id - 1].texts.size > versions[id - 1]) {
+      crossing = Crossing {
+        comment,
+        way: :inside,
+        cause: "corrected",
         position: positions.get(comment),
       }
 
@@ -298,13 +391,14 @@ fn World.check_notices(edit self, watcher: Size) {
     reply = @watchers[watcher].get("/notices?after={@cursors[watcher]}")
     batch = json.decode<ShownBatch>(reply.body)
     for ShownNotice { cause, reconstruction, fragment, pins } in batch.notices {
-      for ShownCrossing { entered, left, position, comment } in pins {
+      for ShownCrossing { entered, left, inside, position, comment } in pins {
         expect comment == @model.shown_comment(watcher, comment.id) and comment.fragment == fragment
-        expect not (entered + left).is_empty()
-        for id in entered + left {
+        expect not (entered + left + inside).is_empty()
+        for id in entered + left + inside {
           watch = @model.watches.first_where(it => it.id == id) else panic("no such watch")
           expect @reconstructions[watch.reconstruction].id == reconstruction
-          crossing = Crossing { comment: comment.id, has_entered: entered.has(id), cause, position }
+          way: Way = if entered.has(id) { :entered } else if left.has(id) { :left } else { :inside }
+          crossing = Crossing { comment: comment.id, way, cause, position }
           heard.get_or_insert(id, []).push(crossing)
         }
       }
@@ -365,6 +459,33 @@ fn World.check_lists(self, member: Size, reconstruction: Size) {
   }
 }
 
+// Compares all that a member can read of the comments, apart from any reconstruction.
+fn World.check_comments(self, member: Size) {
+  client = @watchers[member]
+  for comment in @model.comments {
+    path = "/comments/{comment.id}"
+    expect json.decode<ShownComment>(client.get(path).body)
+      == @model.shown_comment(member, comment.id)
+    count = if comment.withdrawn_by is none { comment.texts.size } else { 0 }
+    expect listed<ShownVersion>(client, "{path}/versions")
+      == List.filled_by(count, i => ShownVersion { version: i + 1, text: comment.texts[i] })
+  }
+
+  all = @model.comments
+    .filter(it => it.withdrawn_by is none)
+    .map(it => @model.shown_comment(member, it.id))
+  for fragment in @fragments {
+    expect listed<ShownComment>(client, "/fragments/{fragment}/comments")
+      == all.filter(it => it.fragment == fragment)
+  }
+
+  is_own = @model.comments.map(comment => comment.author == member)
+  replies = all.filter(it => it.reply_to is some(id) and is_own[id - 1] and not is_own[it.id - 1])
+  expect listed<ShownComment>(client, "/replies") == replies
+  expect listed<ShownComment>(client, "/replies", "&unread=true")
+    == replies.filter(it => not it.is_read)
+}
+
 test "the server agrees with a plain model" with scenarios {
   set_time_limit(120s)
   seed = each(0..16)
@@ -374,12 +495,14 @@ test "the server agrees with a plain model" with scenarios {
       rng: random.new(u64(seed)),
       fragments: ["Jaw", "Rib", "Tooth"].map(name => museum.register(cora, name)),
       reconstructions: List.filled_by(2, _ => museum.start_reconstruction(cora, radius)),
+      curator: cora,
       watchers: [museum.scholar(cora, "ann"), museum.scholar(cora, "bo")],
     }
 
-    for _ in 0..120 { world.step() }
+    for _ in 0..160 { world.step() }
     for member in 0..2 {
       world.check_notices(member)
+      world.check_comments(member)
       for reconstruction in 0..2 { world.check_lists(member, reconstruction) }
     }
   })
