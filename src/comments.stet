@@ -41,6 +41,7 @@ pub fn view(state: State, reader_id: Str, id: Int) -> CommentView {
     and result.point == stored.point
     and result.fragment == stored.fragment
     and result.author_id == stored.author_id
+    and result.text == stored.text
   claim if state.comments.row(id)?.withdrawal is not none { result.text is none }
   claim result.is_read == state.is_marked(reader_id, id)
 

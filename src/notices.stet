@@ -10,7 +10,7 @@ import server/verbs { Verbs }
 import ./access { Viewer }
 import ./comments { CommentView }
 import ./cursors { Cursor }
-import ./geometry { Pose, Position }
+import ./geometry { Point, Pose, Position }
 import ./state { database, Cause, Comment, Movement, State, Watch }
 
 pub fn add_routes(edit router: http.Router<Text>) {
@@ -160,28 +160,50 @@ fn crossed_pins(
     Comment { point, withdrawal, .. } = row.value()
     if withdrawal is some(it) and it.last_movement < number { continue }
 
-    before = movement.before.map(poses => geometry.carry(point, poses))
-    after = movement.after.map(poses => geometry.carry(point, poses))
-
-    var entered = List<Text>(), left = List<Text>()
-    for done, (id, watch) in watching {
-      invariant entered == only_around(watching[..done], after, before)
-      invariant left == only_around(watching[..done], before, after)
-
-      match watch.region.crossing(before, after) {
-        :entered => entered.push(id)
-        :left => left.push(id)
-        :neither => {}
-      }
+    if news_of(state, viewer, movement, watching, row.key(), point) is some(pin) {
+      crossed.push(pin)
     }
-
-    inside = corrected_in(movement, watching, after)
-    if entered.is_empty() and left.is_empty() and inside.is_empty() { continue }
-    comment = comments.view(state, viewer.id(), row.key())
-    crossed.push(CrossedPin { entered, left, inside, position: after, comment })
   }
 
   crossed
+}
+
+// Returns none if the movement meant nothing to these watches for this comment's pin.
+fn news_of(
+  state: State,
+  viewer: Viewer,
+  movement: Movement,
+  watching: [(Text, Watch)],
+  comment_id: Int,
+  point: Point,
+) -> CrossedPin? {
+  proved require state.comments.row(comment_id)?.point == point
+  claim (result is not none) == is_news(state, movement, watching, comment_id)
+  claim if result is some(pin) {
+    pin.comment.id == comment_id
+      and is_told_right(state, movement, watching, pin)
+      and pin.comment.is_read == state.is_marked(viewer.id(), comment_id)
+  }
+
+  before = movement.before.map(poses => geometry.carry(point, poses))
+  after = movement.after.map(poses => geometry.carry(point, poses))
+
+  var entered = List<Text>(), left = List<Text>()
+  for done, (id, watch) in watching {
+    invariant entered == only_around(watching[..done], after, before)
+    invariant left == only_around(watching[..done], before, after)
+
+    match watch.region.crossing(before, after) {
+      :entered => entered.push(id)
+      :left => left.push(id)
+      :neither => {}
+    }
+  }
+
+  inside = corrected_in(movement, watching, after)
+  if entered.is_empty() and left.is_empty() and inside.is_empty() { return none }
+  comment = comments.view(state, viewer.id(), comment_id)
+  CrossedPin { entered, left, inside, position: after, comment }
 }
 
 fn corrected_in(movement: Movement, watching: [(Text, Watch)], position: Position?) -> List<Text> {
@@ -231,6 +253,8 @@ spec fn corrected_around(movement: Movement, watching: [(Text, Watch)], at: Posi
 }
 
 spec fn is_news(state: State, movement: Movement, watching: [(Text, Watch)], id: Int) -> Bool {
+  opaque
+
   (before, after) =
     (position_by(state, id, movement.before), position_by(state, id, movement.after))
   not only_around(watching, after, before).is_empty()
@@ -244,6 +268,8 @@ spec fn is_told_right(
   watching: [(Text, Watch)],
   pin: CrossedPin,
 ) -> Bool {
+  opaque
+
   id = pin.comment.id
   (before, after) =
     (position_by(state, id, movement.before), position_by(state, id, movement.after))

@@ -316,6 +316,11 @@ pub State is saved_state.Stored {
       visitors,
     } = after
 
+    // This is first because its proof isn't found after the rules on comments.
+    stamps_stay = stamps.all_old_rows(before.stamps, _ => false)
+    kept_stamps_stay = tx.keeps_rule("a stamp is never edited or removed", stamps_stay)
+    proved require kept_stamps_stay
+
     curators_admit = visitors.all_changes(before.visitors, (id, _, since) => {
       tx.role >= roles.curator or (id == tx.user_id and since is not none)
     })
@@ -447,10 +452,6 @@ pub State is saved_state.Stored {
     history_stays = movements.all_old_rows(before.movements, _ => false)
     kept_history_stays = tx.keeps_rule("a movement is never edited or removed", history_stays)
     proved require kept_history_stays
-
-    stamps_stay = stamps.all_old_rows(before.stamps, _ => false)
-    kept_stamps_stay = tx.keeps_rule("a stamp is never edited or removed", stamps_stay)
-    proved require kept_stamps_stay
 
     on_newest = stamps.all_changes(before.stamps, (number, _, _) => number == after.last_movement())
     tx.guard_rule("a stamp goes on the newest movement", on_newest)
