@@ -1,10 +1,14 @@
 #!/usr/bin/env python3
-"""Runs the built server on folders that were saved before there were visitors or stamps.
+"""Runs the built server on folders that earlier versions saved.
 
 data/before_stamps.tar.gz has two, which commit 9155a18 wrote, without the files that only reserve
 room. In both, the curator cora has placed a jaw at (0, 0, 0), rex is a researcher, and the scholar
 ann watches a sphere around the jaw. Ann then pinned "A" in `kept`. After a restore, she pinned "Z"
 in its place in `forked`. Her cursor in each was 1.
+
+data/before_corrections.tar.gz has `uncorrected`, which commit a62d4dd wrote. The jaw is in two
+reconstructions, and the visitor vic watches it in both. Ann pinned "left", the scholar bob marked it
+as read, and Vic's notices then ended at VICS_CURSOR.
 """
 import contextlib
 import http.client
@@ -16,6 +20,7 @@ import subprocess
 import tarfile
 
 PASSWORD = "a long password"
+VICS_CURSOR = "2_06647dd0cf2d4095129e58efa565d0e8"
 
 
 def restore(folder):
@@ -45,7 +50,7 @@ def call(member, method, path, body=None, status=200):
     reply = connection.getresponse()
     text = reply.read()
     assert reply.status == status, (method, path, reply.status, text[:200])
-    return json.loads(text)
+    return json.loads(text) if text else None
 
 
 def enter(name, path="/login"):
@@ -65,10 +70,13 @@ def fetch(member, after):
     return "".join(pin["comment"]["text"] for pin in pins), batch["next"]
 
 
-def main():
-    with tarfile.open(pathlib.Path(__file__).parent / "data" / "before_stamps.tar.gz") as folders:
+def unpack(name):
+    with tarfile.open(pathlib.Path(__file__).parent / "data" / name) as folders:
         folders.extractall()
 
+
+def check_before_stamps():
+    unpack("before_stamps.tar.gz")
     restore("kept")
     with running():
         cora, ann, bo = enter("cora"), enter("ann"), enter("bo", "/join")
@@ -94,4 +102,36 @@ def main():
         assert fetch(ann, 0)[0] == "Z"
 
 
-main()
+def causes(member, after):
+    batch = call(member, "GET", f"/notices?after={after}")
+    return [notice["cause"] for notice in batch["notices"]], batch["next"]
+
+
+def check_before_corrections():
+    unpack("before_corrections.tar.gz")
+    restore("uncorrected")
+    with running():
+        ann, bob, vic = enter("ann"), enter("bob"), enter("vic")
+        comment = call(bob, "GET", "/comments/1")
+        assert (comment["version"], comment["reply_to"], comment["withdrawn_by"]) == (1, None, None)
+        assert comment["is_read"] and not call(vic, "GET", "/comments/1")["is_read"]
+        only = {"version": 1, "text": "left", "written_at": comment["posted_at"]}
+        assert call(bob, "GET", "/comments/1/versions")["items"] == [only]
+
+    shutil.copytree("data", "backup")
+    with running():
+        assert call(bob, "GET", "/comments/1")["is_read"]
+        call(ann, "PATCH", "/comments/1", {"text": "right"})
+        assert not call(bob, "GET", "/comments/1")["is_read"]
+        told, new_cursor = causes(vic, VICS_CURSOR)
+        assert told == ["corrected", "corrected"]
+
+    restore("backup")
+    with running():
+        call(ann, "DELETE", "/comments/1", status=204)
+        assert call(vic, "GET", f"/notices?after={new_cursor}", status=400)["error"] == "bad_cursor"
+        assert causes(vic, VICS_CURSOR)[0] == ["withdrawn", "withdrawn"]
+
+
+check_before_stamps()
+check_before_corrections()
