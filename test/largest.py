@@ -209,6 +209,19 @@ def share_widely(cora):
     return fragment
 
 
+def check_revisions(cora, ann, bo, comment):
+    """Ann's comment gets its most versions, each as long as can be, and is answered and withdrawn."""
+    path = f"/comments/{comment}"
+    texts = [f"{n:02}" + "\x01" * 1998 for n in range(2, 22)]
+    timed("correct it 19 times", lambda: [call(ann, "PATCH", path, {"text": text}) for text in texts[:19]])
+    call(ann, "PATCH", path, {"text": texts[19]}, status=409)
+    assert len(timed("list its versions", lambda: call(bo, "GET", f"{path}/versions"))["items"]) == 20
+    timed("answer it", lambda: call(cora, "POST", f"{path}/replies", {"text": texts[0]}))
+    assert len(timed("list the replies", lambda: call(ann, "GET", "/replies?unread=true"))["items"]) == 1
+    timed("withdraw it", lambda: call(cora, "DELETE", path))
+    assert not call(bo, "GET", f"{path}/versions")["items"]
+
+
 def main():
     server = start()
     try:
@@ -238,7 +251,8 @@ def main():
         timed("read those lists in a flood", lambda: check_lists_in_a_flood(ann, path, watches[0]))
 
         shared = share_widely(cora)
-        timed("pin a comment in 1,200 reconstructions", lambda: pin(ann, shared, point(0)))
+        pinned = timed("pin a comment in 1,200 reconstructions", lambda: pin(ann, shared, point(0)))
+        check_revisions(cora, ann, bo, pinned["id"])
         assert len(timed("list the members", lambda: call(cora, "GET", "/members?limit=200"))["items"]) > 40
 
         server.terminate()
