@@ -145,7 +145,7 @@ fn add(
   })
 
   movements.record_comment(edit state, :pinned, fragment, id)
-  state.mark_read(tx, id)
+  state.reads.put((tx.user_id, id, 1), tx.now)
   id
 }
 

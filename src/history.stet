@@ -29,20 +29,28 @@ pub fn is_true_to(before: State, after: State) -> Bool {
     its_changed: List<Int> = changed.get(use.1) else []
     (starts, ends) = (poses(before, use), poses(after, use))
 
-    // Each movement has all the unchanged comments or none, so one can stand for them all. These
-    // are enough to include one, if there is any.
-    older =
-      before.comments.all_with_key(it => it.fragment, use.1).limit(its_changed.size + 1).keys()
+    had_pins = before.comments.count_by(it => it.fragment, use.1)
+    has_unchanged = had_pins > its_changed.count(id => is_pinned(before, id))
+
+    // Each movement has all the unchanged comments or none, so one id can stand for them all.
+    var stand_in = 1
+    while its_changed.has(stand_in) { stand_in += 1 }
+
     movements.all(movement => has_fitting_range(movement, its_changed, before, after))
-      and (its_changed + older).all(id => {
+      and (not has_unchanged or leads(movements, stand_in, starts, ends))
+      and its_changed.all(id => {
         leads(movements, id, if_pinned(before, id, starts), if_pinned(after, id, ends))
       })
   })
 }
 
-// Returns none if the comment isn't there yet, or has been withdrawn.
+// This is false if the comment isn't there yet, or has been withdrawn.
+fn is_pinned(state: State, id: Int) -> Bool {
+  state.comments.read(id, comment => not comment.is_withdrawn()) else false
+}
+
 fn if_pinned(state: State, id: Int, poses: List<Pose>?) -> List<Pose>? {
-  if state.comments.read(id, comment => comment.is_withdrawn()) == false { poses } else { none }
+  if is_pinned(state, id) { poses } else { none }
 }
 
 // A range that went past the newest comment would later tell of pins that weren't there.

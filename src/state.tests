@@ -441,6 +441,22 @@ test "a withdrawal has to be recorded in each reconstruction, for just that pin"
   expect is_saved == (recorded == id)
 }
 
+test "a withdrawal can't be recorded as taking the fragment's other pins along" {
+  id = each(1..=3)
+  expect not is_allowed_from(arranged_state(), "ann", roles.scholar, state => {
+    for i, reconstruction in ["upright", "sprawling"] {
+      before = state.poses(reconstruction, "jaw")
+      state.movements.put((reconstruction, i + 1), Movement {
+        ..idle_movement(),
+        last_comment: 3,
+        before,
+      })
+    }
+
+    state.withdraw(id, :author)
+  })
+}
+
 test "a withdrawn pin can't be left out of the movements that withdraw it" {
   expect not is_allowed_from(arranged_state(), "ann", roles.scholar, state => {
     state.withdraw(2, :author)
