@@ -1,6 +1,10 @@
 # Notes
 
 ## Open questions
+- **Should there be a limit on how many visitors' costly reads may wait?** Each one that waits holds
+  one of the server's 512 places for a request. With 96,000 pins and 100 visitors, a scholar's page
+  of discussions took 0.2 s while they used 500 connections, but 3 s while they used 1,000. A limit
+  would end that, but a few accounts could then have every other visitor refused at once.
 - **Which comes first for a visitor who answers an unknown comment, 403 or 404?** It's 403, as when
   they pin on an unknown fragment. Correcting or withdrawing an unknown comment gets 404 for anyone.
 
@@ -30,7 +34,7 @@
 - Anyone may join as a visitor, and see every fragment, reconstruction and comment. Curators appoint
   scholars, researchers and other curators. Only its author changes a reconstruction, so that a
   rival can't.
-- A visitor's comment or answer gets 403 `not_admitted`, before its path or its body is looked at.
+- A visitor's comment or answer gets 403 `not_admitted`, before anything else is looked at.
 - The `role` in the reply to joining or logging in is a number: 2 for a curator, 1 for a researcher,
   and 0 for a scholar or a visitor.
 - A new role applies from the member's next request. Someone who is set back to visitor keeps their

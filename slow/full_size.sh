@@ -1,5 +1,5 @@
 #!/bin/sh
-# Runs test/largest.py with 1,182,000 pins in one reconstruction, which takes about 15 minutes.
+# Runs test/largest.py with 1,182,000 pins in one reconstruction, which takes about 20 minutes.
 # Usage: slow/full_size.sh PROGRAM [PORT]
 set -e
 script=$(realpath "$(dirname "$0")/../test/largest.py")
