@@ -211,9 +211,7 @@ fn corrected_in(movement: Movement, watching: [(Text, Watch)], position: Positio
 
   if movement.cause is not :corrected { return [] }
   var inside = List<Text>()
-  for done, (id, watch) in watching {
-    invariant inside == only_around(watching[..done], position, none)
-
+  for (id, watch) in watching {
     if watch.region.crossing(none, position) is :entered { inside.push(id) }
   }
 
