@@ -90,5 +90,6 @@
   goes for the reconstructions that use it.
 - A member's lists of discussions, and of a watch's pins, run two at a time, and so do those of all
   visitors together. The rest wait their turn, and get 429 after 15 s in all, or at once if the
-  member has 100 of them open.
+  member has 100 of them open. One that takes over 250 ms also gets 429 if the server is already
+  running as many slow reads as it can.
 - A name has up to 200 characters, and a comment or a scan's reference up to 2,000.

@@ -14,7 +14,7 @@ import ./state { State }
 
 pub fn add_routes(edit router: http.Router<Text>) {
   // A million pins that are spread unevenly may need more memory than the usual limit.
-  router.with(http.Options { memory: 1 << 30 }, group => {
+  router.with(http.Options { ..long_reads.options, memory: 1 << 30 }, group => {
     group.read("GET /reconstructions/:id/discussions", list)
     group.read("GET /reconstructions/:id/discussions/:comment", list_pins)
     group.read("GET /watches/:id/discussions", list_watched)

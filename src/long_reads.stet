@@ -1,7 +1,7 @@
 // Reads that may go through every pin of a reconstruction, which can take seconds. The server only
 // runs a few long reads at once, so no member may have more than a share of those.
 import error
-import server/http { Request, SignedIn }
+import server/http { Options, Request, SignedIn }
 import server/slots
 import ./state { database, max_watches_per_member, State }
 
@@ -15,6 +15,10 @@ const max_running_for_visitors = 2
 const open_per_member = slots.Limit { name: "long_reads", max_per_key: max_watches_per_member }
 
 const max_wait = 15s  // half of a request's time
+
+// Add each route that calls `read` with these. Otherwise it may only go past its CPU limit while
+// its core is idle, so someone else's flood could stop it.
+pub const options = Options { slow: :finish }
 
 // Like `database.read`, but it first waits for the caller's turn.
 pub fn read<T: Copy + Owned>(

@@ -15,7 +15,7 @@ pub fn add_routes(edit router: http.Router<Text>) {
   router.write("POST /reconstructions/:id/watches", create)
   router.read("GET /watches", list)
   router.write("DELETE /watches/:id", delete)
-  router.read("GET /watches/:id/pins", list_pins)
+  router.with(long_reads.options, group => group.read("GET /watches/:id/pins", list_pins))
 }
 
 data NewWatch is Json { region: Region }
