@@ -1,12 +1,9 @@
 # Notes
 
 ## Open questions
-- **Should there be a limit on how many visitors' costly reads may wait?** Each one that waits holds
-  one of the server's 512 places for a request. With 96,000 pins and 100 visitors, a scholar's page
-  of discussions took 0.2 s while they used 500 connections, but 3 s while they used 1,000. A limit
-  would end that, but a few accounts could then have every other visitor refused at once.
-- **Which comes first for a visitor who answers an unknown comment, 403 or 404?** It's 403, as when
-  they pin on an unknown fragment. Correcting or withdrawing an unknown comment gets 404 for anyone.
+- **Is it right that a reply loses its quote when what it answers is withdrawn?** The ticket on quotes
+  doesn't mention withdrawals, and as it's worded, a quote would go on giving out withdrawn words.
+  Rule 12 forbids that, so `quote` is then null. `quoted_version` stays, since it has no words.
 
 ## Rules that must always hold
 1. My pin stays on the exact point of the fragment where I put it, whatever is moved or corrected.
@@ -27,14 +24,17 @@
     two at a time.
 11. If the server accepts a cursor that it gave me, I miss no notice after it, even across a restore
     from a backup. A plain number from an earlier version doesn't count.
-12. Once a comment is withdrawn, the server gives nobody any version of its text.
+12. Once a comment is withdrawn, the server gives nobody any version of its text, even in a quote.
 13. Only its author changes a comment's words, and only its author or a curator withdraws it.
+14. A quote has only words that the answered comment really had, at the version that it names.
+15. No correction changes what a reply quotes.
 
 ## Other rules
 - Anyone may join as a visitor, and see every fragment, reconstruction and comment. Curators appoint
   scholars, researchers and other curators. Only its author changes a reconstruction, so that a
   rival can't.
-- A visitor's comment or answer gets 403 `not_admitted`, before anything else is looked at.
+- A visitor's comment or answer gets 403 `not_admitted`, before anything else is looked at, even
+  whether the fragment or the comment exists. Correcting or withdrawing an unknown comment gets 404.
 - The `role` in the reply to joining or logging in is a number: 2 for a curator, 1 for a researcher,
   and 0 for a scholar or a visitor.
 - A new role applies from the member's next request. Someone who is set back to visitor keeps their
@@ -42,6 +42,11 @@
 - Fragments, reconstructions and accounts are permanent, and so are a comment's id, point and author.
 - An answer is a comment on the same point of the same fragment, with the same ids, quotas, marks and
   notices. It stays if what it answers is withdrawn.
+- An answer quotes the comment that it directly answers, as that read when the answer arrived: its
+  first 100 characters, untrimmed, and "…" if there were more. One that was saved before there were
+  quotes has none. A quote doesn't count toward the 2,000 characters, and a request can't send one.
+- Correcting or withdrawing a comment sends no notice about its replies, and leaves their marks alone.
+- A withdrawn reply keeps its quote, since those aren't its own words.
 - A comment has up to 20 versions. Sending its current text changes nothing, not even a mark.
 - A correction makes the comment read for its author, and unread for everyone else. A mark is for
   the version that the comment has when the mark arrives.
@@ -50,7 +55,8 @@
   discussion, and no later move, placing or removal mentions it. Answering or correcting it gets 409,
   unless the caller would get 403. It keeps its `version` and its marks, and can still be marked.
 - A write that's repeated under its `idempotency-key` gets its first reply. But if that had a comment
-  which has since been withdrawn, it gets the comment as it is now.
+  which has since been withdrawn, it gets the comment as it is now. If only the comment that it
+  quoted has been, it gets its first reply with null for `quote`.
 - The history of moves is kept forever, and has no quota, since only appointed members can move
   pieces. The largest move adds 1.1 MB to the disk.
 - A reconstruction is expected to have under 100,000 pins, so discussions have no cache.
@@ -91,5 +97,5 @@
 - A member's lists of discussions, and of a watch's pins, run two at a time, and so do those of all
   visitors together. The rest wait their turn, and get 429 after 15 s in all, or at once if the
   member has 100 of them open. One that takes over 250 ms also gets 429 if the server is already
-  running as many slow reads as it can.
+  running as many slow reads as it can. Visitors' waiting reads have no further limit.
 - A name has up to 200 characters, and a comment or a scan's reference up to 2,000.
