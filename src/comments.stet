@@ -3,6 +3,7 @@ import error
 import json { Json }
 import server/http { Created, Reply, Request, Response, SignedIn }
 import server/saved_state { Tx }
+import server/store
 import server/verbs { Verbs }
 import ./geometry { Point }
 import ./movements
@@ -28,6 +29,8 @@ pub data CommentView {
   author_id: Text,
   posted_at: Moment,
   reply_to: Int?,
+  quote: Text?,
+  quoted_version: Int?,
   version: Int,
   withdrawn_by: Withdrawer?,
   is_read: Bool,
@@ -55,10 +58,21 @@ pub fn view(state: State, reader_id: Str, id: Int) -> CommentView {
     author_id: comment.author_id,
     posted_at: comment.posted_at,
     reply_to: comment.parent?.id,
+    quote: quote_of(state, comment.parent),
+    quoted_version: comment.parent?.version,
     version: comment.version,
     withdrawn_by: comment.withdrawal?.by,
     is_read: state.has_read(reader_id, id),
   }
+}
+
+const max_quoted_chars = 100
+
+fn quote_of(state: State, parent: Parent?) -> Text? {
+  Parent { id, version, .. } = try parent
+  text = try state.text_at(id, try version)
+  start = text.first_chars(max_quoted_chars)
+  if start.size < text.size { start + "…" } else { start }
 }
 
 // A write that repeats an idempotency key gets its first response, which the library has kept. So
@@ -67,7 +81,7 @@ pub fn without_withdrawn_text(caller: SignedIn<Text>, take response: Response) -
   if not response.is_repeat or response.status >= 300 { return response }
   body = response.bytes() else panic("only a plain response is kept")
   id = json.parse(body).at("id").int() catch _ { panic("a kept response has its comment's id") }
-  now = view(database.state(), caller.id, id)
+  now = store.read_state(database.state(), state => view(state, caller.id, id))
   if now.withdrawn_by is none { response } else { http.json_of(response.status, now).as_repeat() }
 }
 
@@ -115,7 +129,7 @@ fn pin_reply(admitted: Admitted, request: Request, id: Int, new: NewText) -> Res
     check_admitted(state, tx.user_id)
     answered = error.found(state.comments.get(id))
     check_not_withdrawn(answered)
-    parent = Parent { id, author_id: answered.author_id }
+    parent = Parent { id, author_id: answered.author_id, version: answered.version }
     comment_id = add(edit state, tx, answered.fragment, answered.point, new.text, parent)
     Created(view(state, tx.user_id, comment_id)).respond()
   })

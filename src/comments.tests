@@ -1,6 +1,7 @@
+import json
 import tasks
 import server/scenarios { power_loss, start }
-import ./hall { Hall, with_hall }
+import ./hall { Hall, quoted, with_hall }
 import ./museum { answer, ids_listed, curator, point_json, register, scholar, sign_up, with_server }
 
 test "a comment keeps its exact point, even through a power failure" with scenarios {
@@ -207,5 +208,77 @@ test "replies come oldest first and in pages, whichever comment they answer" wit
     expect page.int_at("items.0.id") == 3 and page.int_at("items.1.id") == 6
     rest = hall.ann.get("/replies?unread=true&limit=2&from={page.text_at("next")}")
     expect rest.int_at("items.0.id") == 7 and rest.json_at("next") == "null"
+  })
+}
+
+test "a reply quotes what it answers, wherever it's shown" with scenarios {
+  with_hall(hall => {
+    Hall { ann, bob, vic, u, .. } = hall
+    expect quoted(hall.pin(ann, 10, "Left jaw.")) == (none, none)
+    before = hall.cursor()
+    reply = answer(bob, 1, "I agree.")
+    expect reply.status() == 201 and reply.int_at("id") == 2 and quoted(reply) == ("Left jaw.", 1)
+
+    for (shown, at) in [
+      (vic.get("/comments/2"), ""),
+      (ann.get("/replies"), "items.0."),
+      (vic.get("/fragments/{hall.jaw}/comments"), "items.1."),
+      (vic.get("{u.path()}/pins"), "items.1.comment."),
+      (vic.get("{u.path()}/discussions/1"), "items.1.comment."),
+      (vic.get("/watches/{hall.wu}/pins"), "items.1.comment."),
+      (vic.get("/notices?after={before}"), "notices.0.pins.0.comment."),
+      (vic.get("/notices/wait?after={before}"), "notices.0.pins.0.comment."),
+    ] {
+      expect shown.int_at("{at}id") == 2 and quoted(shown, at) == ("Left jaw.", 1)
+    }
+  })
+}
+
+test "a quote has the first 100 characters, untrimmed, and says if there were more" with scenarios {
+  with_hall(hall => {
+    cases: List<(Text, Text)> = [
+      ("é".repeat(100), "é".repeat(100)),
+      ("😀".repeat(101), "😀".repeat(100) + "…"),
+      ("a".repeat(99) + " b", "a".repeat(99) + " …"),
+      ("  Tooth\nmark", "  Tooth\nmark"),
+      ("a".repeat(99) + "e\u{301}", "a".repeat(99) + "e…"),  // An accent counts as a character.
+      (" ".repeat(1_999) + "a", " ".repeat(100) + "…"),
+    ]
+
+    for (text, quote) in cases {
+      reply = answer(hall.bob, hall.pin(hall.ann, 10, text).int_at("id"), "b".repeat(2_000))
+      expect reply.status() == 201 and quoted(reply) == (quote, 1)
+    }
+  })
+}
+
+test "a reply quotes just the comment that it directly answers, and its versions have no quote"
+    with scenarios {
+  with_hall(hall => {
+    Hall { ann, bob, .. } = hall
+    _ = (hall.pin(ann, 10, "Left jaw."), answer(bob, 1, "I agree."))
+    expect quoted(answer(ann, 2)) == ("I agree.", 1)
+    expect quoted(answer(ann, 1)) == ("Left jaw.", 1)
+
+    versions = json.parse(ann.get("/comments/2/versions").body)
+    expect versions.at("items").decode<List<Map<Text, json.Tree>>>().map(it => it.keys())
+      == [["version", "text", "written_at"]]
+  })
+}
+
+test "a request can't send a quote or its version" with scenarios {
+  field = each(`"quote":"A rib."`, `"quote":null`, `"quoted_version":1`, `"quoted_version":null`)
+  with_hall(hall => {
+    Hall { ann, bob, vic, .. } = hall
+    _ = hall.pin(ann, 10, "Left jaw.")
+    body = `{"text":"No.",` + field + "}"
+    expect bob.post("/comments/1/replies", body).status() == 400
+    pinned = `{"text":"No.","point":{"x":10,"y":0,"z":0},` + field + "}"
+    expect bob.post("/fragments/{hall.jaw}/comments", pinned).status() == 400
+
+    reply = answer(bob, 1)
+    expect reply.int_at("id") == 2 and bob.patch("/comments/2", body).status() == 400
+    expect bob.get("/comments/2").body == reply.body
+    expect answer(vic, 99).status() == 403
   })
 }

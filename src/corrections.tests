@@ -1,6 +1,6 @@
 import tasks
-import server/scenarios { TestClient, power_loss, start, wait }
-import ./hall { Hall, with_hall }
+import server/scenarios { TestClient, kill, power_loss, start, wait }
+import ./hall { Hall, quoted, with_hall }
 import ./museum
 
 fn texts_of(reader: TestClient, id: Int) -> List<Text> {
@@ -138,5 +138,31 @@ test "a waiting watcher is told of a correction at once" with scenarios {
     )
 
     expect told.text_at("notices.0.cause") == "corrected"
+  })
+}
+
+test "correcting either comment leaves a quote as it was, even after a kill" with scenarios {
+  with_hall(hall => {
+    Hall { ann, bob, .. } = hall
+    _ = (hall.pin(ann, 10, "Left jaw."), museum.answer(bob, 1, "I agree."))
+    expect ann.put("/comments/2/read", "").status() == 204
+    before = hall.cursor()
+
+    expect museum.correct(ann, 1, "Right jaw.").status() == 200
+    second = ann.get("/comments/2")
+    expect quoted(second) == ("Left jaw.", 1)
+    expect second.int_at("version") == 1 and second.json_at("is_read") == "true"
+    expect hall.told(before) == ["corrected: 1 inside wu", "corrected: 1 inside wv"]
+
+    expect quoted(museum.answer(bob, 1)) == ("Right jaw.", 2)
+    corrected = museum.correct(bob, 2, "I agreed.")
+    expect corrected.status() == 200 and corrected.int_at("version") == 2
+    expect quoted(corrected) == ("Left jaw.", 1)
+
+    expect museum.correct(ann, 1, "A rib.").status() == 200
+    kill()
+    start([])
+    expect quoted(ann.get("/comments/2")) == ("Left jaw.", 1)
+    expect quoted(ann.get("/comments/3")) == ("Right jaw.", 2)
   })
 }

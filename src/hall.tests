@@ -32,7 +32,16 @@ pub fn with_hall(scene: fn(Hall)) {
 
 // Pins a comment at (x, 0, 0) on the jaw.
 pub fn Hall.pin(self, by: TestClient, x: Int, text: Str = "A tooth mark") -> scenarios.Reply {
-  by.post("/fragments/{@jaw}/comments", museum.comment_json(x, 0, 0).replace("A tooth mark", text))
+  body = museum.comment_json(x, 0, 0).replace(`"A tooth mark"`, json.quote(text))
+  by.post("/fragments/{@jaw}/comments", body)
+}
+
+// Returns the `quote` and the `quoted_version` of a comment that a reply has.
+pub fn quoted(reply: scenarios.Reply, at: Str = "") -> (Text?, Int?) {
+  (
+    json.decode<Text?>(reply.json_at("{at}quote")),
+    json.decode<Int?>(reply.json_at("{at}quoted_version")),
+  )
 }
 
 // Returns a line for each of Vic's notices, such as "moved: 1 left wu, 2 left wu".

@@ -2,6 +2,7 @@
 // runs a few long reads at once, so no member may have more than a share of those.
 import error
 import server/http { Options, Request, SignedIn }
+import server/marks
 import server/slots
 import ./state { database, max_watches_per_member, State }
 
@@ -24,7 +25,7 @@ pub const options = Options { slow: :finish }
 pub fn read<T: Copy + Owned>(
   caller: SignedIn<Text>,
   request: Request,
-  f: pure fn(State) -> T fails error.Error,
+  f: pure fn(State) -> T fails error.Error allowing marks.Rows,
 ) -> T {
   in_turn(caller.id, is_visitor: database.state().visitors.has(caller.id), () => {
     database.read(request, state => f(state))

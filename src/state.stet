@@ -34,8 +34,9 @@ pub type CommentText = Text
   where not it.is_blank() and it.char_count() <= 2_000, "must have 1 to 2,000 characters"
 
 // The comment that a reply answers. Its author is kept here, so that an index can find their
-// replies.
-pub data Parent { id: Int, author_id: Text }
+// replies. `version` is the one that the reply quotes, or none if it's from before there were
+// quotes. The words aren't copied here, so a withdrawal leaves none behind.
+pub data Parent { id: Int, author_id: Text, version: Int? = none }
 
 pub type Withdrawer = author | curator
 
@@ -210,6 +211,14 @@ pub fn State.mark_unread(edit self, tx: Tx, comment_id: Int) {
 
 fn State.version_of(self, comment_id: Int) -> Int {
   @comments.read(comment_id, comment => comment.version) else panic("comments are never removed")
+}
+
+// What a comment said at one of its versions, or none if it's withdrawn.
+pub fn State.text_at(self, comment_id: Int, version: Int) -> CommentText? {
+  comment = @comments.get(comment_id) else panic("comments are never removed")
+  if comment.is_withdrawn() or comment.version == version { return comment.text }
+  earlier = @earlier_versions.get((comment_id, version)) else panic("a correction keeps a version")
+  earlier.text
 }
 
 // Returns a piece and the assemblies around it, from the inside out, each with its name. Returns

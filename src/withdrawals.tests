@@ -1,6 +1,6 @@
 import json
 import server/scenarios { kill, start }
-import ./hall { Hall, with_hall }
+import ./hall { Hall, quoted, with_hall }
 import ./museum { answer, correct, fragment, ids_listed }
 
 test "a withdrawn pin leaves every list, and a discussion that it held together splits"
@@ -67,12 +67,40 @@ test "earlier notices keep a withdrawn pin, later ones don't, and no route gives
       }
     }
 
-    for (method, pattern) in scenarios.served_routes() {
-      if method != "GET" { continue }
-      for path in scenarios.fill_in_path(pattern, [jaw, u.id, hall.v.id, hall.wv, "1", "2"]) {
-        for member in [cora, ann, bob, vic] { expect not member.get(path).contains("Quarry") }
-      }
+    expect_no_route_gives(hall, "Quarry")
+  })
+}
+
+fn expect_no_route_gives(hall: Hall, text: Str) {
+  Hall { cora, ann, bob, vic, jaw, u, v, wv, .. } = hall
+  for (method, pattern) in scenarios.served_routes() {
+    if method != "GET" { continue }
+    for path in scenarios.fill_in_path(pattern, [jaw, u.id, v.id, wv, "1", "2", "3", "4"]) {
+      for member in [cora, ann, bob, vic] { expect not member.get(path).contains(text) }
     }
+  }
+}
+
+test "no reply quotes a withdrawn comment, at any of its versions" with scenarios {
+  with_hall(hall => {
+    Hall { cora, ann, bob, .. } = hall
+    _ = (hall.pin(ann, 10, "Quarry 7"), answer(bob, 1), correct(ann, 1, "Quarry 8"))
+    _ = (answer(bob, 1), answer(ann, 2))
+
+    // A withdrawn reply still quotes, but is no longer quoted.
+    expect museum.withdraw(bob, 2).status() == 204
+    expect quoted(ann.get("/comments/2")) == ("Quarry 7", 1)
+    expect quoted(ann.get("/comments/4")) == (none, 1)
+
+    expect ann.put("/comments/3/read", "").status() == 204
+    before = hall.cursor()
+    expect museum.withdraw(cora, 1).status() == 204
+    expect quoted(ann.get("/comments/2")) == (none, 1)
+    expect quoted(ann.get("/comments/3")) == (none, 2)
+    expect ann.get("/comments/3").json_at("is_read") == "true"
+    expect hall.told(before) == ["withdrawn: 1 left wu", "withdrawn: 1 left wv"]
+    expect quoted(correct(bob, 3, "I agreed")) == (none, 2)
+    expect_no_route_gives(hall, "Quarry")
   })
 }
 
