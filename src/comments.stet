@@ -82,7 +82,12 @@ pub fn without_withdrawn_text(caller: SignedIn<Text>, take response: Response) -
   body = response.bytes() else panic("only a plain response is kept")
   id = json.parse(body).at("id").int() catch _ { panic("a kept response has its comment's id") }
   now = store.read_state(database.state(), state => view(state, caller.id, id))
-  if now.withdrawn_by is none { response } else { http.json_of(response.status, now).as_repeat() }
+  if now.withdrawn_by is not none { return http.json_of(response.status, now).as_repeat() }
+  if now.quoted_version is none or now.quote is not none { return response }
+
+  // The comment that it quotes has been withdrawn.
+  first = json.decode<CommentView>(body) catch _ { panic("a kept response is a comment") }
+  http.json_of(response.status, CommentView { ..first, quote: none }).as_repeat()
 }
 
 // A caller who isn't a visitor. As with other roles, they're refused before the request is read.

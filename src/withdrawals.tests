@@ -182,6 +182,32 @@ test "a write that's repeated under its key doesn't give back withdrawn text" wi
   })
 }
 
+test "a write that's repeated under its key doesn't give back a withdrawn quote" with scenarios {
+  (method, path, id) =
+    each<(Text, Text, Int)>(("POST", "/comments/1/replies", 3), ("PATCH", "/comments/2", 2))
+
+  with_hall(hall => {
+    _ = (hall.pin(hall.ann, 0, "Cave 1"), answer(hall.bob, 1))
+    keyed = hall.bob.with_header("idempotency-key", "once")
+    first = send_quarry(keyed, method, path)
+    expect first.int_at("id") == id and quoted(first) == ("Cave 1", 1)
+
+    expect correct(hall.ann, 1, "Cave 2").status() == 200
+    expect correct(hall.bob, id, "Quarry 8").status() == 200
+    expect send_quarry(keyed, method, path).body == first.body
+
+    expect museum.withdraw(hall.cora, 1).status() == 204
+    start([])
+    repeat = send_quarry(keyed, method, path)
+    expect repeat.body == first.body.replace(`"Cave 1"`, "null")
+    expect repeat.status() == first.status() and repeat.header("x-already-done") != ""
+
+    expect museum.withdraw(hall.bob, id).status() == 204
+    repeat_again = send_quarry(keyed, method, path)
+    expect not repeat_again.contains("Cave") and not repeat_again.contains("Quarry")
+  })
+}
+
 fn send_quarry(by: scenarios.TestClient, method: Str, path: Str) -> scenarios.Reply {
   body = if path.starts_with("/fragments") {
     museum.comment_json(0, 0, 0).replace("A tooth mark", "Quarry 7")
