@@ -5,6 +5,7 @@ import server/access_test { Customer }
 import server/request_search
 import server/scenarios { Reply, TestClient, anonymous }
 import server/two_worlds
+import ./hall
 import ./museum {
   box, curator, fragment, log_in, register, sign_up, start_reconstruction, with_server,
 }
@@ -96,6 +97,13 @@ test "whatever fails while a withdrawal races a correction, an answer and a move
     expect ann.get("/comments/1/versions").int_at("items.size")
       == if is_withdrawn { 0 } else { comment.int_at("version") }
     expect museum.ids_listed(ann, "{upright.path()}/pins", "comment.id").has(1) != is_withdrawn
+    if replies[2].end is :status(201) {
+      (quote, version) = hall.quoted(replies[2])
+      expect (quote, version) == ("A tooth mark", 1) or (quote, version) == ("Quarry 8", 2)
+      expect hall.quoted(ann.get("/comments/3"))
+        == (if is_withdrawn { none } else { quote }, version)
+    }
+
     expect_notices_add_up(ann, watch)
   })
 }

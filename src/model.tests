@@ -11,7 +11,7 @@ data Sphere { center: Triple, radius: Int }
 type Shape = box(Cuboid) | sphere(Sphere)
 Shape is json.Json { tag = :member("shape") }
 
-// `texts` has each of its versions.
+// `texts` has each of its versions, and `quote` is a copy that's made when it answers.
 data Comment {
   id: Int,
   fragment: Text,
@@ -19,6 +19,8 @@ data Comment {
   author: Size,
   texts: List<Text>,
   reply_to: Int? = none,
+  quote: Text? = none,
+  quoted_version: Int? = none,
   withdrawn_by: Text? = none,
 }
 
@@ -122,6 +124,8 @@ data ShownComment is json.Json {
   text: Text?,
   version: Int,
   reply_to: Int?,
+  quote: Text?,
+  quoted_version: Int?,
   withdrawn_by: Text?,
   is_read: Bool,
 }
@@ -149,7 +153,8 @@ data ShownNotice { cause: Text, reconstruction: Text, fragment: Text, pins: List
 data ShownBatch is json.Json { notices: List<ShownNotice>, next: Text, has_more: Bool }
 
 fn Model.shown_comment(self, reader: Size, id: Int) -> ShownComment {
-  Comment { fragment, point, texts, reply_to, withdrawn_by, .. } = @comments[id - 1]
+  Comment { fragment, point, texts, reply_to, quote, quoted_version, withdrawn_by, .. } =
+    @comments[id - 1]
   ShownComment {
     id,
     fragment,
@@ -157,6 +162,8 @@ fn Model.shown_comment(self, reader: Size, id: Int) -> ShownComment {
     text: if withdrawn_by is none { texts[texts.size - 1] } else { none },
     version: texts.size,
     reply_to,
+    quote,
+    quoted_version,
     withdrawn_by,
     is_read: @reads.has((reader, id)),
   }
@@ -248,12 +255,19 @@ fn World.answer(edit self, member: Size) {
 
   id = @model.comments.size + 1
   expect reply.int_at("id") == id
+  var quote = ""
+  for count, char in parent.texts[parent.texts.size - 1].char_list() {
+    if count < 100 { quote.push_char(char) } else if count == 100 { quote.add("…") }
+  }
+
   @model.comments.push(Comment {
     ..parent,
     id,
     author: member,
     texts: ["I agree"],
     reply_to: parent.id,
+    quote,
+    quoted_version: parent.texts.size,
   })
 
   @model.reads.add((member, id))
@@ -261,7 +275,7 @@ fn World.answer(edit self, member: Size) {
 
 fn World.correct(edit self, member: Size) {
   id = @rng.choice(@model.comments)?.id else return
-  text = ["A tooth mark", "A claw mark", "A crack"][@rng.below(3)]
+  text = ["A tooth mark", "A claw mark", "A crack", "Fêlée? ".repeat(15)][@rng.below(4)]
   edit comment = @model.comments[id - 1]
   status = museum.correct(@watchers[member], id, text).status()
   expect status
@@ -281,6 +295,9 @@ fn World.withdraw(edit self, member: Size) {
   expect status == if is_curator or comment.author == member { 204 } else { 403 }
   if status == 204 and comment.withdrawn_by is none {
     comment.withdrawn_by = if is_curator { "curator" } else { "author" }
+    for edit other in @model.comments {
+      if other.reply_to == id { other.quote = none }
+    }
   }
 }
 
