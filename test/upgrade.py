@@ -9,6 +9,10 @@ in its place in `forked`. Her cursor in each was 1.
 data/before_corrections.tar.gz has `uncorrected`, which commit a62d4dd wrote. The jaw is in two
 reconstructions, and the visitor vic watches it in both. Ann pinned "left", the scholar bob marked it
 as read, and Vic's notices then ended at VICS_CURSOR.
+
+data/before_quotes.tar.gz has `unquoted`, which commit 4d8edfe wrote. Vic watches the jaw in one
+reconstruction. Ann pinned "Left jaw.", and Bob answered it. She marked that as read, and corrected
+hers to "Right jaw.". Vic's notices then ended at VICS_UNQUOTED_CURSOR.
 """
 import contextlib
 import http.client
@@ -21,6 +25,7 @@ import tarfile
 
 PASSWORD = "a long password"
 VICS_CURSOR = "2_06647dd0cf2d4095129e58efa565d0e8"
+VICS_UNQUOTED_CURSOR = "3_066480f90926f1d847000667e645da7b"
 
 
 def restore(folder):
@@ -133,5 +138,27 @@ def check_before_corrections():
         assert causes(vic, VICS_CURSOR)[0] == ["withdrawn", "withdrawn"]
 
 
+def quoted(comment):
+    return comment["quote"], comment["quoted_version"]
+
+
+def check_before_quotes():
+    unpack("before_quotes.tar.gz")
+    restore("unquoted")
+    with running():
+        ann, bob, vic = enter("ann"), enter("bob"), enter("vic")
+        old = call(ann, "GET", "/comments/2")
+        assert old["reply_to"] == 1 and quoted(old) == (None, None) and old["is_read"]
+        new = call(bob, "POST", "/comments/1/replies", {"text": "So it is."}, status=201)
+        assert new["id"] == 3 and quoted(new) == ("Right jaw.", 2)
+        [notice] = call(vic, "GET", f"/notices?after={VICS_UNQUOTED_CURSOR}")["notices"]
+        assert notice["cause"] == "pinned" and [pin["comment"]["id"] for pin in notice["pins"]] == [3]
+
+        # An old reply gains no quote by being corrected, but it can be quoted.
+        assert quoted(call(bob, "PATCH", "/comments/2", {"text": "I agreed."})) == (None, None)
+        assert quoted(call(ann, "POST", "/comments/2/replies", {"text": "Yes."}, status=201)) == ("I agreed.", 2)
+
+
 check_before_stamps()
 check_before_corrections()
+check_before_quotes()
