@@ -47,6 +47,17 @@ pub fn view(state: State, reader_id: Str, id: Int) -> CommentView {
     and result.text == stored.text
   claim if state.comments.row(id)?.withdrawal is not none { result.text is none }
   claim result.is_read == state.is_marked(reader_id, id)
+  claim result.reply_to == state.comments.row(id)?.parent?.id
+  claim result.quoted_version == state.comments.row(id)?.parent?.version
+  claim match (result.reply_to, result.quoted_version) {
+    (some(answered), some(version)) => is_quote_of(result.quote, state.said(answered, version))
+    else => result.quote is none
+  }
+
+  // A reply never gives away the words of a withdrawn comment.
+  claim if result.reply_to is some(answered) and result.quote is not none {
+    state.comments.row(answered) is some(quoted) and quoted.withdrawal is none
+  }
 
   comment = state.comments.get(id) else panic("comments are never removed")
   CommentView {
@@ -73,6 +84,13 @@ fn quote_of(state: State, parent: Parent?) -> Text? {
   text = try state.text_at(id, try version)
   start = text.first_chars(max_quoted_chars)
   if start.size < text.size { start + "…" } else { start }
+}
+
+spec fn is_quote_of(quote: Text?, said: CommentText?) -> Bool {
+  text = said else return quote is none
+  shown = quote else return false
+  if text.char_count() <= 100 { return shown == text }
+  shown.bytes == text.first_chars(100).bytes + "…".bytes
 }
 
 // A write that repeats an idempotency key gets its first response, which the library has kept. So

@@ -215,10 +215,19 @@ fn State.version_of(self, comment_id: Int) -> Int {
 
 // What a comment said at one of its versions, or none if it's withdrawn.
 pub fn State.text_at(self, comment_id: Int, version: Int) -> CommentText? {
+  claim result == @said(comment_id, version)
+
   comment = @comments.get(comment_id) else panic("comments are never removed")
   if comment.is_withdrawn() or comment.version == version { return comment.text }
   earlier = @earlier_versions.get((comment_id, version)) else panic("a correction keeps a version")
   earlier.text
+}
+
+pub spec fn State.said(self, comment_id: Int, version: Int) -> CommentText? {
+  comment = @comments.row(comment_id) else return none
+  if comment.withdrawal is not none { return none }
+  if version == comment.version { return comment.text }
+  @earlier_versions.row((comment_id, version))?.text
 }
 
 // Returns a piece and the assemblies around it, from the inside out, each with its name. Returns
@@ -388,6 +397,16 @@ pub State is saved_state.Stored {
     kept_versions_stay = tx.keeps_rule("an earlier version is what the comment said", versions_stay)
     proved require kept_versions_stay
 
+    quotes_latest = comments.all_changes(before.comments, (_, old_row, new_row) => {
+      parent = new_row?.parent else return true
+      old_row is not none
+        or (before.comments.get(parent.id) is some(answered) and parent.version == answered.version)
+    })
+
+    kept_quotes_latest =
+      tx.keeps_rule("a new reply quotes the latest version of what it answers", quotes_latest)
+    proved require kept_quotes_latest
+
     may_withdraw = comments.all_changes(before.comments, (_, _, row) => {
       comment = row else return true
       match comment.withdrawal?.by {
@@ -481,6 +500,19 @@ pub State is saved_state.Stored {
     if not tx.skips_proof {
       proved require if before.has_numbered_comments() { after.has_numbered_comments() }
       proved require if before.has_numbered_movements() { after.has_numbered_movements() }
+      proved require keeps_what_was_said(before, after)
+    }
+  }
+}
+
+// Each version that a comment had still has the same words, unless the comment is now withdrawn.
+spec fn keeps_what_was_said(before: State, after: State) -> Bool {
+  every id: Int {
+    every version: Int {
+      if before.comments.row(id) is some(was) and version <= was.version {
+        after.comments.row(id)?.withdrawal is not none
+          or after.said(id, version) == before.said(id, version)
+      }
     }
   }
 }

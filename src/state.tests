@@ -97,6 +97,23 @@ test "a correction adds a version, and the earlier ones stay as they were" {
   expect is_saved == (slip == 0)
 }
 
+test "a new reply quotes the latest version of what it answers, and then keeps to that" {
+  var before = sample_state()
+  before.correct(1)
+  (id, version) = (each(1, 3), each<Int?>(none, 1, 2, 3))
+  reply = Comment { ..comment_by("bo", "jaw"), parent: Parent { id, author_id: "ann", version } }
+  expect is_allowed_from(before, "bo", roles.scholar, state => state.comments.put(2, reply))
+    == (id == 1 and version == 2)
+
+  before.comments.put(2, reply)
+  is_saved = is_allowed_from(before, "bo", roles.scholar, state => {
+    state.correct(2)
+    _ = state.comments.update(2, it => it.parent = Parent { id, author_id: "ann", version: 2 })
+  })
+
+  expect is_saved == (version == 2)
+}
+
 fn State.withdraw(edit self, id: Int, by: Withdrawer) {
   was = @comments.get(id) else panic("no such comment")
   withdrawal = Withdrawal { by, last_movement: @last_movement() }
