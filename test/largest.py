@@ -222,6 +222,32 @@ def check_revisions(cora, ann, bo, comment):
     assert not call(bo, "GET", f"{path}/versions")["items"]
 
 
+def check_quotes(cora):
+    """Fills a fragment with a chain of replies, which each quote a longest version that's on disk."""
+    fragment = call(cora, "POST", "/fragments", {"name": "Disputed tooth"})["id"]
+    debaters = [join_as(cora, f"debater{i}", "scholar") for i in range(22)]
+    authors = debaters[:2] * 500 + debaters[2:] * 10
+    text, quote = "😀" * 2000, "😀" * 100 + "…"
+
+    def debate():
+        last = pin(authors[0], fragment, point(0), text)["id"]
+        for answered, author in zip(authors, authors[1:]):
+            reply = call(author, "POST", f"/comments/{last}/replies", {"text": text})["id"]
+            call(answered, "PATCH", f"/comments/{last}", {"text": "\x01" * 2000})
+            last = reply
+
+    timed("answer and correct 1,199 comments", debate)
+    reader, path = debaters[0], new_reconstruction(cora)
+    for _ in range(100):
+        watch(reader, path, {"shape": "sphere", "center": point(0), "radius": 1})
+    place(cora, path, "tooth", 0, fragment=fragment)
+
+    [notice] = timed("tell a watcher of them", lambda: call(reader, "GET", "/notices/wait"))["notices"]
+    assert [pin["comment"]["quote"] for pin in notice["pins"]] == [None] + [quote] * 1199
+    replies = timed("list 200 that quote", lambda: call(reader, "GET", "/replies?limit=200"))["items"]
+    assert [(it["quote"], it["quoted_version"]) for it in replies] == [(quote, 1)] * 200
+
+
 def main():
     server = start()
     try:
@@ -253,6 +279,7 @@ def main():
         shared = share_widely(cora)
         pinned = timed("pin a comment in 1,200 reconstructions", lambda: pin(ann, shared, point(0)))
         check_revisions(cora, ann, bo, pinned["id"])
+        check_quotes(cora)
         assert len(timed("list the members", lambda: call(cora, "GET", "/members?limit=200"))["items"]) > 40
 
         server.terminate()
