@@ -1,9 +1,7 @@
 # Notes
 
 ## Open questions
-- **Is it right that a reply loses its quote when what it answers is withdrawn?** The ticket on quotes
-  doesn't mention withdrawals, and as it's worded, a quote would go on giving out withdrawn words.
-  Rule 12 forbids that, so `quote` is then null. `quoted_version` stays, since it has no words.
+None.
 
 ## Rules that must always hold
 1. My pin stays on the exact point of the fragment where I put it, whatever is moved or corrected.
@@ -46,6 +44,7 @@
   first 100 characters, untrimmed, and "…" if there were more. One that was saved before there were
   quotes has none. A quote doesn't count toward the 2,000 characters, and a request can't send one.
 - Correcting or withdrawing a comment sends no notice about its replies, and leaves their marks alone.
+- When a comment is withdrawn, its replies lose their `quote` and keep `quoted_version`.
 - A withdrawn reply keeps its quote, since those aren't its own words.
 - A comment has up to 20 versions. Sending its current text changes nothing, not even a mark.
 - A correction makes the comment read for its author, and unread for everyone else. A mark is for
