@@ -190,3 +190,96 @@ test "a cursor that was never given gets 400" with scenarios {
     }
   })
 }
+
+// Cora has placed a jaw in `u`. Ann and Bob are scholars, and Vic is a visitor who watches nothing.
+data Lab {
+  cora: TestClient,
+  ann: TestClient,
+  bob: TestClient,
+  vic: TestClient,
+  jaw: Text,
+  u: museum.Reconstruction,
+}
+
+fn with_lab(scene: fn(Lab)) {
+  with_server(() => {
+    cora = curator()
+    (ann, bob) = (museum.scholar(cora, "ann"), museum.scholar(cora, "bob"))
+    (vic, jaw, u) = (sign_up("vic"), register(cora, "Jaw"), start_reconstruction(cora))
+    u.place("jaw", fragment(jaw))
+    scene(Lab { cora, ann, bob, vic, jaw, u })
+  })
+}
+
+test "a cursor from after the start of a watch is refused once a restore has lost that"
+    with scenarios {
+  with_lab((Lab { ann, vic, jaw, u, .. }) => {
+    pin_letters(ann, jaw, "A")
+    backup = back_up()
+    _ = u.watch(vic, sphere(0, 50))
+    (texts, cursor) = fetch(vic, "0")
+    expect texts == ""
+
+    backup.restore()
+    expect_refused(vic, cursor)
+    again = u.watch(vic, sphere(0, 50))
+    u.place("jaw", fragment(jaw).at(500, 0, 0))
+    expect_refused(vic, cursor)
+    told = vic.get("/notices?after=0")
+    expect told.int_at("notices.size") == 1 and told.text_at("notices.0.cause") == "moved"
+    expect told.text_at("notices.0.pins.0.left.0") == again
+  })
+}
+
+test "a cursor from after the end of a watch is refused once a restore has brought it back"
+    with scenarios {
+  with_lab((Lab { cora, ann, vic, jaw, u, .. }) => {
+    b = start_reconstruction(cora)
+    b.place("jaw", fragment(jaw))
+    (on_u, _) = (u.watch(vic, sphere(0, 50)), b.watch(vic, sphere(0, 50)))
+    pin_letters(ann, jaw, "A")
+    backup = back_up()
+    expect vic.delete("/watches/{on_u}").status() == 204
+    expect vic.get("/notices").text_at("notices.0.reconstruction") == b.id
+    (texts, cursor) = fetch(vic, "0")
+    expect texts == "A"
+
+    backup.restore()
+    expect_refused(vic, cursor)
+    (both, next) = fetch(vic, "0")
+    expect both == "AA" and fetch(vic, next).0 == ""
+  })
+}
+
+test "a lost watch makes no difference to earlier cursors, or to other members'" with scenarios {
+  with_lab((Lab { ann, bob, vic, jaw, u, .. }) => {
+    for watcher in [bob, vic] { _ = u.watch(watcher, sphere(0, 50)) }
+    pin_letters(ann, jaw, "A")
+    (_, v1) = fetch(vic, "0")
+    backup = back_up()
+    _ = u.watch(vic, sphere(0, 50))
+    (v2, b1) = (fetch(vic, v1).1, fetch(bob, "0").1)
+
+    kill()
+    start([])
+    expect fetch(vic, v1).0 == "" and fetch(vic, v2).0 == "" and fetch(bob, b1).0 == ""
+
+    backup.restore()
+    pin_letters(ann, jaw, "B")
+    expect_refused(vic, v2)
+    expect fetch(vic, v1).0 == "B" and fetch(bob, b1).0 == "B"
+  })
+}
+
+test "a cursor is refused if a restore has lost its member too, who has joined again"
+    with scenarios {
+  with_lab((Lab { u, .. }) => {
+    backup = back_up()
+    wes = sign_up("wes")
+    _ = u.watch(wes, sphere(0, 50))
+    (_, cursor) = fetch(wes, "0")
+
+    backup.restore()
+    expect_refused(sign_up("wes"), cursor)
+  })
+}

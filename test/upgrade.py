@@ -13,6 +13,10 @@ as read, and Vic's notices then ended at VICS_CURSOR.
 data/before_quotes.tar.gz has `unquoted`, which commit 4d8edfe wrote. Vic watches the jaw in one
 reconstruction. Ann pinned "Left jaw.", and Bob answered it. She marked that as read, and corrected
 hers to "Right jaw.". Vic's notices then ended at VICS_UNQUOTED_CURSOR.
+
+data/before_watch_stamps.tar.gz has two, which commit 842c468 wrote. In `earlier`, Vic and Ann watched
+the jaw, Ann pinned "1", Vic's notices ended at VICS_EARLIER_CURSOR, and Cora made Bob a curator.
+`later` goes on from there: Ann ended her watch, and Bob started one.
 """
 import contextlib
 import http.client
@@ -26,6 +30,7 @@ import tarfile
 PASSWORD = "a long password"
 VICS_CURSOR = "2_06647dd0cf2d4095129e58efa565d0e8"
 VICS_UNQUOTED_CURSOR = "3_066480f90926f1d847000667e645da7b"
+VICS_EARLIER_CURSOR = "1_06648329e5cb7851488b31393b09a891"
 
 
 def restore(folder):
@@ -159,6 +164,45 @@ def check_before_quotes():
         assert quoted(call(ann, "POST", "/comments/2/replies", {"text": "Yes."}, status=201)) == ("I agreed.", 2)
 
 
+def expect_refused(member, after):
+    for route in ["/notices", "/notices/wait"]:
+        assert call(member, "GET", f"{route}?after={after}", status=400)["error"] == "bad_cursor"
+
+
+def check_before_watch_stamps():
+    unpack("before_watch_stamps.tar.gz")
+    restore("later")
+    with running():
+        cursors = {name: fetch(enter(name), 0)[1] for name in ["ann", "bob", "vic"]}
+        ann, vic = enter("ann"), enter("vic")
+        pin(ann, "2")
+        assert fetch(vic, VICS_EARLIER_CURSOR)[0] == "2"
+
+    shutil.copytree("data", "upgraded")
+    with running():
+        [watch] = call(vic, "GET", "/watches")["items"]
+        call(vic, "DELETE", f"/watches/{watch['id']}", status=204)
+        _, after_ending = fetch(vic, cursors["vic"])
+
+    restore("upgraded")
+    with running():
+        expect_refused(vic, after_ending)
+        assert fetch(vic, cursors["vic"])[0] == "2"
+
+    # This loses what Ann and Bob did under the earlier version, and nothing of Vic's.
+    restore("earlier")
+    with running():
+        ann, bob, vic = enter("ann"), enter("bob"), enter("vic")
+        expect_refused(ann, cursors["ann"])
+        expect_refused(bob, cursors["bob"])
+        assert fetch(vic, cursors["vic"])[0] == ""
+
+        [watch] = call(ann, "GET", "/watches")["items"]
+        call(ann, "DELETE", f"/watches/{watch['id']}", status=204)
+        expect_refused(ann, cursors["ann"])
+
+
 check_before_stamps()
 check_before_corrections()
 check_before_quotes()
+check_before_watch_stamps()
