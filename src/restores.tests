@@ -283,3 +283,83 @@ test "a cursor is refused if a restore has lost its member too, who has joined a
     expect_refused(sign_up("wes"), cursor)
   })
 }
+
+// One thing that was saved. Its `number` is that of its step, which no restore uses again.
+type Deed = pin | start(member: Size, watch: Text) | end(member: Size, watch: Text)
+data Event { number: Int, deed: Deed }
+
+// Returns the member's watches, oldest first, each with the number of the step that started it.
+fn watches_in(history: [Event], member: Size) -> List<(Text, Int)> {
+  var watches = List<(Text, Int)>()
+  for Event { number, deed } in history {
+    if deed is :start(by, id) and by == member { watches.push((id, number)) }
+    if deed is :end(_, id) { watches.retain(watch => watch.0 != id) }
+  }
+
+  watches
+}
+
+// Returns the pins that the member's watches have seen. All of them watch the same region.
+fn pins_seen(history: [Event], member: Size) -> List<Event> {
+  (_, since) = watches_in(history, member).first() else return []
+  history.filter(event => event.deed is :pin and event.number > since)
+}
+
+// A cursor, with what its member had done to their watches by then, and the pins that it's past.
+data Held { member: Size, cursor: Text, own_deeds: List<Event>, pins: List<Event> }
+
+fn hold(history: [Event], member: Size, cursor: Str) -> Held {
+  own_deeds = history.filter(it => it.deed is :start(by, _) | :end(by, _) and by == member)
+  Held { member, cursor, own_deeds, pins: pins_seen(history, member) }
+}
+
+test "after any restores, a cursor is accepted just if its pins and its member's watches are kept"
+    with scenarios {
+  set_time_limit(5m)
+  seed = each(0..8)
+  with_lab((Lab { ann, bob, vic, jaw, u, .. }) => {
+    watchers = [bob, vic]
+    var history = List<Event>(), held = List<Held>()
+    var rng = random.new(u64(seed)), backups: List<(Backup, List<Event>)> = [(back_up(), [])]
+    for number in 0..30 {
+      member = rng.below(2)
+      match rng.below(10) {
+        0 => {
+          pin_letters(ann, jaw, "A")
+          history.push(Event { number, deed: :pin })
+        }
+        1..=3 => {
+          id = u.watch(watchers[member], sphere(0, 50))
+          history.push(Event { number, deed: :start(member, id) })
+        }
+        4..=6 => {
+          (id, _) = copy rng.choice(watches_in(history, member)) else continue
+          expect watchers[member].delete("/watches/{id}").status() == 204
+          history.push(Event { number, deed: :end(member, id) })
+        }
+        7 => backups.push((back_up(), history))
+        8 => {
+          (backup, its_history) = backups[rng.below(backups.size)]
+          backup.restore()
+          history = its_history
+        }
+        else => {
+          scenarios.power_loss()
+          start([])
+        }
+      }
+
+      for one in held {
+        if (one.own_deeds + one.pins).all(event => history.has(event)) {
+          last = one.pins.last()?.number else -1
+          news = pins_seen(history, one.member).count(pin => pin.number > last)
+          expect fetch(watchers[one.member], one.cursor).0 == "A".repeat(news)
+        } else {
+          expect_refused(watchers[one.member], one.cursor)
+        }
+      }
+
+      for who, watcher in watchers { held.push_unique(hold(history, who, fetch(watcher, "0").1)) }
+    }
+  })
+}
