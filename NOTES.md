@@ -1,7 +1,9 @@
 # Notes
 
 ## Open questions
-None.
+- **Should starting and ending watches have a quota, or a rate?** Each one now leaves about 50 bytes on
+  the disk for good, so that old cursors can be told apart. Even a visitor can repeat that without
+  end, as fast as the server takes writes. The ticket gives no limit, so there is none.
 
 ## Rules that must always hold
 1. My pin stays on the exact point of the fragment where I put it, whatever is moved or corrected.
@@ -26,6 +28,8 @@ None.
 13. Only its author changes a comment's words, and only its author or a curator withdraws it.
 14. A quote has only words that the answered comment really had, at the version that it names.
 15. No correction changes what a reply quotes.
+16. If the server accepts a cursor that it gave me, no restore has undone a watch that I'd started or
+    ended by then. README.md has the limit on what earlier versions did.
 
 ## Other rules
 - Anyone may join as a visitor, and see every fragment, reconstruction and comment. Curators appoint
@@ -76,9 +80,11 @@ None.
 - Placing or removing a piece notifies watchers as moving it does. A pin that moves but stays inside
   a region, or passes right over it, sends no notice.
 - A watch gets notices only of what happens after it begins. Ending it drops those not yet fetched.
-- A cursor is refused only for the pins, moves, corrections and withdrawals that a restore has lost.
-  A restore also loses the watches, marks and appointments made since the backup, and nobody is told
-  of that.
+- A cursor is refused only if a restore has lost a pin, move, correction or withdrawal that it's past,
+  or its member's starting or ending of a watch before it was given. A restore also loses the marks
+  and appointments made since the backup, and nobody is told of that.
+- Someone else's cursor works as a place in the history, whatever became of their watches. It's refused
+  if a restore has lost their account, since they may have joined again.
 - Restoring a backup from before cursors had stamps refuses every cursor that has one.
 - A notice has the pins and positions of its time, even those that were withdrawn later, and each
   comment as it is now. Fetching one marks nothing as read.

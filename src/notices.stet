@@ -40,15 +40,17 @@ Batch is Json { writes_null = true }
 data Resume is http.Query { after: Cursor = Cursor {} }
 
 fn list(caller: SignedIn<Text>, request: Request, resume: Resume) -> Batch {
+  members = database.members()
   database.read(request, state => {
-    resume.after.check(state)
+    resume.after.check(state, members, caller.id)
     next_batch(state, access.viewer_for(caller), resume.after.number)
   })
 }
 
 // The same, as a long poll. It first waits for a pin to appear or move in a watched reconstruction.
 fn wait_and_list(caller: SignedIn<Text>, edit out: http.Stream, request: Request, resume: Resume) {
-  database.read(request, state => resume.after.check(state))
+  members = database.members()
+  database.read(request, state => resume.after.check(state, members, caller.id))
   _ = updates.long_poll(request, caller.id, updates.PollOptions {}, edit out, () => {
     store.read_state(database.state(), state => {
       watches = access.watches(state, access.viewer_for(caller))
@@ -90,7 +92,11 @@ fn next_batch(state: State, viewer: Viewer, after: Int) -> Batch {
     if pins_carried >= max_batch_pins_carried or pins_sent >= max_batch_pins_sent { break }
   }
 
-  Batch { notices, next: cursors.at(state, Size(next)), has_more: not pending.is_empty() }
+  Batch {
+    notices,
+    next: cursors.at(state, viewer.id(), Size(next)),
+    has_more: not pending.is_empty(),
+  }
 }
 
 // Returns the key of the first movement to look at in each watched reconstruction that has one.

@@ -188,6 +188,27 @@ test "a cursor that was never given gets 400" with scenarios {
     for odd in ["", "-1", "x", "_", "0_", "2_", "1{next[1..]}", "{next}0", "9".repeat(30)] {
       expect ann.get("/notices?after={odd}").status() == 400
     }
+
+    // A slip in any one part is noticed, and so is a missing part.
+    parts = next.split('.').map(part => Text(part))
+    for at, part in parts {
+      var odd = copy parts
+      odd[at] = "{part}0"
+      expect_refused(ann, odd.join("."))
+      _ = odd.remove(at)
+      expect ann.get("/notices?after={odd.join(".")}").status() == 400
+    }
+  })
+}
+
+test "someone else's cursor is just a place in the history, and can't test what they watch"
+    with scenarios {
+  with_server(() => {
+    (cora, ann, jaw) = watch_a_jaw()
+    pin_letters(cora, jaw, "A")
+    (_, anns) = fetch(ann, "0")
+    expect fetch(cora, anns).0 == "" and fetch(cora, "{anns}0").0 == ""
+    expect fetch(ann, fetch(cora, "0").1).0 == "A"
   })
 }
 

@@ -1,4 +1,6 @@
 // The stored data, and the rules that every change to it has to follow.
+import codec
+import sha256
 import server/private_rows { Private }
 import server/saved_state { Tx }
 import server/store
@@ -165,6 +167,11 @@ pub type State {
   // By owner and id. Only access.stet can look inside these.
   pub watches: store.Table<(Text, Text), Private<Watch>> = store.Table(),
 
+  // A random id for each change to a member's watches, by member and its number from 1. Any state
+  // that has the same stamp has the same changes up to there. Their first also saves stamp 0, which
+  // is the digest of the watches that they had before it.
+  pub watch_stamps: store.Table<(Text, Int), Text, store.OnDisk> = store.Table(),
+
   // By reconstruction and number. The numbers start at 1, and run across all reconstructions.
   pub movements: store.Table<(Text, Int), Movement, store.OnDisk> = store.Table(),
 
@@ -189,6 +196,38 @@ pub fn State.last_comment(self) -> Int { @comments.size() }
 pub fn State.last_movement(self) -> Int { @movements.size() }
 
 pub fn State.stamp_history(edit self, edit tx: Tx) { @stamps.insert(@last_movement(), tx.new_id()) }
+
+// The number of the member's newest stamped change to their watches, or 0 if there are none.
+pub fn State.last_watch_change(self, member_id: Str) -> Int {
+  max(@watch_stamps.count_under(member_id) - 1, 0)
+}
+
+// Returns none if the member has made no such change.
+pub fn State.watch_stamp(self, member_id: Str, number: Int) -> Text? {
+  claim match @watch_stamps.row((member_id, number)) {
+    some(saved) => result == saved
+    none => (result is not none) == (number == 0)
+  }
+
+  @watch_stamps.get((member_id, number))
+    else if number == 0 { @digest_of_watches(member_id) } else { none }
+}
+
+// Earlier versions kept no record of starting or ending a watch. But no watch's id is ever reused,
+// so this differs in a backup that's from before one of those.
+fn State.digest_of_watches(self, member_id: Str) -> Text {
+  ids = @watches.all().under(member_id).keys().map(key => key.1)
+  codec.hex(sha256.sha256(ids.join(" "))[..16])
+}
+
+// Call this before starting or ending one of the member's watches.
+pub inline fn State.stamp_watches(edit self, edit tx: Tx) {
+  if @watch_stamps.count_under(tx.user_id) == 0 {
+    @watch_stamps.insert((tx.user_id, 0), @digest_of_watches(tx.user_id))
+  }
+
+  @watch_stamps.insert((tx.user_id, @watch_stamps.count_under(tx.user_id)), tx.new_id())
+}
 
 pub fn State.has_read(self, member_id: Str, comment_id: Int) -> Bool {
   @reads.has((member_id, comment_id, @version_of(comment_id)))
@@ -329,6 +368,7 @@ pub State is saved_state.Stored {
       reconstructions,
       pieces,
       watches,
+      watch_stamps,
       movements,
       stamps,
       visitors,
@@ -338,6 +378,19 @@ pub State is saved_state.Stored {
     stamps_stay = stamps.all_old_rows(before.stamps, _ => false)
     kept_stamps_stay = tx.keeps_rule("a stamp is never edited or removed", stamps_stay)
     proved require kept_stamps_stay
+
+    watch_stamps_stay = watch_stamps.all_old_rows(before.watch_stamps, _ => false)
+    kept_watch_stamps_stay =
+      tx.keeps_rule("a stamp of a member's watches is never edited or removed", watch_stamps_stay)
+    proved require kept_watch_stamps_stay
+
+    is_stamped = watches.all_changes(before.watches, ((owner, _), _, _) => {
+      newest = (owner, after.last_watch_change(owner))
+      newest.1 > 0 and watch_stamps.has(newest) and not before.watch_stamps.has(newest)
+    })
+
+    kept_is_stamped = tx.keeps_rule("each change to a member's watches adds a stamp", is_stamped)
+    proved require kept_is_stamped
 
     curators_admit = visitors.all_changes(before.visitors, (id, _, since) => {
       tx.role >= roles.curator or (id == tx.user_id and since is not none)

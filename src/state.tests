@@ -322,12 +322,46 @@ test "whatever ten members take of a fragment, a newcomer can still have some" (
   expect state.try_take(shared, "newcomer", 1)
 }
 
-test "a member changes only their own watches" {
+fn watch_of(owner: Str) -> Private<Watch> {
   sphere = region.Sphere { center: region.Spot { x: 0, y: 0, z: 0 }, radius: 1 }
+  Private(owner, Watch { reconstruction: "upright", region: :sphere(sphere), since: 0 })
+}
+
+test "a member changes only their own watches" {
   (key_owner, row_owner) = (each("ann", "bo"), each("ann", "bo"))
-  watch = Private(row_owner, Watch { reconstruction: "upright", region: :sphere(sphere), since: 0 })
-  expect is_allowed("ann", roles.curator, state => state.watches.put((key_owner, "1"), watch))
-    == (key_owner == "ann" and row_owner == "ann")
+  is_saved = is_allowed("ann", roles.curator, state => {
+    state.watches.put((key_owner, "1"), watch_of(row_owner))
+    for number in 0..=1 { state.watch_stamps.put((key_owner, number), "new") }
+  })
+
+  expect is_saved == (key_owner == "ann" and row_owner == "ann")
+}
+
+test "starting or ending a watch takes a new stamp of its owner's" {
+  var before = sample_state()
+  before.watches.put(("ann", "1"), watch_of("ann"))
+  for number in 0..=1 { before.watch_stamps.put(("ann", number), "old") }
+  starts = each(false, true)
+  stamped = each<(Text, Int)?>(none, ("bo", 2), ("ann", 2), ("ann", 3))
+  is_saved = is_allowed_from(before, "ann", roles.scholar, state => {
+    if starts {
+      state.watches.put(("ann", "2"), watch_of("ann"))
+    } else {
+      state.watches.remove(("ann", "1"))
+    }
+
+    if stamped is some(key) { state.watch_stamps.put(key, "new") }
+  })
+
+  expect is_saved == (stamped == ("ann", 2))
+}
+
+test "a stamp of a member's watches is permanent" {
+  var before = sample_state()
+  for number in 0..=1 { before.watch_stamps.put(("ann", number), "old") }
+  key: (Text, Int) = ("ann", each(0, 1))
+  expect not is_allowed_from(before, "ann", 0, state => state.watch_stamps.put(key, "new"))
+  expect not is_allowed_from(before, "ann", 0, state => state.watch_stamps.remove(key))
 }
 
 fn idle_movement() -> Movement {

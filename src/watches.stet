@@ -30,6 +30,7 @@ fn create(caller: SignedIn<Text>, request: Request, id: Str, new: NewWatch) -> R
     if not state.reconstructions.has(id) { fail error.not_found() }
     watch_id = tx.new_id()
     watch = Watch { reconstruction: id, region: new.region, since: state.last_movement() }
+    state.stamp_watches(edit tx)
     state.watches.insert((tx.user_id, watch_id), Private(tx.user_id, watch))
     Created(view(watch_id, watch)).respond()
   })
@@ -48,6 +49,8 @@ fn list(caller: SignedIn<Text>, request: Request, wanted: Wanted) -> Page<WatchV
 fn delete(caller: SignedIn<Text>, request: Request, id: Str) -> Response {
   database.write(request, caller, (state, tx) => {
     if not state.watches.has((tx.user_id, id)) { fail error.not_found() }
+    tx.allow_when_full()  // The stamp mustn't stop this from working as other removals do.
+    state.stamp_watches(edit tx)
     state.watches.remove((tx.user_id, id))
     http.empty(204)
   })
