@@ -1,5 +1,6 @@
 import json
-import server/scenarios { power_loss, start }
+import server/scenarios { TestClient, anonymous, power_loss, start }
+import ./hall
 import ./museum { curator, sign_up, with_server }
 
 test "only a curator appoints, and can't demote a curator" with scenarios {
@@ -77,5 +78,66 @@ test "a member can pin just while a curator has them admitted" (steps: Steps) wi
     }
 
     expect people[1].get(path).int_at("items.size") == pinned
+  })
+}
+
+// Starts the server again with this CURATOR_NAME, whose password is as for `log_in`.
+fn start_with_curator(name: Str) {
+  start(["CURATOR_NAME={name}", "CURATOR_PASSWORD={name} password"])
+}
+
+fn roles_listed(by: TestClient) -> List<Text> {
+  json.parse(by.get("/members").body).at("items").list(member => member.at("role").text())
+}
+
+test "the head curator sets another curator back, and what they did stays done" with scenarios {
+  hall.with_hall(scene => {
+    hall.Hall { cora, ann, vic, .. } = scene
+    for _ in 0..2 { expect scene.pin(ann, 10).status() == 201 }
+    for name in ["bob", "vic"] { expect museum.appoint(cora, name, "curator").status() == 204 }
+    expect museum.withdraw(vic, 1).status() == 204
+    for name in ["cora", "bob", "vic"] {
+      expect museum.appoint(vic, name, "visitor").status() == 403
+    }
+
+    expect museum.appoint(cora, "cora", "visitor").status() == 403
+    expect museum.appoint(cora, "vic", "visitor").status() == 204
+    expect museum.withdraw(vic, 2).status() == 403
+    expect vic.post("/fragments", `{"name":"Rib"}`).status() == 403
+    expect ann.get("/comments/1").text_at("withdrawn_by") == "curator"
+    expect roles_listed(cora) == ["curator", "scholar", "curator", "visitor"]
+    expect anonymous().post("/login", "name=cora&password=cora+password", :form).int_at("role") == 2
+  })
+}
+
+test "a new CURATOR_NAME replaces the head, and an old one doesn't bring her back" with scenarios {
+  with_server(() => {
+    (cora, _) = (curator(), sign_up("bob"))
+    expect museum.appoint(cora, "bob", "curator").status() == 204
+
+    start_with_curator("dora")
+    dora = museum.log_in("dora")
+    for name in ["bob", "dora"] { expect museum.appoint(cora, name, "visitor").status() == 403 }
+    expect museum.appoint(dora, "cora", "visitor").status() == 204
+    expect cora.get("/members").status() == 403
+
+    start_with_curator("cora")
+    expect roles_listed(dora) == ["visitor", "curator", "curator"]
+    for by in [cora, dora] { expect museum.appoint(by, "bob", "visitor").status() == 403 }
+
+    // She wasn't a curator when the server started, so appointing her doesn't make her the head.
+    expect museum.appoint(dora, "cora", "curator").status() == 204
+    expect museum.appoint(cora, "bob", "visitor").status() == 403
+  })
+}
+
+test "CURATOR_NAME names the head as a login would, even if it looks like an address"
+    with scenarios {
+  (name, setting) = each(("bob", "BOB"), ("bob@museum.org", "bob@museum.org"))
+  with_server(() => {
+    bob = sign_up(name)
+    expect museum.appoint(curator(), name, "curator").status() == 204
+    start_with_curator(setting)
+    expect museum.appoint(bob, "cora", "scholar").status() == 204
   })
 }
