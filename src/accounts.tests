@@ -1,4 +1,5 @@
 import json
+import tasks
 import server/scenarios { TestClient, anonymous, power_loss, start }
 import ./hall
 import ./museum { curator, sign_up, with_server }
@@ -41,34 +42,39 @@ test "only a curator lists the members, a page at a time" with scenarios {
 
 type Person = Int where 0 <= it < 3
 type RoleWord = visitor | scholar | researcher | curator
-type Step = appoint(by: Person, whom: Person, role: RoleWord) | restart
+type Step = appoint(by: Person, whom: Person, role: RoleWord) | restart(named: Person?)
 type Steps = List<Step> where it.size <= 12
 
 // After each step everyone tries to pin, with the token that they've had from the start.
-test "a member can pin just while a curator has them admitted" (steps: Steps) with scenarios {
+test "a member can pin just while admitted, and only the head changes another curator's role" (
+  steps: Steps,
+) with scenarios {
   set_time_limit(120s)
   with_server(() => {
     names = ["cora", "ann", "bo"]
     people = [curator(), sign_up("ann"), sign_up("bo")]
     ids = names.map(name => museum.member_id(name))
     path = "/fragments/{museum.register(people[0], "Jaw")}/comments"
-    var given: List<RoleWord> = [:curator, :visitor, :visitor], pinned = 0
+    var given: List<RoleWord> = [:curator, :visitor, :visitor], head: Person? = 0, pinned = 0
     for step in steps {
       match step {
         :appoint(by, whom, role) => {
-          may = given[by] is :curator and given[whom] is not :curator
+          may = given[by] is :curator
+            and (given[whom] is not :curator or (head == by and whom != by))
           body = json.object().put("role", role.name).finish()
           expect people[by].put("/members/{ids[whom]}/role", body).status()
             == if may { 204 } else { 403 }
           if may { given[whom] = role }
         }
-        :restart => {
+        :restart(named) => {
           power_loss()
-          start([])
+          start_with_curator(named.map(who => names[who]) else "")
+          head = if named is some(who) and given[who] is :curator { who } else { none }
         }
       }
 
-      listed = people[0].get("/members")
+      a_curator = given.find(:curator) else panic("the head can't be set back")
+      listed = people[a_curator].get("/members")
       for who, person in people {
         expect listed.text_at("items.{who}.role") == given[who].name
         status = person.post(path, museum.comment_json(0, 0, 0)).status()
@@ -78,6 +84,39 @@ test "a member can pin just while a curator has them admitted" (steps: Steps) wi
     }
 
     expect people[1].get(path).int_at("items.size") == pinned
+  })
+}
+
+test "whoever is named at the start, every curator's request gets the answer that it should"
+    with scenarios {
+  set_time_limit(120s)
+  (named, role) = (each("cora", "ann", "bo", ""), each(RoleWord.all))
+  with_server(() => {
+    (cora, ann, _) = (curator(), sign_up("ann"), sign_up("bo"))
+    expect museum.appoint(cora, "ann", "curator").status() == 204
+    start_with_curator(named)
+    for (name, by) in [("cora", cora), ("ann", ann)] {
+      for whom in ["cora", "ann"] {
+        may = name == named and whom != name
+        expect museum.appoint(by, whom, role.name).status() == if may { 204 } else { 403 }
+        if may { expect museum.appoint(by, whom, "curator").status() == 204 }
+      }
+    }
+  })
+}
+
+test "a curator who is being set back can't take the head along, or act afterward" with scenarios {
+  with_server(() => {
+    (cora, bob) = (curator(), sign_up("bob"))
+    expect museum.appoint(cora, "bob", "curator").status() == 204
+    (coras, bobs) = (museum.member_id("cora"), museum.member_id("bob"))
+    statuses = simulate(only: [], () => tasks.map_index(3, i => match i {
+      0 => cora.put("/members/{bobs}/role", `{"role":"visitor"}`).status()
+      1 => bob.put("/members/{coras}/role", `{"role":"visitor"}`).status()
+      else => bob.put("/members/{bobs}/role", `{"role":"curator"}`).status()
+    }))
+
+    expect statuses == [204, 403, 403] and roles_listed(cora) == ["curator", "visitor"]
   })
 }
 
