@@ -30,6 +30,7 @@
 15. No correction changes what a reply quotes.
 16. If the server accepts a cursor that it gave me, no restore has undone a watch that I'd started or
     ended by then. README.md has the limit on what earlier versions did.
+17. Only the head curator changes a curator's role, and never her own.
 
 ## Other rules
 - Anyone may join as a visitor, and see every fragment, reconstruction and comment. Curators appoint
@@ -59,7 +60,8 @@
   unless the caller would get 403. It keeps its `version` and its marks, and can still be marked.
 - A write that's repeated under its `idempotency-key` gets its first reply. But if that had a comment
   which has since been withdrawn, it gets the comment as it is now. If only the comment that it
-  quoted has been, it gets its first reply with null for `quote`.
+  quoted has been, it gets its first reply with null for `quote`. If its sender has since been set
+  back from curator or researcher, it's refused.
 - The history of moves is kept forever, and has no quota, since only appointed members can move
   pieces. The largest move adds 1.1 MB to the disk.
 - A reconstruction is expected to have under 100,000 pins, so discussions have no cache.
@@ -91,7 +93,10 @@
 - Comments are numbered from 1 across all fragments, with no gap.
 - Your own comments start as read, and still send you notices.
 - A discussion's id is that of its oldest comment, so it can change when discussions join or split.
-- A curator can't be demoted. An author who is no longer a researcher can't move their pieces.
+- The head is settled when the server starts. If the named member is made a curator later, she isn't
+  the head until the next start.
+- What someone did as a curator stays done when they're set back. An author who is no longer a
+  researcher can't move their pieces.
 - Quotas, past which a write gets 409: a fragment has 1,200 comments, and is in 1,200
   reconstructions. A reconstruction has 1,000 pieces. A member has 10,000 comments, 100 watches and
   1,000 reconstructions.

@@ -1,8 +1,9 @@
 // Signing up, logging in and out, and giving members their roles.
 import json { Json }
+import settings
 import server/http { Anyone, NoLimit, Request, Response, SignedIn, Staff }
 import server/members
-import server/saved_state { Draft }
+import server/saved_state { Draft, Tx }
 import server/verbs { Verbs }
 import ./paging { Page, Wanted }
 import ./roles { Role }
@@ -51,13 +52,25 @@ fn list(_: Staff<Text>, wanted: Wanted) -> Page<MemberView> {
   Page { items, next: page.next }
 }
 
+// The curator whom CURATOR_NAME named when the server started, if there is one.
+pub type Head { id: Text? }
+
+// Adds the curator whom the settings name, if the name is new. Call it once, before serving.
+pub fn set_up_head() -> Head {
+  members.add_admin_from_env("CURATOR_NAME", "CURATOR_PASSWORD", database, role: roles.curator)
+  name = settings.text("CURATOR_NAME") else return Head { id: none }
+
+  // `by_name` would miss a curator whose name looks like an email address.
+  member = database.members().any_by_name(name) else return Head { id: none }
+  Head { id: if member.role >= roles.curator { member.id } else { none } }
+}
+
 data Appointment is Json { role: Role }
 
-// The library refuses to change the role of a curator, so the last one can't be demoted.
 fn appoint(curator: Staff<Text>, request: Request, id: Str, appointment: Appointment) -> Response {
   database.write(request, curator, (state, tx) => {
     roles.check_at_least(tx, roles.curator)
-    members.set_role(edit tx, id, appointment.role.rank, members.as_staff(curator), database)
+    set_role(edit tx, curator, settings.Given<Head>.get(), id, appointment.role)
     if appointment.role is :visitor {
       state.visitors.put(id, tx.now)
     } else {
@@ -66,4 +79,18 @@ fn appoint(curator: Staff<Text>, request: Request, id: Str, appointment: Appoint
 
     http.empty(204)
   })
+}
+
+// With `as_staff`, the library refuses to change any curator's role. Only the head gets past that,
+// and not for herself, so the last curator can't be set back.
+fn set_role(edit tx: Tx, curator: Staff<Text>, head: Head, id: Str, role: Role) {
+  claim before members.allowed_by_app() { head.id == (old tx).user_id and head.id != id }
+
+  permission = if head.id == tx.user_id and id != tx.user_id {
+    members.allowed_by_app()
+  } else {
+    members.as_staff(curator)
+  }
+
+  members.set_role(edit tx, id, role.rank, permission, database)
 }

@@ -33,6 +33,10 @@ import ./withdrawals
 // A saved watch can only be read for its owner. That takes this claim and the two in access.stet.
 claim never uses private_rows.read_as except [access.viewer_for]
 
+// Only the head curator changes a curator's role. That takes these, and the claim on `set_role`.
+claim never uses members.set_role except [accounts.set_role]
+claim never uses members.allowed_by_app except [accounts.set_role]
+
 // One member's flood mustn't shut others out, so a read waits for its member's turn if it groups
 // pins, goes through a reconstruction's pins or searches a region. The plain list of pins needn't,
 // since it stops after a page, and nor need a batch of notices, which has its own limits.
@@ -70,17 +74,18 @@ pub fn main() {
   http_config.validate(host)
   with saved_state.Store = saved_state_disk.open(database) {
     cursors.stamp_old_history()
-    members.add_admin_from_env("CURATOR_NAME", "CURATOR_PASSWORD", database, role: roles.curator)
-    cores.each(config.core_count(port), _ => {
-      http.serve(
-        host,
-        port,
-        http_config,
-        sign_in,
-        http.coded_errors,
-        add_routes,
-        store: database.upkeep(),
-      )
-    })
+    with settings.Given = settings.give(accounts.set_up_head()) {
+      cores.each(config.core_count(port), _ => {
+        http.serve(
+          host,
+          port,
+          http_config,
+          sign_in,
+          http.coded_errors,
+          add_routes,
+          store: database.upkeep(),
+        )
+      })
+    }
   }
 }
