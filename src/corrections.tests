@@ -166,3 +166,64 @@ test "correcting either comment leaves a quote as it was, even after a kill" wit
     expect quoted(ann.get("/comments/3")) == ("Right jaw.", 2)
   })
 }
+
+fn mark(by: TestClient, query: Str) -> scenarios.Reply { by.put("/comments/1/read?{query}", "") }
+
+fn agree(by: TestClient, query: Str) -> scenarios.Reply {
+  by.post("/comments/1/replies?{query}", museum.text_json("I agree."))
+}
+
+fn is_conflict(reply: scenarios.Reply, code: Str) -> Bool {
+  reply.status() == 409 and reply.text_at("error") == code
+}
+
+test "a mark or an answer for another version is refused, and changes nothing" with scenarios {
+  with_hall(hall => {
+    Hall { ann, bob, vic, .. } = hall
+    _ = hall.pin(ann, 10, "Left jaw.")
+    _ = museum.correct(ann, 1, "Right jaw.")
+    cursor = hall.cursor()
+    for query in ["version=1", "version=3", "version=20"] {
+      expect is_conflict(mark(bob, query), "other_version")
+      expect is_conflict(agree(bob, query), "other_version")
+    }
+
+    for odd in ["0", "21", "x", "", "-2", "2.0", "2e0", "2&version=1", "9".repeat(30)] {
+      query = "version={odd}"
+      expect mark(bob, query).status() == 400 and agree(bob, query).status() == 400
+    }
+
+    expect bob.get("/comments/1").json_at("is_read") == "false" and hall.told(cursor).is_empty()
+    expect agree(vic, "version=1").status() == 403
+    expect bob.put("/comments/2/read?version=2", "").status() == 404
+    expect bob.post("/comments/2/replies?version=2", museum.text_json("Yes")).status() == 404
+
+    // Nor does a refusal take away a mark.
+    expect mark(bob, "version=2").status() == 204 and mark(bob, "version=1").status() == 409
+    expect bob.get("/comments/1").json_at("is_read") == "true"
+  })
+}
+
+test "an answer that named its version can be repeated, and a withdrawn comment still marked"
+    with scenarios {
+  with_hall(hall => {
+    Hall { ann, bob, .. } = hall
+    _ = hall.pin(ann, 10, "Left jaw.")
+    _ = museum.correct(ann, 1, "Right jaw.")
+    keyed = bob.with_header("idempotency-key", "agreement")
+    first = agree(keyed, "version=2")
+    expect first.status() == 201 and first.int_at("id") == 2 and quoted(first) == ("Right jaw.", 2)
+
+    _ = museum.correct(ann, 1, "A rib.")
+    repeat = agree(keyed, "version=2")
+    expect repeat.status() == 201 and repeat.body == first.body
+    expect is_conflict(agree(keyed, "version=3"), "key_reused")
+    unnamed = museum.answer(bob, 1)
+    expect unnamed.int_at("id") == 3 and quoted(unnamed) == ("A rib.", 3)
+
+    expect museum.withdraw(ann, 1).status() == 204
+    expect is_conflict(agree(bob, "version=1"), "withdrawn")
+    expect is_conflict(mark(bob, "version=1"), "other_version")
+    expect mark(bob, "version=3").status() == 204
+  })
+}
