@@ -227,3 +227,24 @@ test "an answer that named its version can be repeated, and a withdrawn comment 
     expect mark(bob, "version=3").status() == 204
   })
 }
+
+test "whichever wins a race with a correction, nobody marks or quotes words that they didn't see"
+    with scenarios {
+  with_hall(hall => {
+    Hall { ann, bob, .. } = hall
+    _ = hall.pin(ann, 10, "Left jaw.")
+    replies = simulate(only: [], () => tasks.map_index(3, i => match i {
+      0 => museum.correct(ann, 1, "Right jaw.")
+      1 => mark(bob, "version=1")
+      else => agree(bob, "version=1")
+    }))
+
+    expect replies[0].status() == 200 and bob.get("/comments/1").json_at("is_read") == "false"
+    expect replies[1].status() == 204 or is_conflict(replies[1], "other_version")
+    if replies[2].status() == 201 {
+      expect quoted(bob.get("/comments/2")) == ("Left jaw.", 1)
+    } else {
+      expect is_conflict(replies[2], "other_version") and bob.get("/comments/2").status() == 404
+    }
+  })
+}

@@ -247,10 +247,19 @@ fn World.pin(edit self, member: Size) {
   @model.reads.add((member, id))
 }
 
+// Returns a query that may name a version, and whether that's any but the comment's own.
+fn World.any_version(edit self, comment: Comment) -> (Text, Bool) {
+  if @rng.below(2) == 0 { return ("", false) }
+  version = 1 + @rng.below(comment.texts.size + 1)
+  ("?version={version}", version != comment.texts.size)
+}
+
 fn World.answer(edit self, member: Size) {
   parent = copy @rng.choice(@model.comments) else return
-  reply = museum.answer(@watchers[member], parent.id, "I agree")
-  expect reply.status() == if parent.withdrawn_by is none { 201 } else { 409 }
+  (query, is_other) = @any_version(parent)
+  path = "/comments/{parent.id}/replies{query}"
+  reply = @watchers[member].post(path, museum.text_json("I agree"))
+  expect reply.status() == if parent.withdrawn_by is none and not is_other { 201 } else { 409 }
   if reply.status() != 201 { return }
 
   id = @model.comments.size + 1
@@ -327,9 +336,11 @@ fn World.end_watch(edit self, member: Size) {
 }
 
 fn World.mark_read(edit self, member: Size) {
-  id = @rng.choice(@model.comments)?.id else return
-  expect @watchers[member].put("/comments/{id}/read", "").status() == 204
-  @model.reads.add((member, id))
+  comment = copy @rng.choice(@model.comments) else return
+  (query, is_other) = @any_version(comment)
+  status = @watchers[member].put("/comments/{comment.id}/read{query}", "").status()
+  expect status == if is_other { 409 } else { 204 }
+  if not is_other { @model.reads.add((member, comment.id)) }
 }
 
 fn World.mark_unread(edit self, member: Size) {
