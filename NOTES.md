@@ -31,6 +31,7 @@
 16. If the server accepts a cursor that it gave me, no restore has undone a watch that I'd started or
     ended by then. README.md has the limit on what earlier versions did.
 17. Only the head curator changes a curator's role, and never her own.
+18. A mark or an answer that names a version is saved only for that version.
 
 ## Other rules
 - Anyone may join as a visitor, and see every fragment, reconstruction and comment. Curators appoint
@@ -52,8 +53,10 @@
 - When a comment is withdrawn, its replies lose their `quote` and keep `quoted_version`.
 - A withdrawn reply keeps its quote, since those aren't its own words.
 - A comment has up to 20 versions. Sending its current text changes nothing, not even a mark.
-- A correction makes the comment read for its author, and unread for everyone else. A mark is for
-  the version that the comment has when the mark arrives.
+- A correction makes the comment read for its author, and unread for everyone else. A mark that names
+  no version is for the one that the comment has when the mark arrives.
+- A bad `?version=`, even an empty one, gets 400 before the comment is looked up, as a bad body does. A
+  good one is compared last, after any 403, 404 or 409 `withdrawn`. Marking as unread ignores it.
 - A watcher gets one `corrected` notice for each reconstruction where their watches have the pin.
 - A withdrawal can't be undone, and repeating it changes nothing. The comment is then in no list or
   discussion, and no later move, placing or removal mentions it. Answering or correcting it gets 409,

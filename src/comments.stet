@@ -8,7 +8,9 @@ import server/verbs { Verbs }
 import ./geometry { Point }
 import ./movements
 import ./paging { Filter, Page, Wanted }
-import ./state { database, Comment, CommentText, Parent, State, Withdrawer }
+import ./state {
+  database, max_versions_per_comment, Comment, CommentText, Parent, State, Withdrawer,
+}
 
 pub fn add_routes(edit router: http.Router<Text>) {
   router.write("POST /fragments/:id/comments", pin)
@@ -132,6 +134,18 @@ pub fn check_not_withdrawn(comment: Comment) {
   }
 }
 
+type VersionNumber = Int where 1 <= it <= max_versions_per_comment
+
+// The version of a comment that the sender saw, if they say. An empty one is refused.
+data Seen { version: VersionNumber? }
+Seen is http.Query { null_is_none = false }
+
+fn Seen.check(self, comment: Comment) {
+  if @version is some(version) and version != comment.version {
+    fail error.conflict("The comment has another version. Read it again.", code: "other_version")
+  }
+}
+
 data NewComment is Json { point: Point, text: CommentText }
 
 fn pin(admitted: Admitted, request: Request, id: Str, new: NewComment) -> Response {
@@ -147,17 +161,29 @@ fn pin(admitted: Admitted, request: Request, id: Str, new: NewComment) -> Respon
 
 pub data NewText is Json { text: CommentText }
 
-fn pin_reply(admitted: Admitted, request: Request, id: Int, new: NewText) -> Response {
+fn pin_reply(admitted: Admitted, request: Request, id: Int, seen: Seen, new: NewText) -> Response {
   response = database.write(request, admitted.caller, (state, tx) => {
     check_admitted(state, tx.user_id)
-    answered = error.found(state.comments.get(id))
-    check_not_withdrawn(answered)
-    parent = Parent { id, author_id: answered.author_id, version: answered.version }
-    comment_id = add(edit state, tx, answered.fragment, answered.point, new.text, parent)
+    comment_id = add_reply(edit state, tx, id, seen, new.text)
     Created(view(state, tx.user_id, comment_id)).respond()
   })
 
   without_withdrawn_text(admitted.caller, response)
+}
+
+// Answers a comment, and returns the answer's id.
+fn add_reply(edit state: State, tx: Tx, id: Int, seen: Seen, take text: CommentText) -> Int {
+  claim if succeeds and seen.version is some(version) {
+    state.comments.row(result)?.parent is some(parent)
+      and parent.id == id
+      and parent.version == version
+  }
+
+  answered = error.found(state.comments.get(id))
+  check_not_withdrawn(answered)
+  seen.check(answered)
+  parent = Parent { id, author_id: answered.author_id, version: answered.version }
+  add(edit state, tx, answered.fragment, answered.point, text, parent)
 }
 
 // Pins a comment by the change's member, and returns its id.
@@ -221,12 +247,22 @@ fn show(caller: SignedIn<Text>, request: Request, id: Int) -> CommentView {
   })
 }
 
-fn mark_read(caller: SignedIn<Text>, request: Request, id: Int) -> Response {
+fn mark_read(caller: SignedIn<Text>, request: Request, id: Int, seen: Seen) -> Response {
   database.write(request, caller, (state, tx) => {
-    if not state.comments.has(id) { fail error.not_found() }
-    state.mark_read(tx, id)
+    add_mark(edit state, tx, id, seen)
     http.empty(204)
   })
+}
+
+fn add_mark(edit state: State, tx: Tx, id: Int, seen: Seen) {
+  claim if succeeds and seen.version is some(version) {
+    every marked: Int {
+      (state.reads.row((tx.user_id, id, marked)) is not none) == (marked == version)
+    }
+  }
+
+  seen.check(error.found(state.comments.get(id)))
+  state.mark_read(tx, id)
 }
 
 fn mark_unread(caller: SignedIn<Text>, request: Request, id: Int) -> Response {
