@@ -1,6 +1,6 @@
 import json
 import tasks
-import server/scenarios { TestClient, anonymous, power_loss, start }
+import server/scenarios { Reply, TestClient, anonymous, power_loss, start }
 import ./hall
 import ./museum { curator, sign_up, with_server }
 
@@ -178,5 +178,41 @@ test "CURATOR_NAME names the head as a login would, even if it looks like an add
     expect museum.appoint(curator(), name, "curator").status() == 204
     start_with_curator(setting)
     expect museum.appoint(bob, "cora", "scholar").status() == 204
+  })
+}
+
+fn enter(path: Str, name: Str) -> Reply {
+  anonymous()
+    .post(path, json.object().put("name", name).put("password", "a long password").finish())
+}
+
+fn is_too_long(reply: Reply) -> Bool {
+  reply.status() == 400
+    and reply.text_at("error") == "bad_name"
+    and ["200", "254"].all(limit => reply.text_at("message").contains(limit))
+}
+
+test "a member with a long name joins, logs in and signs their comments with it" with scenarios {
+  name = each<Text>("Александра Константиновна Преображенская", "a".repeat(200), "é".repeat(127))
+  with_server(() => {
+    (cora, joined) = (curator(), enter("/join", name))
+    expect joined.status() == 200
+    expect cora.put("/members/{joined.text_at("id")}/role", `{"role":"scholar"}`).status() == 204
+    member = scenarios.as_user("member").with_login(enter("/login", name))
+    id = museum.pin(member, museum.register(cora, "Jaw"), 10, 0, 0)
+    expect cora.get("/comments/{id}").text_at("author") == name
+  })
+}
+
+test "a name that's too long is told both limits, and other bad names are still refused"
+    with scenarios {
+  with_server(() => {
+    for name in ["a".repeat(201), "é".repeat(128)] { expect is_too_long(enter("/join", name)) }
+    for name in ["", " x", "x ", "a\nb", "a/b", "..", "a\u{200b}b"] {
+      reply = enter("/join", name)
+      expect reply.status() == 400 and reply.text_at("error") == "bad_name"
+    }
+
+    expect enter("/join", "CORA").status() == 409
   })
 }
