@@ -216,3 +216,37 @@ test "a name that's too long is told both limits, and other bad names are still 
     expect enter("/join", "CORA").status() == 409
   })
 }
+
+// "Ⱥ" takes more bytes in lower case, which is how the library compares names.
+test "in any script, a name is accepted just if it has up to 200 characters and 254 bytes"
+    with scenarios {
+  set_time_limit(120s)
+  letter = each("b", "é", "Ⱥ", "李", "𠮷")
+  with_server(() => {
+    var names = Set<Text>()
+    for wide in [0, 1, 18, 27, 54, 55, 63, 64, 84, 85, 127, 128] {
+      prefix = letter.repeat(wide)
+      for edge in [200 - wide, 254 - prefix.size] {
+        for plain in max(edge, 0)..=edge + 1 { names.add(prefix + "a".repeat(plain)) }
+      }
+    }
+
+    for name in names {
+      reply = enter("/join", name)
+      if name.char_count() <= 200 and name.size <= 254 {
+        expect reply.status() == 200 and enter("/login", name).text_at("name") == name
+      } else {
+        expect is_too_long(reply)
+      }
+    }
+  })
+}
+
+test "a curator who is named by the settings has the same limits" with scenarios {
+  length = each(200, 201)
+  with_server(() => {
+    name = "a".repeat(length)
+    start(["CURATOR_NAME={name}", "CURATOR_PASSWORD=a long password"])
+    expect enter("/login", name).status() == if length == 200 { 200 } else { 401 }
+  })
+}
