@@ -111,4 +111,6 @@
   visitors together. The rest wait their turn, and get 429 after 15 s in all, or at once if the
   member has 100 of them open. One that takes over 250 ms also gets 429 if the server is already
   running as many slow reads as it can. Visitors' waiting reads have no further limit.
-- A name has up to 200 characters, and a comment or a scan's reference up to 2,000.
+- A fragment's or a reconstruction's name has up to 200 characters, and a comment or a scan's reference
+  up to 2,000.
+- `CURATOR_NAME` has the limits of any member's name.

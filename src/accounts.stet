@@ -1,4 +1,5 @@
 // Signing up, logging in and out, and giving members their roles.
+import error
 import json { Json }
 import settings
 import server/http { Anyone, NoLimit, Request, Response, SignedIn, Staff }
@@ -21,9 +22,22 @@ pub fn add_routes(edit router: http.Router<Text>) {
   })
 }
 
+// With these, the library allows a name of 254 bytes. Whatever adds a member calls `check_length`.
+pub const options = members.Options { names: :custom }
+
+fn check_length(name: Str) {
+  if name.char_count() > 200 or name.size > 254 {
+    fail error.bad_request(
+      "A name can have up to 200 characters, if they fit in 254 bytes of UTF-8.",
+      code: "bad_name",
+    )
+  }
+}
+
 // server/members limits the rate of these two itself.
 fn join(_: Anyone<NoLimit>, request: Request) -> Response {
   login = members.login_in(request, "name")
+  check_length(login.name)
   members.sign_up_and_log_in(request, login, database, (Draft { state, tx }, member) => {
     state.visitors.put(tx.user_id, tx.now)
     member.to_member().to_response()
@@ -57,7 +71,14 @@ pub type Head { id: Text? }
 
 // Adds the curator whom the settings name, if the name is new. Call it once, before serving.
 pub fn set_up_head() -> Head {
-  members.add_admin_from_env("CURATOR_NAME", "CURATOR_PASSWORD", database, role: roles.curator)
+  members.add_admin_from_env_with(
+    "CURATOR_NAME",
+    "CURATOR_PASSWORD",
+    database,
+    role: roles.curator,
+    (_, curator) => check_length(curator.name),
+  )
+
   name = settings.text("CURATOR_NAME") else return Head { id: none }
 
   // `by_name` would miss a curator whose name looks like an email address.

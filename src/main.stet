@@ -72,7 +72,8 @@ pub fn main() {
 
   // Check the settings first, since opening the data may upgrade it, and that can't be undone.
   http_config.validate(host)
-  with saved_state.Store = saved_state_disk.open(database) {
+  store_options = saved_state.Options { members: accounts.options }
+  with saved_state.Store = saved_state_disk.open(database, store_options) {
     cursors.stamp_old_history()
     with settings.Given = settings.give(accounts.set_up_head()) {
       cores.each(config.core_count(port), _ => {
