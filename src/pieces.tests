@@ -78,3 +78,25 @@ test "a researcher who uses a fragment in every reconstruction leaves room for a
     expect start_reconstruction(cora).put("jaw", fragment(jaw)).status() == 201
   })
 }
+
+fn is_bad_name(reply: scenarios.Reply) -> Bool {
+  reply.status() == 400
+    and (reply.text_at("error"), reply.text_at("field")) == ("bad_request", "name")
+    and reply.text_at("message").contains("1 to 100 of a-z, A-Z, 0-9, - and _")
+}
+
+test "placing a piece under a bad name gives the limit, and removing one finds nothing"
+    with scenarios {
+  with_server(() => {
+    upright = start_reconstruction(curator())
+    for name in ["m%C3%A2choire", "left%20jaw", "1470.2", "a".repeat(101)] {
+      expect is_bad_name(upright.put(name, assembly())) and upright.remove(name).status() == 404
+    }
+
+    expect is_bad_name(upright.author.put("{upright.path()}/pieces/1470.2", "\{}"))
+    expect upright.author.get("{upright.path()}/pieces").int_at("items.size") == 0
+    for name in ["KNM-ER_1470", "a".repeat(100)] {
+      expect upright.put(name, assembly()).status() == 201
+    }
+  })
+}
