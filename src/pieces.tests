@@ -100,3 +100,18 @@ test "placing a piece under a bad name gives the limit, and removing one finds n
     }
   })
 }
+
+test "a piece is placed just if each character of its name is allowed, and else is told why"
+    with scenarios {
+  allowed = "abcdefghijklmnopqrstuvwxyzABCDEFGHIJKLMNOPQRSTUVWXYZ0123456789-_"
+  with_server(() => {
+    upright = start_reconstruction(curator())
+    for char in List.filled_by(95, i => Char(u8(' ' + i))) + "éЖ٣李😀".char_list() {
+      name = "x{char}y".percent_encode()
+      is_allowed = allowed.contains("{char}")
+      reply = upright.put(name, assembly())
+      expect if is_allowed { reply.status() == 201 } else { is_bad_name(reply) }
+      expect upright.remove(name).status() == if is_allowed { 204 } else { 404 }
+    }
+  })
+}
