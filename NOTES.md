@@ -113,4 +113,6 @@
   running as many slow reads as it can. Visitors' waiting reads have no further limit.
 - A fragment's or a reconstruction's name has up to 200 characters, and a comment or a scan's reference
   up to 2,000.
+- A path that can't be read, such as one with a control character or a piece named "..", gets 400 with
+  no `field`. One with no name after `pieces/` is no route.
 - `CURATOR_NAME` has the limits of any member's name.

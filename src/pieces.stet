@@ -1,7 +1,7 @@
 // The routes that arrange a reconstruction's pieces.
 import error
 import json { Json }
-import server/http { Reply, Request, Response, SignedIn }
+import server/http { Later, Reply, Request, Response, SignedIn, WithSlashes }
 import server/saved_state { Tx }
 import server/verbs { Verbs }
 import ./geometry { Point, Pose, Rotation }
@@ -12,8 +12,8 @@ import ./state { database, Piece, PieceName, State }
 
 pub fn add_routes(edit router: http.Router<Text>) {
   router.read("GET /reconstructions/:id/pieces", list)
-  router.write("PUT /reconstructions/:id/pieces/:name", place)
-  router.write("DELETE /reconstructions/:id/pieces/:name", remove)
+  router.write("PUT /reconstructions/:id/pieces/:name*", place)
+  router.write("DELETE /reconstructions/:id/pieces/:name*", remove)
 }
 
 data PieceView { name: Text, fragment: Text?, within: Text?, position: Point, rotation: Rotation }
@@ -34,27 +34,34 @@ fn list(_: SignedIn<Text>, request: Request, id: Str, wanted: Wanted) -> Page<Pi
 
 data Placement is Json { fragment: Text?, within: PieceName?, position: Point, rotation: Rotation }
 
+// The name is read as any text, since a path that doesn't fit its type would get 404.
 fn place(
   researcher: Researcher,
   request: Request,
   id: Str,
-  name: PieceName,
-  placement: Placement,
+  name: WithSlashes,
+  placement: Later<Placement>,
 ) -> Response {
-  Placement { fragment, within, position, rotation } = placement
+  piece_name = error.check_field(
+    "name",
+    PieceName.of(name.text),
+    "must have 1 to 100 of a-z, A-Z, 0-9, - and _",
+  )
+  Placement { fragment, within, position, rotation } = placement.read()
   piece = Piece { fragment, within, pose: Pose { position, rotation } }
   database.write(request, researcher.caller, (state, tx) => {
     check_author(state, tx, id)
-    status: u16 = if state.pieces.has((id, name)) { 200 } else { 201 }
-    layout.place(edit state, id, name, piece)
-    http.json_of(status, view(name, piece))
+    status: u16 = if state.pieces.has((id, piece_name)) { 200 } else { 201 }
+    layout.place(edit state, id, piece_name, piece)
+    http.json_of(status, view(piece_name, piece))
   })
 }
 
-fn remove(researcher: Researcher, request: Request, id: Str, name: PieceName) -> Response {
+fn remove(researcher: Researcher, request: Request, id: Str, name: WithSlashes) -> Response {
+  piece_name = PieceName.of(name.text) else fail error.with_field(error.not_found(), "name")
   database.write(request, researcher.caller, (state, tx) => {
     check_author(state, tx, id)
-    layout.remove(edit state, id, name)
+    layout.remove(edit state, id, piece_name)
     http.empty(204)
   })
 }

@@ -110,7 +110,7 @@ pub ReconstructionIndexes is store.Indexes<Text, Reconstruction> {
 
 pub type PieceName = Text
   where 1 <= it.size <= 100 and it.bytes.all(b => b.is_letter() or b.is_digit() or b is '-' | '_'),
-    "must have 1 to 100 letters, digits, - or _"
+    "must have 1 to 100 of a-z, A-Z, 0-9, - and _"
 
 // A piece with no fragment is an assembly. A pose is relative to the assembly that the piece is
 // within, or else to the reconstruction.
