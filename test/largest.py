@@ -216,7 +216,8 @@ def check_revisions(cora, ann, bo, comment):
     timed("correct it 19 times", lambda: [call(ann, "PATCH", path, {"text": text}) for text in texts[:19]])
     call(ann, "PATCH", path, {"text": texts[19]}, status=409)
     assert len(timed("list its versions", lambda: call(bo, "GET", f"{path}/versions"))["items"]) == 20
-    timed("answer it", lambda: call(cora, "POST", f"{path}/replies", {"text": texts[0]}))
+    timed("mark its last version", lambda: call(bo, "PUT", f"{path}/read?version=20"))
+    timed("answer it", lambda: call(cora, "POST", f"{path}/replies?version=20", {"text": texts[0]}))
     assert len(timed("list the replies", lambda: call(ann, "GET", "/replies?unread=true"))["items"]) == 1
     timed("withdraw it", lambda: call(cora, "DELETE", path))
     assert not call(bo, "GET", f"{path}/versions")["items"]
@@ -225,7 +226,7 @@ def check_revisions(cora, ann, bo, comment):
 def check_quotes(cora):
     """Fills a fragment with a chain of replies, which each quote a longest version that's on disk."""
     fragment = call(cora, "POST", "/fragments", {"name": "Disputed tooth"})["id"]
-    debaters = [join_as(cora, f"debater{i}", "scholar") for i in range(22)]
+    debaters = [join_as(cora, f"{i:02}".ljust(146, "d") + "é" * 54, "scholar") for i in range(22)]  # longest names
     authors = debaters[:2] * 500 + debaters[2:] * 10
     text, quote = "😀" * 2000, "😀" * 100 + "…"
 
@@ -240,7 +241,7 @@ def check_quotes(cora):
     reader, path = debaters[0], new_reconstruction(cora)
     for _ in range(100):
         watch(reader, path, {"shape": "sphere", "center": point(0), "radius": 1})
-    place(cora, path, "tooth", 0, fragment=fragment)
+    place(cora, path, "t" * 100, 0, fragment=fragment)
 
     [notice] = timed("tell a watcher of them", lambda: call(reader, "GET", "/notices/wait"))["notices"]
     assert [pin["comment"]["quote"] for pin in notice["pins"]] == [None] + [quote] * 1199
@@ -275,6 +276,10 @@ def main():
         assert timed("read the notices again", lambda: read_notices(ann, "/notices")) == every_id
         check_lists(ann, path, watches[0])
         timed("read those lists in a flood", lambda: check_lists_in_a_flood(ann, path, watches[0]))
+
+        cursor = call(ann, "GET", "/notices")["next"]
+        timed("end 100 watches", lambda: [call(ann, "DELETE", f"/watches/{it}") for it in watches])
+        assert not call(ann, "GET", f"/notices?after={cursor}")["notices"]
 
         shared = share_widely(cora)
         pinned = timed("pin a comment in 1,200 reconstructions", lambda: pin(ann, shared, point(0)))

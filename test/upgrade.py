@@ -39,10 +39,12 @@ def restore(folder):
 
 
 @contextlib.contextmanager
-def running():
+def running(**settings):
     """Kills the server at the end."""
     with open("server.log", "a") as log:
-        server = subprocess.Popen([os.environ["PROGRAM"]], stdout=subprocess.PIPE, stderr=log)
+        server = subprocess.Popen(
+            [os.environ["PROGRAM"]], env=os.environ | settings, stdout=subprocess.PIPE, stderr=log
+        )
     try:
         assert server.stdout.readline(), "the server didn't start"
         yield
@@ -202,7 +204,21 @@ def check_before_watch_stamps():
         expect_refused(ann, cursors["ann"])
 
 
+def check_before_a_head():
+    unpack("before_watch_stamps.tar.gz")
+    restore("later")
+    with running():
+        cora, path = enter("cora"), f"/members/{enter('bob')['id']}/role"
+        call(cora, "PUT", path, {"role": "scholar"}, status=403)
+
+    with running(CURATOR_NAME="cora", CURATOR_PASSWORD=PASSWORD):
+        call(cora, "PUT", path, {"role": "scholar"}, status=204)
+        roles = [it["role"] for it in call(cora, "GET", "/members")["items"]]
+        assert roles == ["curator", "scholar", "scholar", "visitor"]
+
+
 check_before_stamps()
 check_before_corrections()
 check_before_quotes()
 check_before_watch_stamps()
+check_before_a_head()
