@@ -220,7 +220,8 @@ fn State.digest_of_watches(self, member_id: Str) -> Text {
   codec.hex(sha256.sha256(ids.join(" "))[..16])
 }
 
-// Call this before starting or ending one of the member's watches.
+// Call this before starting or ending one of the member's watches. It's inline so that the proof of
+// `State.rules` sees its edits.
 pub inline fn State.stamp_watches(edit self, edit tx: Tx) {
   if @watch_stamps.count_under(tx.user_id) == 0 {
     @watch_stamps.insert((tx.user_id, 0), @digest_of_watches(tx.user_id))
