@@ -1,10 +1,5 @@
 # Notes
 
-## Open questions
-- **Should starting and ending watches have a quota, or a rate?** Each one now leaves about 50 bytes on
-  the disk for good, so that old cursors can be told apart. Even a visitor can repeat that without
-  end, as fast as the server takes writes. The ticket gives no limit, so there is none.
-
 ## Rules that must always hold
 1. My pin stays on the exact point of the fragment where I put it, whatever is moved or corrected.
 2. Until it's withdrawn, a pin shows up in every reconstruction that uses its fragment, where that
@@ -67,6 +62,8 @@
   back from curator or researcher, it's refused.
 - The history of moves is kept forever, and has no quota, since only appointed members can move
   pieces. The largest move adds 1.1 MB to the disk.
+- Starting and ending watches has no quota or rate, even for a visitor. As a known limit, each start
+  or end leaves about 50 bytes on the disk for good.
 - A reconstruction is expected to have under 100,000 pins, so discussions have no cache.
 - A watcher gets both pins and discussions. Pins are listed and notified one by one. A discussion is
   listed, whole, if any of its pins is in the region. A new pin outside the region sends no notice,
