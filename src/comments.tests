@@ -282,3 +282,23 @@ test "a request can't send a quote or its version" with scenarios {
     expect answer(vic, 99).status() == 403
   })
 }
+
+test "a repeated write is refused while its sender's role is lower, and is never saved twice"
+    with scenarios {
+  with_hall(hall => {
+    Hall { cora, ann, .. } = hall
+    keyed = ann.with_header("idempotency-key", "once")
+    expect museum.appoint(cora, "ann", "researcher").status() == 204
+    first = hall.pin(keyed, 10)
+    expect first.status() == 201 and first.int_at("id") == 1
+
+    expect museum.appoint(cora, "ann", "scholar").status() == 204
+    refused = hall.pin(keyed, 10)
+    expect refused.status() == 409 and refused.text_at("error") == "role_lowered"
+
+    expect museum.appoint(cora, "ann", "researcher").status() == 204
+    repeat = hall.pin(keyed, 10)
+    expect repeat.status() == 201 and repeat.body == first.body
+    expect ann.get("/comments/2").status() == 404
+  })
+}

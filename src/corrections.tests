@@ -204,6 +204,25 @@ test "a mark or an answer for another version is refused, and changes nothing" w
   })
 }
 
+test "marking as unread ignores a version, and elsewhere a bad one comes after a 403 and before a 404"
+    with scenarios {
+  with_hall(hall => {
+    Hall { ann, bob, vic, .. } = hall
+    _ = hall.pin(ann, 10)
+    for version in ["7", "x"] {
+      expect bob.put("/comments/1/read", "").status() == 204
+      expect bob.delete("/comments/1/read?version={version}").status() == 204
+      expect bob.get("/comments/1").json_at("is_read") == "false"
+    }
+
+    expect bob.put("/comments/99/read?version=x", "").status() == 400
+    (path, body) = ("/comments/99/replies?version=x", museum.text_json("I agree."))
+    expect bob.post(path, body).status() == 400
+    refused = vic.post(path, body)
+    expect refused.status() == 403 and refused.text_at("error") == "not_admitted"
+  })
+}
+
 test "an answer that named its version can be repeated, and a withdrawn comment still marked"
     with scenarios {
   with_hall(hall => {

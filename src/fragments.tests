@@ -1,4 +1,5 @@
 import server/scenarios { anonymous }
+import ./hall { Hall, with_hall }
 import ./museum { curator, sign_up, with_server }
 
 test "only a curator registers a fragment" with scenarios {
@@ -24,5 +25,17 @@ test "any member can page through the fragments" with scenarios {
     expect first.int_at("items.size") == 2 and first.text_at("items.0.id") == ids[0]
     second = ann.get("/fragments?limit=2&from={first.text_at("next")}")
     expect second.text_at("items.0.id") == ids[2] and second.json_at("next") == "null"
+  })
+}
+
+test "a fragment's name has up to 200 characters, and its optional scan up to 2,000"
+    with scenarios {
+  (extra, status) = each((0, 201), (1, 400))
+  with_hall((Hall { cora, jaw, .. }) => {
+    long_name = json.object().put("name", "é".repeat(200 + extra)).finish()
+    expect cora.post("/fragments", long_name).status() == status
+    long_scan = json.object().put("name", "Rib").put("scan", "é".repeat(2_000 + extra)).finish()
+    expect cora.post("/fragments", long_scan).status() == status
+    expect cora.get("/fragments/{jaw}").json_at("scan") == `""`
   })
 }

@@ -1,5 +1,6 @@
 import tasks
 import server/scenarios
+import ./hall { Hall, with_hall }
 import ./museum {
   assembly, curator, fragment, register, researcher, start_reconstruction, with_server,
 }
@@ -20,6 +21,22 @@ test "only its author places, moves and removes a reconstruction's pieces" with 
     expect cora.get("{upright.path()}/pieces").int_at("items.0.position.x") == 5
     expect upright.remove("jaw").status() == 204
     expect upright.remove("jaw").status() == 404
+  })
+}
+
+test "an author changes her pieces only while she's a researcher" with scenarios {
+  with_hall((Hall { cora, ann, jaw, .. }) => {
+    expect museum.appoint(cora, "ann", "researcher").status() == 204
+    hers = start_reconstruction(ann)
+    hers.place("jaw", fragment(jaw))
+
+    expect museum.appoint(cora, "ann", "scholar").status() == 204
+    expect hers.put("jaw", fragment(jaw).at(500, 0, 0)).status() == 403
+    expect hers.remove("jaw").status() == 403
+    expect ann.get("{hers.path()}/pieces").json_at("items.0.position") == museum.point_json(0, 0, 0)
+
+    expect museum.appoint(cora, "ann", "researcher").status() == 204
+    expect hers.put("jaw", fragment(jaw).at(500, 0, 0)).status() == 200
   })
 }
 
@@ -113,5 +130,19 @@ test "a piece is placed just if each character of its name is allowed, and else 
       expect if is_allowed { reply.status() == 201 } else { is_bad_name(reply) }
       expect upright.remove(name).status() == if is_allowed { 204 } else { 404 }
     }
+  })
+}
+
+test "a piece's path that can't be read names no field, and one with no name is no route"
+    with scenarios {
+  with_hall((Hall { u, .. }) => {
+    for name in ["..", "a%0Ab"] {
+      odd = u.put(name, assembly())
+      expect odd.status() == 400 and odd.text_at("error") == "odd_path"
+      expect not odd.body.contains(`"field"`)
+    }
+
+    nameless = u.put("", assembly())
+    expect nameless.status() == 404 and nameless.text_at("error") == "no_route"
   })
 }

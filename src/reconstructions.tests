@@ -15,3 +15,11 @@ test "a researcher starts a reconstruction, which any member can see" with scena
     expect ann.get("/reconstructions/nothing").status() == 404
   })
 }
+
+test "a reconstruction's name has up to 200 characters" with scenarios {
+  (length, status) = each((200, 201), (201, 400))
+  with_server(() => {
+    body = json.object().put("name", "é".repeat(length)).put("discussion_radius", 10).finish()
+    expect curator().post("/reconstructions", body).status() == status
+  })
+}

@@ -1,6 +1,7 @@
 import json
 import random
 import server/scenarios { TestClient, kill, main_host, send_sigterm, start }
+import ./hall
 import ./museum { curator, fragment, register, sign_up, sphere, start_reconstruction, with_server }
 
 type Backup { files: List<(Text, List<u8>)> }
@@ -302,6 +303,22 @@ test "a cursor is refused if a restore has lost its member too, who has joined a
 
     backup.restore()
     expect_refused(sign_up("wes"), cursor)
+  })
+}
+
+test "a restore undoes a withdrawal, a new role and a logout" with scenarios {
+  hall.with_hall(scene => {
+    hall.Hall { cora, bob, .. } = scene
+    expect scene.pin(bob, 10, "Quarry 7").int_at("id") == 1
+    backup = back_up()
+    expect museum.withdraw(cora, 1).status() == 204
+    expect museum.appoint(cora, "bob", "visitor").status() == 204
+    expect bob.post("/logout", "").status() == 204 and bob.get("/comments/1").status() == 401
+
+    backup.restore()
+    expect bob.get("/comments/1").text_at("text") == "Quarry 7"
+    another = scene.pin(bob, 10)
+    expect another.status() == 201 and another.int_at("id") == 2
   })
 }
 
