@@ -4,6 +4,7 @@
 // So it also holds a later route to the rule, even one that makes several moves at once.
 import ./geometry { Pose }
 import ./state { Movement, State }
+import ./tree
 
 // A reconstruction and a fragment, which need not be in it.
 type Use = (Text, Text)
@@ -94,7 +95,7 @@ fn new_movements(before: State, after: State) -> Map<Use, List<Movement>> {
 // Returns each fragment whose piece has changed, or is now within one that has.
 fn moved_fragments(before: State, after: State) -> List<Use> {
   var uses = List<Use>()
-  for key in after.moved_pieces(before) {
+  for key in moved_pieces(before, after) {
     if before.pieces.get(key)?.fragment is some(fragment) { uses.push((key.0, fragment)) }
     if after.pieces.get(key)?.fragment is some(fragment) { uses.push((key.0, fragment)) }
   }
@@ -102,11 +103,29 @@ fn moved_fragments(before: State, after: State) -> List<Use> {
   uses
 }
 
+// Returns the keys of the pieces that have been added, edited or removed, and of all that's now
+// within those.
+fn moved_pieces(before: State, after: State) -> Set<(Text, Text)> {
+  var found = Set<(Text, Text)>(), to_visit = List<(Text, Text)>()
+  _ = after.pieces.all_changes(before.pieces, (key, _, _) => {
+    to_visit.push(key)
+    true
+  })
+
+  while to_visit.pop() is some(key) {
+    if found.has(key) { continue }
+    to_visit.append(after.pieces.all_with_key(it => it.within, key).keys())
+    found.add(key)
+  }
+
+  found
+}
+
 // Returns none if the fragment isn't in the reconstruction.
 fn poses(state: State, use: Use) -> List<Pose>? {
   (reconstruction, fragment) = use
   keys = state.pieces.all_with_key(it => it.fragment, (fragment, reconstruction)).keys()
   (_, name) = try keys.first()
-  lineage = try state.lineage(reconstruction, name)
+  lineage = try tree.lineage(state, reconstruction, name)
   lineage.map(((_, pose)) => pose)
 }

@@ -1,8 +1,9 @@
-// How a reconstruction's pieces fit together. They form a tree, whose branches are assemblies.
+// Places and removes a reconstruction's pieces so that they stay a tree, and lists its fragments.
 import error
 import ./geometry { Pose }
 import ./movements
-import ./state { max_depth, Piece, State }
+import ./state { Piece, State }
+import ./tree { max_depth }
 
 // A fragment, and the poses that carry its points into a reconstruction.
 pub data Placed { fragment: Text, poses: List<Pose> }
@@ -10,8 +11,8 @@ pub data Placed { fragment: Text, poses: List<Pose> }
 // Whether the piece with this name is that fragment, and has those poses.
 pub spec fn is_piece(state: State, reconstruction: Str, name: Str, placed: Placed) -> Bool {
   state.pieces.row((reconstruction, name))?.fragment == placed.fragment
-    and state.is_rooted(reconstruction, name, max_depth)
-    and placed.poses == state.poses_outward(reconstruction, name, max_depth)
+    and tree.is_rooted(state, reconstruction, name, max_depth)
+    and placed.poses == tree.poses_outward(state, reconstruction, name, max_depth)
 }
 
 // Returns all of a reconstruction's fragments, in the order of their ids.
@@ -36,7 +37,7 @@ pub fn fragments(state: State, reconstruction: Str) -> List<Placed> {
     }
 
     fragment = row.value().fragment else continue
-    found.push(Placed { fragment, poses: state.poses(reconstruction, row.key().1) })
+    found.push(Placed { fragment, poses: tree.poses(state, reconstruction, row.key().1) })
   }
 
   found.sort_by(placed => placed.fragment[..])
@@ -48,7 +49,7 @@ fn fragments_within(state: State, reconstruction: Str, name: Str) -> List<Placed
   var found = List<Placed>(), to_visit: List<Text> = [name]
   while to_visit.pop() is some(next) {
     if state.pieces.get((reconstruction, next))?.fragment is some(fragment) {
-      found.push(Placed { fragment, poses: state.poses(reconstruction, next) })
+      found.push(Placed { fragment, poses: tree.poses(state, reconstruction, next) })
     }
 
     to_visit.append(children(state, reconstruction, next))
@@ -108,7 +109,7 @@ fn check_fits_within(state: State, reconstruction: Str, name: Str, assembly: Str
     fail error.conflict("There is no such assembly.", code: "no_assembly")
   }
 
-  around = state.lineage(reconstruction, assembly) else panic("every piece has a lineage")
+  around = tree.lineage(state, reconstruction, assembly) else panic("every piece has a lineage")
   if around.any(((outer, _)) => outer == name) {
     fail error.conflict("An assembly can't be within itself.", code: "cycle")
   }

@@ -2,6 +2,7 @@
 // where pins are has to call this, in the same change, or `State.rules` refuses that.
 import ./geometry { Pose }
 import ./state { Cause, Movement, State }
+import ./tree
 
 // Records that a fragment was placed, moved or removed, along with all the pins that it has now.
 pub fn record_piece(
@@ -22,7 +23,7 @@ pub fn record_piece(
 // Records what has happened to one comment, in each reconstruction that uses its fragment.
 pub fn record_comment(edit state: State, cause: Cause, fragment: Str, comment_id: Int) {
   for (reconstruction, name) in state.pieces.all_by(it => it.fragment).under(fragment).keys() {
-    poses = state.poses(reconstruction, name)
+    poses = tree.poses(state, reconstruction, name)
     append(edit state, reconstruction, Movement {
       cause,
       fragment,

@@ -8,7 +8,8 @@ import ./comments { CommentView }
 import ./geometry { Position }
 import ./layout
 import ./paging { Page, Wanted }
-import ./state { database, max_depth, Comment, State }
+import ./state { database, Comment, State }
+import ./tree { max_depth }
 
 pub fn add_routes(edit router: http.Router<Text>) {
   router.read("GET /reconstructions/:id/pins", list)
@@ -131,10 +132,12 @@ fn on_fragment(state: State, placed: layout.Placed) -> List<Pin> {
 pub spec fn is_in(state: State, reconstruction: Str, pin: Pin) -> Bool {
   any name: Text {
     is_on_piece(state, pin.comment, reconstruction, name)
-      and state.is_rooted(reconstruction, name, max_depth)
+      and tree.is_rooted(state, reconstruction, name, max_depth)
       and state.comments.row(pin.comment) is some(comment)
-      and pin.position
-        == geometry.carried(comment.point, state.poses_outward(reconstruction, name, max_depth))
+      and pin.position == geometry.carried(
+        comment.point,
+        tree.poses_outward(state, reconstruction, name, max_depth),
+      )
   }
 }
 

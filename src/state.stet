@@ -8,6 +8,7 @@ import ./geometry { Distance, Point, Pose }
 import ./history
 import ./region { Region }
 import ./roles
+import ./tree
 
 // These quotas keep one member from filling the server, and bound the work that a move can cause.
 pub const max_comments_per_fragment = 1_200
@@ -17,7 +18,6 @@ pub const max_watches_per_member = 100
 pub const max_reconstructions_per_member = 1_000
 pub const max_reconstructions_per_fragment = 1_200
 pub const max_pieces_per_reconstruction = 1_000
-pub const max_depth = 16  // a piece and the assemblies around it
 
 // All members share a fragment's two quotas. So that a few can't use one up, its last places are
 // kept for those who end up with a small share.
@@ -270,85 +270,6 @@ pub spec fn State.said(self, comment_id: Int, version: Int) -> CommentText? {
   @earlier_versions.row((comment_id, version))?.text
 }
 
-// Returns a piece and the assemblies around it, from the inside out, each with its name. Returns
-// none if one is missing or there are too many, as there would be in a cycle.
-pub fn State.lineage(self, reconstruction: Str, name: Str) -> List<(Text, Pose)>? {
-  claim (result is not none) == @is_rooted(reconstruction, name, max_depth)
-  claim if result is some(found) {
-    found.map(((_, pose)) => pose) == @poses_outward(reconstruction, name, max_depth)
-  }
-
-  var found = List<(Text, Pose)>(), next: Text = name
-  while found.size < max_depth {
-    invariant @is_rooted(reconstruction, name, max_depth)
-      == @is_rooted(reconstruction, next, max_depth - found.size)
-    invariant @poses_outward(reconstruction, name, max_depth)
-      == found.map(((_, pose)) => pose)
-        + @poses_outward(reconstruction, next, max_depth - found.size)
-
-    piece = try @pieces.get((reconstruction, next))
-    found.push((next, piece.pose))
-    next = piece.within else return found
-  }
-
-  none
-}
-
-// The poses that carry a stored piece's points into its reconstruction.
-pub fn State.poses(self, reconstruction: Str, name: Str) -> List<Pose> {
-  claim @is_rooted(reconstruction, name, max_depth)
-  claim result == @poses_outward(reconstruction, name, max_depth)
-
-  lineage = @lineage(reconstruction, name) else panic("every piece has a lineage")
-  lineage.map(((_, pose)) => pose)
-}
-
-// Whether the piece and all that's around it exist, and take up no more than this many levels.
-pub spec fn State.is_rooted(self, reconstruction: Str, name: Str, levels: Int) -> Bool {
-  decreases levels
-
-  if levels <= 0 { return false }
-  piece = @pieces.row((reconstruction, name)) else return false
-  assembly = piece.within else return true
-  @is_rooted(reconstruction, assembly, levels - 1)
-}
-
-// The piece's own pose, then that of the assembly that it's within, and so on.
-pub spec fn State.poses_outward(self, reconstruction: Str, name: Str, levels: Int) -> [Pose] {
-  decreases levels
-
-  if levels <= 0 { return [] }
-  piece = @pieces.row((reconstruction, name)) else return []
-  assembly = piece.within else return [piece.pose]
-  [piece.pose] + @poses_outward(reconstruction, assembly, levels - 1)
-}
-
-// Returns the keys of the pieces that have been added, edited or removed since `before`, and of all
-// that's now within those.
-pub fn State.moved_pieces(self, before: State) -> Set<(Text, Text)> {
-  var found = Set<(Text, Text)>(), to_visit = List<(Text, Text)>()
-  _ = @pieces.all_changes(before.pieces, (key, _, _) => {
-    to_visit.push(key)
-    true
-  })
-
-  while to_visit.pop() is some(key) {
-    if found.has(key) { continue }
-    to_visit.append(@pieces.all_with_key(it => it.within, key).keys())
-    found.add(key)
-  }
-
-  found
-}
-
-// Whether the pieces within this one take up no more than this many levels.
-fn State.has_room_within(self, key: (Text, Text), levels: Int) -> Bool {
-  within = @pieces.all_with_key(it => it.within, key).keys()
-
-  // allow(may-not-terminate): `levels` starts below `max_depth`, and counts down.
-  within.all(inner => levels > 0 and @has_room_within(inner, levels - 1))
-}
-
 pub const database = saved_state.Database<State>.new()
 
 pub State is saved_state.Stored {
@@ -517,8 +438,8 @@ pub State is saved_state.Stored {
     proved require kept_by_author
 
     is_tree = pieces.all_changes(before.pieces, (key, _, piece) => match piece {
-      some(_) => after.lineage(key.0, key.1) is some(found)
-        and after.has_room_within(key, max_depth - found.size)
+      some(_) => tree.lineage(after, key.0, key.1) is some(found)
+        and tree.has_room_within(after, key, tree.max_depth - found.size)
       none => pieces.count_by(it => it.within, key) == 0
     })
 

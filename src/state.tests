@@ -496,7 +496,7 @@ test "a withdrawal can't be recorded as taking the fragment's other pins along" 
   id = each(1..=3)
   expect not is_allowed_from(arranged_state(), "ann", roles.scholar, state => {
     for i, reconstruction in ["upright", "sprawling"] {
-      before = state.poses(reconstruction, "jaw")
+      before = tree.poses(state, reconstruction, "jaw")
       state.movements.put((reconstruction, i + 1), Movement {
         ..idle_movement(),
         last_comment: 3,
@@ -516,7 +516,7 @@ test "a withdrawn pin can't be left out of the movements that withdraw it" {
 }
 
 test "a move has to be recorded once, and as it happened" {
-  was = arranged_state().poses("upright", "jaw")
+  was = tree.poses(arranged_state(), "upright", "jaw")
   now = [was[0], was[1], piece(none, none).at(1).pose]
   right = Movement {
     cause: :moved,
