@@ -8,9 +8,8 @@ import server/verbs { Verbs }
 import ./geometry { Point }
 import ./movements
 import ./paging { Filter, Page, Wanted }
-import ./state {
-  database, max_versions_per_comment, Comment, CommentText, Parent, State, Withdrawer,
-}
+import ./quotas { max_versions_per_comment }
+import ./state { database, Comment, CommentText, Parent, State, Withdrawer }
 
 pub fn add_routes(edit router: http.Router<Text>) {
   router.write("POST /fragments/:id/comments", pin)

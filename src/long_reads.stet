@@ -4,7 +4,8 @@ import error
 import server/http { Options, Request, SignedIn }
 import server/marks
 import server/slots
-import ./state { database, max_watches_per_member, State }
+import ./quotas { max_watches_per_member }
+import ./state { database, State }
 
 const max_running_per_member = 2
 

@@ -6,23 +6,10 @@ import server/saved_state { Tx }
 import server/store
 import ./geometry { Distance, Point, Pose }
 import ./history
+import ./quotas
 import ./region { Region }
 import ./roles
 import ./tree
-
-// These quotas keep one member from filling the server, and bound the work that a move can cause.
-pub const max_comments_per_fragment = 1_200
-pub const max_comments_per_member = 10_000
-pub const max_versions_per_comment = 20
-pub const max_watches_per_member = 100
-pub const max_reconstructions_per_member = 1_000
-pub const max_reconstructions_per_fragment = 1_200
-pub const max_pieces_per_reconstruction = 1_000
-
-// All members share a fragment's two quotas. So that a few can't use one up, its last places are
-// kept for those who end up with a small share.
-const reserved_places = 200
-const small_share = 10
 
 pub type Name = Text
   where not it.is_blank() and it.char_count() <= 200, "must have 1 to 200 characters"
@@ -470,7 +457,7 @@ pub State is saved_state.Stored {
 
     tx.guard_rule("the movements tell just how pins have moved", history.is_true_to(before, after))
 
-    guard_quotas(before, after, edit tx)
+    quotas.guard(before, after, edit tx)
 
     if not tx.skips_proof {
       proved require if before.has_numbered_comments() { after.has_numbered_comments() }
@@ -526,82 +513,4 @@ fn movements_are_in_order(before: State, after: State) -> Bool {
 
   first = before.last_movement() + 1
   numbers.sorted() == List.filled_by(numbers.size, i => first + i)
-}
-
-// A request can run into these, so each has a message, which is sent with a 409.
-fn guard_quotas(before: State, after: State, edit tx: Tx) {
-  State { comments, reconstructions, pieces, watches, .. } = after
-
-  fragment_has_room = comments.all_new_values(
-    before.comments,
-    it => it.fragment,
-    id => {
-      fits_shared_quota(comments.count_by(it => it.fragment, id), max_comments_per_fragment, () => {
-        rows = comments.all_with_key(it => it.fragment, id)
-        rows.map(row => row.value().author_id == tx.user_id).count(is_own => is_own)
-      })
-    },
-  )
-
-  tx.guard_rule(
-    "comments on a fragment",
-    fragment_has_room,
-    message: "The fragment has too many comments.",
-  )
-
-  author_has_room = comments.count_by(it => it.author, tx.user_id) <= max_comments_per_member
-  tx.guard_rule("a member's comments", author_has_room, message: "You have too many comments.")
-
-  tx.guard_rule(
-    "a comment's versions",
-    comments.all_new_values(
-      before.comments,
-      it => it.version,
-      it => it <= max_versions_per_comment,
-    ),
-    message: "The comment has too many versions.",
-  )
-
-  tx.guard_rule(
-    "a member's reconstructions",
-    reconstructions.count_by(it => it.author, tx.user_id) <= max_reconstructions_per_member,
-    message: "You have too many reconstructions.",
-  )
-
-  watches_fit = watches.count_under(tx.user_id) <= max_watches_per_member
-  tx.guard_rule("a member's watches", watches_fit, message: "You have too many watches.")
-
-  pieces_fit = pieces.all_changes(before.pieces, ((id, _), _, _) => {
-    pieces.count_under(id) <= max_pieces_per_reconstruction
-  })
-
-  tx.guard_rule(
-    "a reconstruction's pieces",
-    pieces_fit,
-    message: "The reconstruction has too many pieces.",
-  )
-
-  uses_fit = pieces.all_new_values(
-    before.pieces,
-    it => it.fragment,
-    fragment => {
-      id = fragment else return true
-      total = pieces.all_by(it => it.fragment).under(id).count()
-      fits_shared_quota(total, max_reconstructions_per_fragment, () => {
-        uses = pieces.all_by(it => it.fragment).under(id).keys()
-        uses.count(((used_in, _)) => reconstructions.get(used_in)?.author_id == tx.user_id)
-      })
-    },
-  )
-
-  tx.guard_rule(
-    "a fragment's uses",
-    uses_fit,
-    message: "Too many reconstructions use the fragment.",
-  )
-}
-
-// `total` and the member's own count both include what they're adding.
-fn fits_shared_quota(total: Int, quota: Int, count_own: fn() -> Int) -> Bool {
-  total <= quota - reserved_places or (total <= quota and count_own() <= small_share)
 }
