@@ -1,6 +1,8 @@
 # Notes
 
 ## Rules that must always hold
+In src/rules.stet, each check on the saved data is labeled with its number here, as in "Rule 3".
+
 1. My pin stays on the exact point of the fragment where I put it, whatever is moved or corrected.
 2. Until it's withdrawn, a pin shows up in every reconstruction that uses its fragment, where that
    fragment and the assemblies around it put it. After that, it's in none.

@@ -137,7 +137,7 @@ test "each route keeps members apart, except for what they share" with scenarios
   ])
 }
 
-// This sends generated requests, and fails if one breaks a rule in state.stet, panics or gets
+// This sends generated requests, and fails if one breaks a rule in rules.stet, panics or gets
 // a 500.
 test "no sequence of requests breaks a rule" (seed: request_search.Seed) with scenarios {
   set_time_limit(5m)
