@@ -74,7 +74,7 @@ pub fn main() {
   http_config.validate(host)
   store_options = saved_state.Options { members: accounts.options }
   with saved_state.Store = saved_state_disk.open(database, store_options) {
-    cursors.stamp_old_history()
+    cursors.stamp_old_movements()
     with settings.Given = settings.give(accounts.set_up_head()) {
       cores.each(config.core_count(port), _ => {
         http.serve(

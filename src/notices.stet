@@ -43,7 +43,7 @@ fn list(caller: SignedIn<Text>, request: Request, resume: Resume) -> Batch {
   members = database.members()
   database.read(request, state => {
     resume.after.check(state, members, caller.id)
-    next_batch(state, access.viewer_for(caller), resume.after.number)
+    next_batch(state, access.viewer_for(caller), resume.after.movement)
   })
 }
 
@@ -54,7 +54,7 @@ fn wait_and_list(caller: SignedIn<Text>, edit out: http.Stream, request: Request
   _ = updates.long_poll(request, caller.id, updates.PollOptions {}, edit out, () => {
     store.read_state(database.state(), state => {
       watches = access.watches(state, access.viewer_for(caller))
-      not first_movements(state, watches, resume.after.number).is_empty()
+      not first_movements(state, watches, resume.after.movement).is_empty()
     })
   })
 

@@ -129,7 +129,8 @@ test "a waiting watcher is told at once, and can resume after a crash" with scen
     upright.place("jaw", fragment(jaw).at(1, 0, 0))
     stayed = ann.get("/notices/wait?after={pinned.text_at("next")}")
     expect stayed.int_at("notices.size") == 0
-    expect json.decode<Batch>(stayed.body).next.number > json.decode<Batch>(pinned.body).next.number
+    expect json.decode<Batch>(stayed.body).next.movement
+      > json.decode<Batch>(pinned.body).next.movement
 
     upright.place("jaw", fragment(jaw).at(50, 0, 0))
     kill()

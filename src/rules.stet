@@ -9,6 +9,7 @@
 part of state
 
 import server/saved_state { Tx }
+import ./cursors
 import ./history
 import ./quotas
 import ./roles
@@ -18,7 +19,9 @@ pub State is saved_state.Stored {
   keeps_members = true
 
   fn add_to_change(before: State, edit after: State, edit tx: Tx) {
-    if after.last_movement() > before.last_movement() { after.stamp_history(edit tx) }
+    if after.last_movement() > before.last_movement() {
+      cursors.stamp_movements(edit after, edit tx)
+    }
   }
 
   // This runs after every change, whichever route made it. If a rule is broken, nothing is saved.
@@ -92,7 +95,7 @@ fn guard_watches(before: State, after: State, edit tx: Tx) {
 
   // Rule 16.
   is_stamped = watches.all_changes(before.watches, ((owner, _), _, _) => {
-    newest = (owner, after.last_watch_change(owner))
+    newest = (owner, cursors.last_watch_change(after, owner))
     newest.1 > 0 and watch_stamps.has(newest) and not before.watch_stamps.has(newest)
   })
 

@@ -1,8 +1,6 @@
 // The saved data. rules.stet has the rules that every change to it has to follow.
 part rules
 
-import codec
-import sha256
 import server/private_rows { Private }
 import server/saved_state { Tx }
 import server/store
@@ -147,8 +145,7 @@ pub type State {
   pub watches: store.Table<(Text, Text), Private<Watch>> = store.Table(),
 
   // A random id for each change to a member's watches, by member and its number from 1. Any state
-  // that has the same stamp has the same changes up to there. Their first also saves stamp 0, which
-  // is the digest of the watches that they had before it.
+  // that has the same stamp has the same changes up to there. cursors.stet explains stamp 0.
   pub watch_stamps: store.Table<(Text, Int), Text, store.OnDisk> = store.Table(),
 
   // By reconstruction and number. The numbers start at 1, and run across all reconstructions.
@@ -173,41 +170,6 @@ pub fn State.last_comment(self) -> Int { @comments.size() }
 
 // The number of the newest movement, or 0 if there are none.
 pub fn State.last_movement(self) -> Int { @movements.size() }
-
-pub fn State.stamp_history(edit self, edit tx: Tx) { @stamps.insert(@last_movement(), tx.new_id()) }
-
-// The number of the member's newest stamped change to their watches, or 0 if there are none.
-pub fn State.last_watch_change(self, member_id: Str) -> Int {
-  max(@watch_stamps.count_under(member_id) - 1, 0)
-}
-
-// Returns none if the member has made no such change.
-pub fn State.watch_stamp(self, member_id: Str, number: Int) -> Text? {
-  claim match @watch_stamps.row((member_id, number)) {
-    some(saved) => result == saved
-    none => (result is not none) == (number == 0)
-  }
-
-  @watch_stamps.get((member_id, number))
-    else if number == 0 { @digest_of_watches(member_id) } else { none }
-}
-
-// Earlier versions kept no record of starting or ending a watch. But no watch's id is ever reused,
-// so this differs in a backup that's from before one of those.
-fn State.digest_of_watches(self, member_id: Str) -> Text {
-  ids = @watches.all().under(member_id).keys().map(key => key.1)
-  codec.hex(sha256.sha256(ids.join(" "))[..16])
-}
-
-// Call this before starting or ending one of the member's watches. It's inline so that the proof of
-// `State.rules` sees its edits.
-pub inline fn State.stamp_watches(edit self, edit tx: Tx) {
-  if @watch_stamps.count_under(tx.user_id) == 0 {
-    @watch_stamps.insert((tx.user_id, 0), @digest_of_watches(tx.user_id))
-  }
-
-  @watch_stamps.insert((tx.user_id, @watch_stamps.count_under(tx.user_id)), tx.new_id())
-}
 
 pub fn State.has_read(self, member_id: Str, comment_id: Int) -> Bool {
   @reads.has((member_id, comment_id, @version_of(comment_id)))

@@ -5,6 +5,7 @@ import server/http { Created, Reply, Request, Response, SignedIn }
 import server/private_rows { Private }
 import server/verbs { Verbs }
 import ./access
+import ./cursors
 import ./long_reads
 import ./paging { Filter, Page, Wanted }
 import ./pins { PinView }
@@ -30,7 +31,7 @@ fn create(caller: SignedIn<Text>, request: Request, id: Str, new: NewWatch) -> R
     if not state.reconstructions.has(id) { fail error.not_found() }
     watch_id = tx.new_id()
     watch = Watch { reconstruction: id, region: new.region, since: state.last_movement() }
-    state.stamp_watches(edit tx)
+    cursors.stamp_watches(edit state, edit tx)
     state.watches.insert((tx.user_id, watch_id), Private(tx.user_id, watch))
     Created(view(watch_id, watch)).respond()
   })
@@ -50,7 +51,7 @@ fn delete(caller: SignedIn<Text>, request: Request, id: Str) -> Response {
   database.write(request, caller, (state, tx) => {
     if not state.watches.has((tx.user_id, id)) { fail error.not_found() }
     tx.allow_when_full()  // The stamp mustn't stop this from working as other removals do.
-    state.stamp_watches(edit tx)
+    cursors.stamp_watches(edit state, edit tx)
     state.watches.remove((tx.user_id, id))
     http.empty(204)
   })
