@@ -102,14 +102,14 @@ fn WatchChange.is_lost(self, state: State, members: Members, caller_id: Str) -> 
 
 // Each change that adds movements ends with this, so they share the stamp on its last one.
 pub fn stamp_movements(edit state: State, edit tx: Tx) {
-  state.stamps.insert(state.last_movement(), tx.new_id())
+  state.movement_stamps.insert(state.last_movement(), tx.new_id())
 }
 
 // Gives one stamp to all the movements that were saved before there were stamps. Call it before
 // serving. It saves nothing if there are none, or if that has been done.
 pub fn stamp_old_movements() {
   is_stamped = store.read_state(database.state(), state => {
-    state.last_movement() == 0 or state.stamps.has(state.last_movement())
+    state.last_movement() == 0 or state.movement_stamps.has(state.last_movement())
   })
 
   if is_stamped { return }
@@ -125,14 +125,16 @@ fn movement_stamp_at(state: State, movement: Size) -> Text? {
   }
 
   if movement == 0 { return none }
-  found = state.stamps.all().from(movement).limit(1).to_list()
+  found = state.movement_stamps.all().from(movement).limit(1).to_list()
   (_, stamp) = found.first() else panic("the newest movement always has a stamp")
   stamp
 }
 
 // Whether the stamp is saved, and was made when the history had reached at least this movement.
 spec fn vouches_for(state: State, stamp: Str, movement: Int) -> Bool {
-  any newest: Int { newest >= movement and state.stamps.row(newest) == stamp }
+  any newest: Int {
+    newest >= movement and state.movement_stamps.row(newest) == stamp
+  }
 }
 
 // ## Watch stamps

@@ -60,7 +60,8 @@ fn fragments_within(state: State, reconstruction: Str, name: Str) -> List<Placed
 
 // Adds a piece, or moves one along with all that's within it.
 pub fn place(edit state: State, reconstruction: Str, name: Str, piece: Piece) {
-  claim identical(state.stamps, old state.stamps)  // The proof of `State.rules` needs this.
+  // The proof of `State.rules` needs this.
+  claim identical(state.movement_stamps, old state.movement_stamps)
 
   if state.pieces.get((reconstruction, name)) is some(existing) {
     if existing.fragment != piece.fragment {
@@ -80,7 +81,8 @@ pub fn place(edit state: State, reconstruction: Str, name: Str, piece: Piece) {
 }
 
 pub fn remove(edit state: State, reconstruction: Str, name: Str) {
-  claim identical(state.stamps, old state.stamps)  // The proof of `State.rules` needs this.
+  // The proof of `State.rules` needs this.
+  claim identical(state.movement_stamps, old state.movement_stamps)
 
   if not state.pieces.has((reconstruction, name)) { fail error.not_found() }
   if not children(state, reconstruction, name).is_empty() {

@@ -37,7 +37,7 @@ pub State is saved_state.Stored {
       watches: _,
       watch_stamps: _,
       movements: _,
-      stamps: _,
+      movement_stamps: _,
       visitors: _,
     } = after
 
@@ -65,14 +65,17 @@ pub State is saved_state.Stored {
 }
 
 fn guard_stamps(before: State, after: State, edit tx: Tx) {
-  State { stamps, watch_stamps, .. } = after
+  State { movement_stamps, watch_stamps, .. } = after
 
   // Rule 11: a cursor's stamp stands for one history of movements.
-  stamps_stay = stamps.all_old_rows(before.stamps, _ => false)
+  stamps_stay = movement_stamps.all_old_rows(before.movement_stamps, _ => false)
   kept_stamps_stay = tx.keeps_rule("a stamp is never edited or removed", stamps_stay)
   proved require kept_stamps_stay
 
-  on_newest = stamps.all_changes(before.stamps, (number, _, _) => number == after.last_movement())
+  on_newest = movement_stamps.all_changes(
+    before.movement_stamps,
+    (number, _, _) => number == after.last_movement(),
+  )
   tx.guard_rule("a stamp goes on the newest movement", on_newest)
 
   // Rule 16: its other stamp stands for one history of its member's watches.

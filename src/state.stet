@@ -153,14 +153,17 @@ pub type State {
 
   // A random id for each change that added movements, by the number of its last one. Any state that
   // has the same stamp has the same movements up to there, whatever backups have been restored.
-  pub stamps: store.Table<Int, Text, store.OnDisk> = store.Table(),
+  pub movement_stamps: store.Table<Int, Text, store.OnDisk> = store.Table(),
 
   // The members who can't comment, and since when. Those who joined before there were visitors
   // start with no row, and so are still scholars.
   pub visitors: store.Table<Text, Moment> = store.Table(),
 }
 
-pub State is store.Tables { reads as store.key_version(2, by: on_first_version) }
+pub State is store.Tables {
+  reads as store.key_version(2, by: on_first_version)
+  movement_stamps as "stamps"
+}
 
 // Marks that were saved before there were corrections name no version.
 fn on_first_version(key: (Text, Int)) -> (Text, Int, Int)? { (key.0, key.1, 1) }

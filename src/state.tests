@@ -389,11 +389,12 @@ test "a stamp goes on the newest movement, and is then permanent" {
   var before = sample_state()
   for number in 1..=2 { before.movements.put(("upright", number), idle_movement()) }
   number = each(1..=3)
-  expect is_allowed_from(before, "", 0, state => state.stamps.put(number, "new")) == (number == 2)
+  expect is_allowed_from(before, "", 0, state => state.movement_stamps.put(number, "new"))
+    == (number == 2)
 
-  before.stamps.put(2, "old")
-  expect not is_allowed_from(before, "", 0, state => state.stamps.put(2, "new"))
-  expect not is_allowed_from(before, "", 0, state => state.stamps.remove(2))
+  before.movement_stamps.put(2, "old")
+  expect not is_allowed_from(before, "", 0, state => state.movement_stamps.put(2, "new"))
+  expect not is_allowed_from(before, "", 0, state => state.movement_stamps.remove(2))
 }
 
 test "new comments take the next ids" {
