@@ -6,10 +6,11 @@ import server/saved_state { Tx }
 import server/store
 import server/verbs { Verbs }
 import ./geometry { Point }
+import ./marks
 import ./movements
 import ./paging { Filter, Page, Wanted }
-import ./quotas { max_versions_per_comment }
 import ./state { database, Comment, CommentText, Parent, State, Withdrawer }
+import ./versions { Seen }
 
 pub fn add_routes(edit router: http.Router<Text>) {
   router.write("POST /fragments/:id/comments", pin)
@@ -17,8 +18,6 @@ pub fn add_routes(edit router: http.Router<Text>) {
   router.read("GET /comments/:id", show)
   router.write("POST /comments/:id/replies", pin_reply)
   router.read("GET /replies", list_replies)
-  router.write("PUT /comments/:id/read", mark_read)
-  router.write("DELETE /comments/:id/read", mark_unread)
 }
 
 pub data CommentView {
@@ -47,11 +46,12 @@ pub fn view(state: State, reader_id: Str, id: Int) -> CommentView {
     and result.author_id == stored.author_id
     and result.text == stored.text
   claim if state.comments.row(id)?.withdrawal is not none { result.text is none }
-  claim result.is_read == state.is_marked(reader_id, id)
+  claim result.is_read == marks.is_marked(state, reader_id, id)
   claim result.reply_to == state.comments.row(id)?.parent?.id
   claim result.quoted_version == state.comments.row(id)?.parent?.version
   claim match (result.reply_to, result.quoted_version) {
-    (some(answered), some(version)) => is_quote_of(result.quote, state.said(answered, version))
+    (some(answered), some(version)) =>
+      is_quote_of(result.quote, versions.said(state, answered, version))
     else => result.quote is none
   }
 
@@ -74,7 +74,7 @@ pub fn view(state: State, reader_id: Str, id: Int) -> CommentView {
     quoted_version: comment.parent?.version,
     version: comment.version,
     withdrawn_by: comment.withdrawal?.by,
-    is_read: state.has_read(reader_id, id),
+    is_read: marks.has_read(state, reader_id, id),
   }
 }
 
@@ -82,7 +82,7 @@ const max_quoted_chars = 100
 
 fn quote_of(state: State, parent: Parent?) -> Text? {
   Parent { id, version, .. } = try parent
-  text = try state.text_at(id, try version)
+  text = try versions.text_at(state, id, try version)
   start = text.first_chars(max_quoted_chars)
   if start.size < text.size { start + "…" } else { start }
 }
@@ -130,18 +130,6 @@ pub fn check_admitted(state: State, member_id: Str) {
 pub fn check_not_withdrawn(comment: Comment) {
   if comment.is_withdrawn() {
     fail error.conflict("The comment is withdrawn.", code: "withdrawn")
-  }
-}
-
-type VersionNumber = Int where 1 <= it <= max_versions_per_comment
-
-// The version of a comment that the sender saw, if they say. An empty one is refused.
-data Seen { version: VersionNumber? }
-Seen is http.Query { null_is_none = false }
-
-fn Seen.check(self, comment: Comment) {
-  if @version is some(version) and version != comment.version {
-    fail error.conflict("The comment has another version. Read it again.", code: "other_version")
   }
 }
 
@@ -195,8 +183,7 @@ fn add(
   take parent: Parent?,
 ) -> Int {
   author = tx.members.get(tx.user_id) else panic("members are never removed")
-  id = state.last_comment() + 1
-  state.comments.insert(id, Comment {
+  comment = Comment {
     fragment,
     point,
     text,
@@ -204,10 +191,12 @@ fn add(
     author_name: author.name,
     posted_at: tx.now,
     parent,
-  })
+  }
 
+  id = state.last_comment() + 1
+  marks.put_on_unmarked(edit state, tx, id, comment.version)  // It starts as read for its author.
+  state.comments.insert(id, comment)
   movements.record_comment(edit state, :pinned, fragment, id)
-  state.reads.put((tx.user_id, id, 1), tx.now)
   id
 }
 
@@ -230,7 +219,7 @@ fn list_replies(
   database.read(request, state => {
     rows = state.comments.all_with_key(it => it.answered, caller.id)
     paging.of_rows(rows.page<CommentView>(wanted.from, wanted.limit, (id, _) => {
-      if filter.unread and state.has_read(caller.id, id) {
+      if filter.unread and marks.has_read(state, caller.id, id) {
         none
       } else {
         view(state, caller.id, id)
@@ -243,31 +232,5 @@ fn show(caller: SignedIn<Text>, request: Request, id: Int) -> CommentView {
   database.read(request, state => {
     if not state.comments.has(id) { fail error.not_found() }
     view(state, caller.id, id)
-  })
-}
-
-fn mark_read(caller: SignedIn<Text>, request: Request, id: Int, seen: Seen) -> Response {
-  database.write(request, caller, (state, tx) => {
-    add_mark(edit state, tx, id, seen)
-    http.empty(204)
-  })
-}
-
-fn add_mark(edit state: State, tx: Tx, id: Int, seen: Seen) {
-  claim if succeeds and seen.version is some(version) {
-    every marked: Int {
-      (state.reads.row((tx.user_id, id, marked)) is not none) == (marked == version)
-    }
-  }
-
-  seen.check(error.found(state.comments.get(id)))
-  state.mark_read(tx, id)
-}
-
-fn mark_unread(caller: SignedIn<Text>, request: Request, id: Int) -> Response {
-  database.write(request, caller, (state, tx) => {
-    if not state.comments.has(id) { fail error.not_found() }
-    state.mark_unread(tx, id)
-    http.empty(204)
   })
 }

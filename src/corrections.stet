@@ -5,6 +5,7 @@ import server/http { Request, Response, SignedIn }
 import server/saved_state { Tx }
 import server/verbs { Verbs }
 import ./comments { NewText }
+import ./marks
 import ./movements
 import ./paging { Page, Wanted }
 import ./state { database, Comment, CommentText, State }
@@ -35,7 +36,7 @@ fn add_version(edit state: State, tx: Tx, id: Int, was: Comment, take text: Comm
   state.earlier_versions.insert((id, was.version), replaced)
   state.comments.put(id, Comment { ..was, text, version: was.version + 1, corrected_at: tx.now })
   movements.record_comment(edit state, :corrected, was.fragment, id)
-  state.mark_read(tx, id)
+  marks.put(edit state, tx, id)
 }
 
 data VersionView is Json { version: Int, text: Text, written_at: Moment }

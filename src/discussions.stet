@@ -8,6 +8,7 @@ import ./access
 import ./geometry { Distance, Position }
 import ./grouping { Bounds, are_near, is_cut_off }
 import ./long_reads
+import ./marks
 import ./paging { Page, Wanted }
 import ./pins { Pin, PinView }
 import ./state { State }
@@ -107,7 +108,7 @@ fn view(state: State, reader_id: Str, discussion: Discussion) -> DiscussionView 
   DiscussionView {
     id: discussion.id(),
     size: discussion.pins.size,
-    unread: discussion.pins.count(pin => not state.has_read(reader_id, pin.comment)),
+    unread: discussion.pins.count(pin => not marks.has_read(state, reader_id, pin.comment)),
     bounds,
     opening: pins.view(state, reader_id, opening),
   }

@@ -20,6 +20,7 @@ import ./discussions
 import ./fragments
 import ./grouping
 import ./long_reads
+import ./marks
 import ./notices
 import ./pieces
 import ./pins
@@ -50,6 +51,7 @@ fn add_routes(edit router: http.Router<Text>) {
   comments.add_routes(edit router)
   corrections.add_routes(edit router)
   withdrawals.add_routes(edit router)
+  marks.add_routes(edit router)
   reconstructions.add_routes(edit router)
   pieces.add_routes(edit router)
   pins.add_routes(edit router)

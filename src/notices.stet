@@ -11,6 +11,7 @@ import ./access { Viewer }
 import ./comments { CommentView }
 import ./cursors { Cursor }
 import ./geometry { Point, Pose, Position }
+import ./marks
 import ./state { database, Cause, Comment, Movement, State, Watch }
 
 pub fn add_routes(edit router: http.Router<Text>) {
@@ -143,7 +144,7 @@ fn crossed_pins(
   claim has_no_repeat(result)
 
   claim every pin in result {
-    pin.comment.is_read == state.is_marked(viewer.id(), pin.comment.id)
+    pin.comment.is_read == marks.is_marked(state, viewer.id(), pin.comment.id)
   }
 
   var crossed = List<CrossedPin>()
@@ -188,7 +189,7 @@ fn news_of(
   claim if result is some(pin) {
     pin.comment.id == comment_id
       and is_told_right(state, movement, watching, pin)
-      and pin.comment.is_read == state.is_marked(viewer.id(), comment_id)
+      and pin.comment.is_read == marks.is_marked(state, viewer.id(), comment_id)
   }
 
   before = movement.before.map(poses => geometry.carry(point, poses))

@@ -14,6 +14,7 @@ import ./history
 import ./quotas
 import ./roles
 import ./tree
+import ./versions
 
 pub State is saved_state.Stored {
   keeps_members = true
@@ -318,7 +319,7 @@ spec fn keeps_what_was_said(before: State, after: State) -> Bool {
     every version: Int {
       if before.comments.row(id) is some(was) and version <= was.version {
         after.comments.row(id)?.withdrawal is not none
-          or after.said(id, version) == before.said(id, version)
+          or versions.said(after, id, version) == versions.said(before, id, version)
       }
     }
   }

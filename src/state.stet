@@ -2,7 +2,7 @@
 part rules
 
 import server/private_rows { Private }
-import server/saved_state { Tx }
+import server/saved_state
 import server/store
 import ./geometry { Distance, Point, Pose }
 import ./region { Region }
@@ -173,45 +173,5 @@ pub fn State.last_comment(self) -> Int { @comments.size() }
 
 // The number of the newest movement, or 0 if there are none.
 pub fn State.last_movement(self) -> Int { @movements.size() }
-
-pub fn State.has_read(self, member_id: Str, comment_id: Int) -> Bool {
-  @reads.has((member_id, comment_id, @version_of(comment_id)))
-}
-
-pub spec fn State.is_marked(self, member_id: Str, comment_id: Int) -> Bool {
-  @comments.row(comment_id) is some(comment)
-    and @reads.row((member_id, comment_id, comment.version)) is not none
-}
-
-pub fn State.mark_read(edit self, tx: Tx, comment_id: Int) {
-  @mark_unread(tx, comment_id)
-  @reads.put((tx.user_id, comment_id, @version_of(comment_id)), tx.now)
-}
-
-// This also drops a mark on an earlier version, so that those don't pile up.
-pub fn State.mark_unread(edit self, tx: Tx, comment_id: Int) {
-  _ = @reads.remove_range(:under((tx.user_id, comment_id)))
-}
-
-fn State.version_of(self, comment_id: Int) -> Int {
-  @comments.read(comment_id, comment => comment.version) else panic("comments are never removed")
-}
-
-// What a comment said at one of its versions, or none if it's withdrawn.
-pub fn State.text_at(self, comment_id: Int, version: Int) -> CommentText? {
-  claim result == @said(comment_id, version)
-
-  comment = @comments.get(comment_id) else panic("comments are never removed")
-  if comment.is_withdrawn() or comment.version == version { return comment.text }
-  earlier = @earlier_versions.get((comment_id, version)) else panic("a correction keeps a version")
-  earlier.text
-}
-
-pub spec fn State.said(self, comment_id: Int, version: Int) -> CommentText? {
-  comment = @comments.row(comment_id) else return none
-  if comment.withdrawal is not none { return none }
-  if version == comment.version { return comment.text }
-  @earlier_versions.row((comment_id, version))?.text
-}
 
 pub const database = saved_state.Database<State>.new()

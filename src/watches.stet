@@ -7,6 +7,7 @@ import server/verbs { Verbs }
 import ./access
 import ./cursors
 import ./long_reads
+import ./marks
 import ./paging { Filter, Page, Wanted }
 import ./pins { PinView }
 import ./region { Region }
@@ -68,7 +69,7 @@ fn list_pins(
     watch = access.watch(state, access.viewer_for(caller), id)
     pins.page(state, caller.id, watch.reconstruction, wanted, pin => {
       watch.region.contains(pin.position)
-        and not (filter.unread and state.has_read(caller.id, pin.comment))
+        and not (filter.unread and marks.has_read(state, caller.id, pin.comment))
     })
   })
 }
