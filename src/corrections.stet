@@ -4,10 +4,13 @@ import json { Json }
 import server/http { Request, Response, SignedIn }
 import server/saved_state { Tx }
 import server/verbs { Verbs }
+import ./comment_views
 import ./comments { NewText }
 import ./marks
 import ./movements
 import ./paging { Page, Wanted }
+import ./repeats
+import ./roles
 import ./state { database, Comment, CommentText, State }
 
 pub fn add_routes(edit router: http.Router<Text>) {
@@ -22,13 +25,13 @@ fn correct(caller: SignedIn<Text>, request: Request, id: Int, new: NewText) -> R
       fail error.forbidden("Only its author can correct a comment.", code: "not_author")
     }
 
-    comments.check_admitted(state, tx.user_id)
+    roles.check_admitted(state, tx.user_id)
     comments.check_not_withdrawn(comment)
     if new.text != comment.text { add_version(edit state, tx, id, comment, new.text) }
-    http.json_of(200, comments.view(state, tx.user_id, id))
+    http.json_of(200, comment_views.view(state, tx.user_id, id))
   })
 
-  comments.without_withdrawn_text(caller, response)
+  repeats.without_withdrawn_text(caller, response)
 }
 
 fn add_version(edit state: State, tx: Tx, id: Int, was: Comment, take text: CommentText) {

@@ -8,7 +8,7 @@ import server/store
 import server/updates
 import server/verbs { Verbs }
 import ./access { Viewer }
-import ./comments { CommentView }
+import ./comment_views { CommentView }
 import ./cursors { Cursor }
 import ./geometry { Point, Pose, Position }
 import ./marks
@@ -209,7 +209,7 @@ fn news_of(
 
   inside = corrected_in(movement, watching, after)
   if entered.is_empty() and left.is_empty() and inside.is_empty() { return none }
-  comment = comments.view(state, viewer.id(), comment_id)
+  comment = comment_views.view(state, viewer.id(), comment_id)
   CrossedPin { entered, left, inside, position: after, comment }
 }
 

@@ -4,7 +4,7 @@ import error
 import json { Json }
 import server/http { Request, SignedIn }
 import server/verbs { Verbs }
-import ./comments { CommentView }
+import ./comment_views { CommentView }
 import ./geometry { Position }
 import ./layout
 import ./paging { Page, Wanted }
@@ -21,7 +21,7 @@ pub data Pin { comment: Int, position: Position }
 pub data PinView is Json { position: Position, comment: CommentView }
 
 pub fn view(state: State, reader_id: Str, pin: Pin) -> PinView {
-  PinView { position: pin.position, comment: comments.view(state, reader_id, pin.comment) }
+  PinView { position: pin.position, comment: comment_views.view(state, reader_id, pin.comment) }
 }
 
 fn list(caller: SignedIn<Text>, request: Request, id: Str, wanted: Wanted) -> Page<PinView> {

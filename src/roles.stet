@@ -1,7 +1,9 @@
 // The roles that a member can have. Each may do all that the lower ones may.
 import error
+import server/http { SignedIn }
 import server/saved_state { Tx }
 import server/verbs
+import ./state { database, State }
 
 pub const scholar = 0
 pub const researcher = 1
@@ -30,4 +32,22 @@ pub fn check_at_least(tx: Tx, rank: Int) {
   claim fails == (tx.role < rank)
 
   if tx.role < rank { fail error.forbidden() }
+}
+
+// A caller who isn't a visitor. As with other roles, they're refused before the request is read.
+pub check Admitted { pub readonly caller: SignedIn<Text> }
+
+pub Admitted is verbs.Caller<Text> {
+  checks = ["admitted"]
+
+  fn admit(take by: SignedIn<Text>, _given: (), edit _tx: verbs.NoDatabase) -> Admitted {
+    check_admitted(database.state(), by.id)
+    Admitted { caller: by }
+  }
+}
+
+pub fn check_admitted(state: State, member_id: Str) {
+  if state.visitors.has(member_id) {
+    fail error.forbidden("A curator has to admit you before you can comment.", code: "not_admitted")
+  }
 }
