@@ -186,10 +186,10 @@ fn enter(path: Str, name: Str) -> Reply {
     .post(path, json.object().put("name", name).put("password", "a long password").finish())
 }
 
-fn is_too_long(reply: Reply) -> Bool {
-  reply.status() == 400
-    and reply.text_at("error") == "bad_name"
-    and ["200", "254"].all(limit => reply.text_at("message").contains(limit))
+fn is_too_long(response: Reply) -> Bool {
+  response.status() == 400
+    and response.text_at("error") == "bad_name"
+    and ["200", "254"].all(limit => response.text_at("message").contains(limit))
 }
 
 test "a member with a long name joins, logs in and signs their comments with it" with scenarios {
@@ -209,8 +209,8 @@ test "a name that's too long is told both limits, and other bad names are still 
   with_server(() => {
     for name in ["a".repeat(201), "é".repeat(128)] { expect is_too_long(enter("/join", name)) }
     for name in ["", " x", "x ", "a\nb", "a/b", "..", "a\u{200b}b"] {
-      reply = enter("/join", name)
-      expect reply.status() == 400 and reply.text_at("error") == "bad_name"
+      response = enter("/join", name)
+      expect response.status() == 400 and response.text_at("error") == "bad_name"
     }
 
     expect enter("/join", "CORA").status() == 409
@@ -232,11 +232,11 @@ test "in any script, a name is accepted just if it has up to 200 characters and 
     }
 
     for name in names {
-      reply = enter("/join", name)
+      response = enter("/join", name)
       if name.char_count() <= 200 and name.size <= 254 {
-        expect reply.status() == 200 and enter("/login", name).text_at("name") == name
+        expect response.status() == 200 and enter("/login", name).text_at("name") == name
       } else {
-        expect is_too_long(reply)
+        expect is_too_long(response)
       }
     }
   })

@@ -23,7 +23,7 @@ pub data CommentView {
 
 pub CommentView is Json { writes_null = true }
 
-// Every reply that has a comment gets it from here. `id` has to be that of a stored comment.
+// Every response that has a comment gets it from here. `id` has to be that of a stored comment.
 pub fn view(state: State, reader_id: Str, id: Int) -> CommentView {
   claim state.comments.row(id) is some(stored)
     and result.point == stored.point
@@ -40,7 +40,7 @@ pub fn view(state: State, reader_id: Str, id: Int) -> CommentView {
     else => result.quote is none
   }
 
-  // A reply never gives away the words of a withdrawn comment.
+  // A quote never gives away the words of a withdrawn comment.
   claim if result.reply_to is some(answered) and result.quote is not none {
     state.comments.row(answered) is some(quoted) and quoted.withdrawal is none
   }

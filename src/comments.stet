@@ -2,7 +2,7 @@
 // no reconstruction. A reply is a comment that answers another.
 import error
 import json { Json }
-import server/http { Created, Reply, Request, Response, SignedIn }
+import server/http { Request, Response, SignedIn }
 import server/saved_state { Tx }
 import server/verbs { Verbs }
 import ./comment_views { CommentView }
@@ -31,7 +31,7 @@ fn pin(admitted: Admitted, request: Request, id: Str, new: NewComment) -> Respon
     roles.check_admitted(state, tx.user_id)
     if not state.fragments.has(id) { fail error.not_found() }
     comment_id = add(edit state, tx, id, new.point, new.text, parent: none)
-    Created(comment_views.view(state, tx.user_id, comment_id)).respond()
+    http.json_of(201, comment_views.view(state, tx.user_id, comment_id))
   })
 
   repeats.without_withdrawn_text(admitted.caller, response)
@@ -43,13 +43,13 @@ fn pin_reply(admitted: Admitted, request: Request, id: Int, seen: Seen, new: New
   response = database.write(request, admitted.caller, (state, tx) => {
     roles.check_admitted(state, tx.user_id)
     comment_id = add_reply(edit state, tx, id, seen, new.text)
-    Created(comment_views.view(state, tx.user_id, comment_id)).respond()
+    http.json_of(201, comment_views.view(state, tx.user_id, comment_id))
   })
 
   repeats.without_withdrawn_text(admitted.caller, response)
 }
 
-// Answers a comment, and returns the answer's id.
+// Answers a comment, and returns the reply's id.
 fn add_reply(edit state: State, tx: Tx, id: Int, seen: Seen, take text: CommentText) -> Int {
   claim if succeeds and seen.version is some(version) {
     state.comments.row(result)?.parent is some(parent)

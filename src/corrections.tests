@@ -93,10 +93,11 @@ test "a comment has up to 20 versions" with scenarios {
 test "corrections that are made at once each get their own version" with scenarios {
   with_hall(hall => {
     _ = hall.pin(hall.ann, 10, "first")
-    replies = simulate(only: [], () => tasks.map_index(3, i => museum.correct(hall.ann, 1, "{i}")))
+    responses =
+      simulate(only: [], () => tasks.map_index(3, i => museum.correct(hall.ann, 1, "{i}")))
     texts = texts_of(hall.bob, 1)
     expect texts.size == 4
-    for i, reply in replies { expect texts[reply.int_at("version") - 1] == "{i}" }
+    for i, response in responses { expect texts[response.int_at("version") - 1] == "{i}" }
   })
 }
 
@@ -173,8 +174,8 @@ fn agree(by: TestClient, query: Str) -> scenarios.Reply {
   by.post("/comments/1/replies?{query}", museum.text_json("I agree."))
 }
 
-fn is_conflict(reply: scenarios.Reply, code: Str) -> Bool {
-  reply.status() == 409 and reply.text_at("error") == code
+fn is_conflict(response: scenarios.Reply, code: Str) -> Bool {
+  response.status() == 409 and response.text_at("error") == code
 }
 
 test "a mark or an answer for another version is refused, and changes nothing" with scenarios {
@@ -252,18 +253,18 @@ test "whichever wins a race with a correction, nobody marks or quotes words that
   with_hall(hall => {
     Hall { ann, bob, .. } = hall
     _ = hall.pin(ann, 10, "Left jaw.")
-    replies = simulate(only: [], () => tasks.map_index(3, i => match i {
+    responses = simulate(only: [], () => tasks.map_index(3, i => match i {
       0 => museum.correct(ann, 1, "Right jaw.")
       1 => mark(bob, "version=1")
       else => agree(bob, "version=1")
     }))
 
-    expect replies[0].status() == 200 and bob.get("/comments/1").json_at("is_read") == "false"
-    expect replies[1].status() == 204 or is_conflict(replies[1], "other_version")
-    if replies[2].status() == 201 {
+    expect responses[0].status() == 200 and bob.get("/comments/1").json_at("is_read") == "false"
+    expect responses[1].status() == 204 or is_conflict(responses[1], "other_version")
+    if responses[2].status() == 201 {
       expect quoted(bob.get("/comments/2")) == ("Left jaw.", 1)
     } else {
-      expect is_conflict(replies[2], "other_version") and bob.get("/comments/2").status() == 404
+      expect is_conflict(responses[2], "other_version") and bob.get("/comments/2").status() == 404
     }
   })
 }

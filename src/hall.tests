@@ -36,11 +36,11 @@ pub fn Hall.pin(self, by: TestClient, x: Int, text: Str = "A tooth mark") -> sce
   by.post("/fragments/{@jaw}/comments", body)
 }
 
-// Returns the `quote` and the `quoted_version` of a comment that a reply has.
-pub fn quoted(reply: scenarios.Reply, at: Str = "") -> (Text?, Int?) {
+// Returns the `quote` and the `quoted_version` of a comment that a response has.
+pub fn quoted(response: scenarios.Reply, at: Str = "") -> (Text?, Int?) {
   (
-    json.decode<Text?>(reply.json_at("{at}quote")),
-    json.decode<Int?>(reply.json_at("{at}quoted_version")),
+    json.decode<Text?>(response.json_at("{at}quote")),
+    json.decode<Int?>(response.json_at("{at}quoted_version")),
   )
 }
 

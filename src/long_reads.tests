@@ -11,8 +11,8 @@ test "a member can list all of their watches at once, even after many refusals" 
     watches = List.filled_by(max_watches_per_member, _ => upright.watch(ann, box(0, 1)))
 
     for _ in watches { expect ann.get("/watches/nothing/pins").status() == 404 }
-    for reply in tasks.map(watches, id => ann.get("/watches/{id}/discussions")) {
-      expect reply.int_at("items.size") == 1
+    for response in tasks.map(watches, id => ann.get("/watches/{id}/discussions")) {
+      expect response.int_at("items.size") == 1
     }
   })
 }
@@ -25,9 +25,9 @@ test "a member gets a page of discussions while another asks on 200 connections"
     _ = museum.pin(cora, jaw, 0, 0, 0)
 
     path = "{upright.path()}/discussions"
-    replies = tasks.map_index(201, i => if i < 200 { mal.get(path) } else { ann.get(path) })
-    expect replies[200].int_at("items.size") == 1
-    expect replies.all(reply => reply.status() is 200 | 429)
+    responses = tasks.map_index(201, i => if i < 200 { mal.get(path) } else { ann.get(path) })
+    expect responses[200].int_at("items.size") == 1
+    expect responses.all(response => response.status() is 200 | 429)
   })
 }
 

@@ -46,7 +46,7 @@ test "whatever fails while pins and a move race, no comment or notice is lost or
     watch = upright.watch(ann, box(0, 5))
 
     // The move takes the pin at 0 out of the box, and brings the one at 10 in.
-    replies = simulate(() => tasks.map_index(3, i => {
+    responses = simulate(() => tasks.map_index(3, i => {
       if i < 2 {
         pin_with_key(ann, jaw, i * 10)
       } else {
@@ -54,19 +54,19 @@ test "whatever fails while pins and a move race, no comment or notice is lost or
       }
     }))
 
-    for reply in replies[..2] {
-      if reply.end is :status(201) {
-        expect ann.get("/comments/{reply.int_at("id")}").body == reply.body
+    for response in responses[..2] {
+      if response.end is :status(201) {
+        expect ann.get("/comments/{response.int_at("id")}").body == response.body
       }
     }
 
-    if replies[2].end is :status(200) {
+    if responses[2].end is :status(200) {
       expect ann.get("{upright.path()}/pieces").int_at("items.0.position.x") == -10
     }
 
     expect_notices_add_up(ann, watch)
 
-    // A client that got no reply can't tell if its comment was saved, so it tries again.
+    // A client that got no response can't tell if its comment was saved, so it tries again.
     for x in [0, 10] { expect pin_with_key(ann, jaw, x).status() == 201 }
     expect ann.get("/fragments/{jaw}/comments").int_at("items.size") == 2
     expect_notices_add_up(ann, watch)
@@ -83,7 +83,7 @@ test "whatever fails while a withdrawal races a correction, an answer and a move
     watch = upright.watch(ann, box(0, 5))
     for x in [0, 10] { _ = museum.pin(ann, jaw, x, 0, 0) }
 
-    replies = simulate(() => tasks.map_index(4, i => match i {
+    responses = simulate(() => tasks.map_index(4, i => match i {
       0 => museum.withdraw(cora, 1)
       1 => museum.correct(ann, 1, "Quarry 8")
       2 => museum.answer(ann, 1)
@@ -92,13 +92,13 @@ test "whatever fails while a withdrawal races a correction, an answer and a move
 
     comment = ann.get("/comments/1")
     is_withdrawn = comment.json_at("text") == "null"
-    if replies[0].end is :status(204) { expect is_withdrawn }
-    if replies[1].end is :status(200) { expect comment.int_at("version") == 2 }
+    if responses[0].end is :status(204) { expect is_withdrawn }
+    if responses[1].end is :status(200) { expect comment.int_at("version") == 2 }
     expect ann.get("/comments/1/versions").int_at("items.size")
       == if is_withdrawn { 0 } else { comment.int_at("version") }
     expect museum.ids_listed(ann, "{upright.path()}/pins", "comment.id").has(1) != is_withdrawn
-    if replies[2].end is :status(201) {
-      (quote, version) = hall.quoted(replies[2])
+    if responses[2].end is :status(201) {
+      (quote, version) = hall.quoted(responses[2])
       expect (quote, version) == ("A tooth mark", 1) or (quote, version) == ("Quarry 8", 2)
       expect hall.quoted(ann.get("/comments/3"))
         == (if is_withdrawn { none } else { quote }, version)

@@ -116,7 +116,7 @@ fn Model.discussions(self, reconstruction: Size) -> List<List<Int>> {
   found
 }
 
-// The server's replies, as README.md describes them.
+// The server's responses, as README.md describes them.
 data ShownComment is json.Json {
   id: Int,
   fragment: Text,
@@ -258,12 +258,12 @@ fn World.answer(edit self, member: Size) {
   parent = copy @rng.choice(@model.comments) else return
   (query, is_other) = @any_version(parent)
   path = "/comments/{parent.id}/replies{query}"
-  reply = @watchers[member].post(path, museum.text_json("I agree"))
-  expect reply.status() == if parent.withdrawn_by is none and not is_other { 201 } else { 409 }
-  if reply.status() != 201 { return }
+  response = @watchers[member].post(path, museum.text_json("I agree"))
+  expect response.status() == if parent.withdrawn_by is none and not is_other { 201 } else { 409 }
+  if response.status() != 201 { return }
 
   id = @model.comments.size + 1
-  expect reply.int_at("id") == id
+  expect response.int_at("id") == id
   var quote = ""
   for count, char in parent.texts[parent.texts.size - 1].char_list() {
     if count < 100 { quote.push_char(char) } else if count == 100 { quote.add("…") }
@@ -416,8 +416,8 @@ fn World.step(edit self) {
 fn World.check_notices(edit self, watcher: Size) {
   var heard = Map<Text, List<Crossing>>()
   loop {
-    reply = @watchers[watcher].get("/notices?after={@cursors[watcher]}")
-    batch = json.decode<ShownBatch>(reply.body)
+    response = @watchers[watcher].get("/notices?after={@cursors[watcher]}")
+    batch = json.decode<ShownBatch>(response.body)
     for ShownNotice { cause, reconstruction, fragment, pins } in batch.notices {
       for ShownCrossing { entered, left, inside, position, comment } in pins {
         expect comment == @model.shown_comment(watcher, comment.id) and comment.fragment == fragment

@@ -1,4 +1,5 @@
 // Steps that the scenes share. They run the real server on a simulated network, disk and clock.
+// The library's `Reply` is an HTTP response. Everywhere else, a reply is a comment.
 import json
 import server/scenarios { Reply, TestClient, anonymous, as_user }
 import ./main

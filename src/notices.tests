@@ -149,7 +149,7 @@ test "a waiting watcher gets no notice once they end the watch or log out" with 
     upright.place("jaw", fragment(jaw))
     watch = upright.watch(ann, box(0, 10))
 
-    (reply, _) = tasks.all(
+    (response, _) = tasks.all(
       () => ann.get("/notices/wait"),
       () => {
         wait(5s)
@@ -159,6 +159,10 @@ test "a waiting watcher gets no notice once they end the watch or log out" with 
       },
     )
 
-    if logs_out { expect reply.status() == 401 } else { expect reply.int_at("notices.size") == 0 }
+    if logs_out {
+      expect response.status() == 401
+    } else {
+      expect response.int_at("notices.size") == 0
+    }
   })
 }

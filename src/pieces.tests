@@ -96,10 +96,10 @@ test "a researcher who uses a fragment in every reconstruction leaves room for a
   })
 }
 
-fn is_bad_name(reply: scenarios.Reply) -> Bool {
-  reply.status() == 400
-    and (reply.text_at("error"), reply.text_at("field")) == ("bad_request", "name")
-    and reply.text_at("message").contains("1 to 100 of a-z, A-Z, 0-9, - and _")
+fn is_bad_name(response: scenarios.Reply) -> Bool {
+  response.status() == 400
+    and (response.text_at("error"), response.text_at("field")) == ("bad_request", "name")
+    and response.text_at("message").contains("1 to 100 of a-z, A-Z, 0-9, - and _")
 }
 
 test "placing a piece under a bad name gives the limit, and removing one finds nothing"
@@ -126,8 +126,8 @@ test "a piece is placed just if each character of its name is allowed, and else 
     for char in List.filled_by(95, i => Char(u8(' ' + i))) + "éЖ٣李😀".char_list() {
       name = "x{char}y".percent_encode()
       is_allowed = allowed.contains("{char}")
-      reply = upright.put(name, assembly())
-      expect if is_allowed { reply.status() == 201 } else { is_bad_name(reply) }
+      response = upright.put(name, assembly())
+      expect if is_allowed { response.status() == 201 } else { is_bad_name(response) }
       expect upright.remove(name).status() == if is_allowed { 204 } else { 404 }
     }
   })

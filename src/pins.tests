@@ -45,7 +45,7 @@ test "a comment that's read in one reconstruction is read in all of them" with s
   })
 }
 
-test "every reply that has a comment shows its reader's own mark" with scenarios {
+test "every response that has a comment shows its reader's own mark" with scenarios {
   with_server(() => {
     (cora, ann, bo) = (curator(), sign_up("ann"), sign_up("bo"))
     jaw = register(cora, "Jaw")

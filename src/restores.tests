@@ -38,19 +38,19 @@ fn pin_letters(by: TestClient, jaw: Str, letters: Str) {
 
 // Returns the texts of the comments in the batch after a cursor, and the batch's `next`.
 fn fetch(watcher: TestClient, after: Str) -> (Text, Text) {
-  reply = watcher.get("/notices?after={after}")
+  response = watcher.get("/notices?after={after}")
   var texts = ""
-  for i in 0..reply.int_at("notices.size") {
-    texts += reply.text_at("notices.{i}.pins.0.comment.text")
+  for i in 0..response.int_at("notices.size") {
+    texts += response.text_at("notices.{i}.pins.0.comment.text")
   }
 
-  (texts, reply.text_at("next"))
+  (texts, response.text_at("next"))
 }
 
 fn expect_refused(watcher: TestClient, after: Str) {
   for route in ["/notices", "/notices/wait"] {
-    reply = watcher.get("{route}?after={after}")
-    expect reply.status() == 400 and reply.text_at("error") == "bad_cursor"
+    response = watcher.get("{route}?after={after}")
+    expect response.status() == 400 and response.text_at("error") == "bad_cursor"
   }
 }
 
@@ -104,8 +104,8 @@ type Step = pin | move | back_up | restore | crash
 // A cursor, with the steps that had led to it and how many notices those had made.
 data Given { cursor: Text, history: List<Int>, told: Size }
 
-fn notices_in(reply: scenarios.Reply) -> List<Text> {
-  json.parse(reply.body).at("notices").list(notice => notice.json())
+fn notices_in(response: scenarios.Reply) -> List<Text> {
+  json.parse(response.body).at("notices").list(notice => notice.json())
 }
 
 // The pins are all alike, and so are the moves, so two histories can differ only in when they were
@@ -149,9 +149,9 @@ test "after any restores, a cursor gives all that follows it, unless its own his
       all = notices_in(from_start)
       for one in given {
         if history.first_items(one.history.size) == one.history {
-          reply = ann.get("/notices?after={one.cursor}")
-          expect notices_in(reply) == all[one.told..]
-          expect reply.text_at("next") == from_start.text_at("next")
+          response = ann.get("/notices?after={one.cursor}")
+          expect notices_in(response) == all[one.told..]
+          expect response.text_at("next") == from_start.text_at("next")
         } else {
           expect_refused(ann, one.cursor)
         }
