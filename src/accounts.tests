@@ -4,7 +4,7 @@ import server/scenarios { Reply, TestClient, anonymous, power_loss, start }
 import ./hall
 import ./museum { curator, sign_up, with_server }
 
-test "only a curator appoints, and can't demote a curator" with scenarios {
+test "only a curator appoints, and another curator can't demote the head" with scenarios {
   with_server(() => {
     (cora, ann) = (curator(), sign_up("ann"))
     expect museum.appoint(ann, "ann", "curator").status() == 403

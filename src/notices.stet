@@ -22,11 +22,11 @@ pub fn add_routes(edit router: http.Router<Text>) {
 }
 
 // What one movement of one fragment means to a watcher. Its id is the movement's number.
-data Notice { id: Int, cause: Cause, reconstruction: Text, fragment: Text, pins: List<CrossedPin> }
+data Notice { id: Int, cause: Cause, reconstruction: Text, fragment: Text, pins: List<NoticedPin> }
 
-// The lists have the ids of watches, and only a correction has any `inside`. There's no position if
-// the pin is no longer in the reconstruction.
-data CrossedPin {
+// A pin that entered or left some watches, or was corrected inside them. The lists have those
+// watches' ids. There's no position if the pin is no longer in the reconstruction.
+data NoticedPin {
   entered: List<Text>,
   left: List<Text>,
   inside: List<Text>,
@@ -82,7 +82,7 @@ fn next_batch(state: State, viewer: Viewer, after: Int) -> Batch {
       watch.reconstruction == reconstruction and watch.since < number
     })
 
-    pins = crossed_pins(state, viewer, number, movement, watching)
+    pins = noticed_pins(state, viewer, number, movement, watching)
     pins_carried += most_pins(state, movement)
     pins_sent += pins.size
     if not pins.is_empty() {
@@ -122,13 +122,13 @@ fn most_pins(state: State, movement: Movement) -> Int {
   min(ids, state.comments.count_by(it => it.ever_on, movement.fragment))
 }
 
-fn crossed_pins(
+fn noticed_pins(
   state: State,
   viewer: Viewer,
   number: Int,
   movement: Movement,
   watching: [(Text, Watch)],
-) -> List<CrossedPin> {
+) -> List<NoticedPin> {
   claim every pin in result {
     has_carried(state, number, movement, pin.comment.id)
       and is_told_right(state, movement, watching, pin)
@@ -147,32 +147,32 @@ fn crossed_pins(
     pin.comment.is_read == marks.is_marked(state, viewer.id(), pin.comment.id)
   }
 
-  var crossed = List<CrossedPin>()
+  var noticed = List<NoticedPin>()
   on_fragment = state.comments.all_with_key(it => it.ever_on, movement.fragment)
   for row in on_fragment.from(movement.first_comment).through(movement.last_comment) {
     invariant every id: Int {
       if has_carried(state, number, movement, id) and is_news(state, movement, watching, id) {
-        _rest.rows_left().has(id) or any pin in crossed { pin.comment.id == id }
+        _rest.rows_left().has(id) or any pin in noticed { pin.comment.id == id }
       }
     }
 
-    invariant every pin in crossed {
+    invariant every pin in noticed {
       has_carried(state, number, movement, pin.comment.id)
         and is_told_right(state, movement, watching, pin)
     }
 
-    invariant has_no_repeat(crossed)
-    invariant every pin in crossed { not _rest.rows_left().has(pin.comment.id) }
+    invariant has_no_repeat(noticed)
+    invariant every pin in noticed { not _rest.rows_left().has(pin.comment.id) }
 
     Comment { point, withdrawal, .. } = row.value()
     if withdrawal is some(it) and it.last_movement < number { continue }
 
     if news_of(state, viewer, movement, watching, row.key(), point) is some(pin) {
-      crossed.push(pin)
+      noticed.push(pin)
     }
   }
 
-  crossed
+  noticed
 }
 
 // Returns none if the movement meant nothing to these watches for this comment's pin.
@@ -183,7 +183,7 @@ fn news_of(
   watching: [(Text, Watch)],
   comment_id: Int,
   point: Point,
-) -> CrossedPin? {
+) -> NoticedPin? {
   proved require state.comments.row(comment_id)?.point == point
   claim (result is not none) == is_news(state, movement, watching, comment_id)
   claim if result is some(pin) {
@@ -210,7 +210,7 @@ fn news_of(
   inside = corrected_in(movement, watching, after)
   if entered.is_empty() and left.is_empty() and inside.is_empty() { return none }
   comment = comment_views.view(state, viewer.id(), comment_id)
-  CrossedPin { entered, left, inside, position: after, comment }
+  NoticedPin { entered, left, inside, position: after, comment }
 }
 
 fn corrected_in(movement: Movement, watching: [(Text, Watch)], position: Position?) -> List<Text> {
@@ -219,13 +219,13 @@ fn corrected_in(movement: Movement, watching: [(Text, Watch)], position: Positio
   if movement.cause is not :corrected { return [] }
   var inside = List<Text>()
   for (id, watch) in watching {
-    if watch.region.crossing(none, position) is :entered { inside.push(id) }
+    if position is some(known) and watch.region.contains(known) { inside.push(id) }
   }
 
   inside
 }
 
-spec fn has_no_repeat(pins: [CrossedPin]) -> Bool {
+spec fn has_no_repeat(pins: [NoticedPin]) -> Bool {
   every i, pin in pins {
     every j, other in pins {
       if i != j { pin.comment.id != other.comment.id }
@@ -271,7 +271,7 @@ spec fn is_told_right(
   state: State,
   movement: Movement,
   watching: [(Text, Watch)],
-  pin: CrossedPin,
+  pin: NoticedPin,
 ) -> Bool {
   opaque
 

@@ -10,7 +10,7 @@ pub data Wanted is http.Query { from: Text = "", limit: PageSize = 50 }
 
 pub data Filter is http.Query { unread: Bool = false }
 
-// For a list whose cursors are the ids of comments. It's 0 for the first page.
+// For a list whose `from` is a number: a comment's id, or a version. It's 0 for the first page.
 pub fn Wanted.first_id(self) -> Int {
   if @from.is_empty() { 0 } else { @from.to_int() else fail bad_cursor() }
 }

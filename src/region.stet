@@ -22,6 +22,7 @@ pub Region is Json { tag = :member("shape") }
 // A point on the surface is inside.
 pub fn Region.contains(self, point: Position) -> Bool {
   claim result == is_inside(self, point)
+  claim result == @has(point)
 
   match self {
     :box(Cuboid { min: low, max: high }) => {
