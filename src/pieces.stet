@@ -34,7 +34,8 @@ fn list(_: SignedIn<Text>, request: Request, id: Str, wanted: Wanted) -> Page<Pi
 
 data Placement is Json { fragment: Text?, within: PieceName?, position: Point, rotation: Rotation }
 
-// The name is read as any text, since a path that doesn't fit its type would get 404.
+// The name is read as any text, since a path that doesn't fit its type would get 404. So the
+// message is a copy of `PieceName`'s, which a bad `within` gets. A test compares the two.
 fn place(
   researcher: Researcher,
   request: Request,

@@ -118,6 +118,15 @@ test "placing a piece under a bad name gives the limit, and removing one finds n
   })
 }
 
+test "a bad name and a bad `within` are told the limit in the same words" with scenarios {
+  with_server(() => {
+    upright = start_reconstruction(curator())
+    for_name = upright.put("1470.2", assembly()).text_at("message")
+    for_within = upright.put("jaw", assembly().inside("1470.2")).text_at("message")
+    expect for_name.cut_text("must").1 is some(limit) and for_within.cut_text("must").1 == limit
+  })
+}
+
 test "a piece is placed just if each character of its name is allowed, and else is told why"
     with scenarios {
   allowed = "abcdefghijklmnopqrstuvwxyzABCDEFGHIJKLMNOPQRSTUVWXYZ0123456789-_"

@@ -85,6 +85,7 @@ pub ReconstructionIndexes is store.Indexes<Text, Reconstruction> {
   fn add_keys(edit self, _id: Text, row: Reconstruction) { @author.add(row.author_id) }
 }
 
+// `pieces.place` repeats this message, since a `where` can't take it from a constant. Change both.
 pub type PieceName = Text
   where 1 <= it.size <= 100 and it.bytes.all(b => b.is_letter() or b.is_digit() or b is '-' | '_'),
     "must have 1 to 100 of a-z, A-Z, 0-9, - and _"
