@@ -2,7 +2,7 @@ import json
 import tasks
 import server/scenarios { Reply, TestClient, anonymous, power_loss, start }
 import ./hall
-import ./museum { curator, sign_up, with_server }
+import ./museum { curator, enter, sign_up, with_server }
 
 test "only a curator appoints, and another curator can't demote the head" with scenarios {
   with_server(() => {
@@ -145,7 +145,7 @@ test "the head curator sets another curator back, and what they did stays done" 
     expect vic.post("/fragments", `{"name":"Rib"}`).status() == 403
     expect ann.get("/comments/1").text_at("withdrawn_by") == "curator"
     expect roles_listed(cora) == ["curator", "scholar", "curator", "visitor"]
-    expect anonymous().post("/login", "name=cora&password=cora+password", :form).int_at("role") == 2
+    expect enter("/login", "cora").int_at("role") == 2
   })
 }
 
@@ -181,9 +181,13 @@ test "CURATOR_NAME names the head as a login would, even if it looks like an add
   })
 }
 
-fn enter(path: Str, name: Str) -> Reply {
-  anonymous()
-    .post(path, json.object().put("name", name).put("password", "a long password").finish())
+test "a member can also join and log in with a form" with scenarios {
+  with_server(() => {
+    for path in ["/join", "/login"] {
+      response = anonymous().post(path, "name=ann&password=ann+password", :form)
+      expect scenarios.as_user("ann").with_login(response).get("/watches").status() == 200
+    }
+  })
 }
 
 fn is_too_long(response: Reply) -> Bool {
@@ -198,7 +202,7 @@ test "a member with a long name joins, logs in and signs their comments with it"
     (cora, joined) = (curator(), enter("/join", name))
     expect joined.status() == 200
     expect cora.put("/members/{joined.text_at("id")}/role", `{"role":"scholar"}`).status() == 204
-    member = scenarios.as_user("member").with_login(enter("/login", name))
+    member = museum.log_in(name)
     id = museum.pin(member, museum.register(cora, "Jaw"), 10, 0, 0)
     expect cora.get("/comments/{id}").text_at("author") == name
   })
@@ -246,7 +250,7 @@ test "a curator who is named by the settings has the same limits" with scenarios
   length = each(200, 201)
   with_server(() => {
     name = "a".repeat(length)
-    start(["CURATOR_NAME={name}", "CURATOR_PASSWORD=a long password"])
+    start_with_curator(name)
     expect enter("/login", name).status() == if length == 200 { 200 } else { 401 }
   })
 }

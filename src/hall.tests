@@ -31,9 +31,8 @@ pub fn with_hall(scene: fn(Hall)) {
 }
 
 // Pins a comment at (x, 0, 0) on the jaw.
-pub fn Hall.pin(self, by: TestClient, x: Int, text: Str = "A tooth mark") -> scenarios.Reply {
-  body = museum.comment_json(x, 0, 0).replace(`"A tooth mark"`, json.quote(text))
-  by.post("/fragments/{@jaw}/comments", body)
+pub fn Hall.pin(self, by: TestClient, x: Int, text: Str = museum.usual_text) -> scenarios.Reply {
+  by.post("/fragments/{@jaw}/comments", museum.comment_json(x, 0, 0, text))
 }
 
 // Returns the `quote` and the `quoted_version` of a comment that a response has.

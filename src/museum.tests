@@ -8,20 +8,16 @@ pub fn with_server(scene: fn()) {
   scenarios.run(main.main, settings: ["CURATOR_NAME=cora", "CURATOR_PASSWORD=cora password"], scene)
 }
 
-pub fn sign_up(name: Str) -> TestClient {
-  as_user(name).with_login(anonymous().post("/join", "name={name}&password={name}+password", :form))
+// Sends a member's name and password to "/join" or "/login".
+pub fn enter(path: Str, name: Str) -> Reply {
+  body = json.object().put("name", name).put("password", "{name} password").finish()
+  anonymous().post(path, body)
 }
 
-pub fn log_in(name: Str) -> TestClient {
-  as_user(name)
-    .with_login(anonymous().post("/login", "name={name}&password={name}+password", :form))
-}
-
+pub fn sign_up(name: Str) -> TestClient { as_user(name).with_login(enter("/join", name)) }
+pub fn log_in(name: Str) -> TestClient { as_user(name).with_login(enter("/login", name)) }
 pub fn curator() -> TestClient { log_in("cora") }
-
-pub fn member_id(name: Str) -> Text {
-  anonymous().post("/login", "name={name}&password={name}+password", :form).text_at("id")
-}
+pub fn member_id(name: Str) -> Text { enter("/login", name).text_at("id") }
 
 pub fn appoint(by: TestClient, name: Str, role: Str) -> Reply {
   by.put("/members/{member_id(name)}/role", json.object().put("role", role).finish())
@@ -36,8 +32,10 @@ pub fn point_json(x: Int, y: Int, z: Int) -> Text {
   json.object().put("x", x).put("y", y).put("z", z).finish()
 }
 
-pub fn comment_json(x: Int, y: Int, z: Int) -> Text {
-  `{"text":"A tooth mark","point":` + point_json(x, y, z) + "}"
+pub const usual_text = "A tooth mark"
+
+pub fn comment_json(x: Int, y: Int, z: Int, text: Str = usual_text) -> Text {
+  json.object().put("text", text).put("point", Triple { x, y, z }).finish()
 }
 
 // Returns the new comment's id.

@@ -31,7 +31,7 @@ fn Backup.restore(self) {
 // Pins a comment for each letter.
 fn pin_letters(by: TestClient, jaw: Str, letters: Str) {
   for letter in letters.chars {
-    body = museum.comment_json(0, 0, 0).replace("A tooth mark", "{letter}")
+    body = museum.comment_json(0, 0, 0, "{letter}")
     expect by.post("/fragments/{jaw}/comments", body).status() == 201
   }
 }

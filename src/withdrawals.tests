@@ -210,7 +210,7 @@ test "a write that's repeated under its key doesn't give back a withdrawn quote"
 
 fn send_quarry(by: scenarios.TestClient, method: Str, path: Str) -> scenarios.Reply {
   body = if path.starts_with("/fragments") {
-    museum.comment_json(0, 0, 0).replace("A tooth mark", "Quarry 7")
+    museum.comment_json(0, 0, 0, "Quarry 7")
   } else {
     museum.text_json("Quarry 7")
   }
