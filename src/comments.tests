@@ -2,7 +2,9 @@ import json
 import tasks
 import server/scenarios { power_loss, start }
 import ./hall { Hall, quoted, with_hall }
-import ./museum { answer, ids_listed, curator, point_json, register, scholar, sign_up, with_server }
+import ./museum {
+  answer, ids_listed, curator, point_json, register, scholar, sign_up, with_jaw, with_server,
+}
 
 test "a comment keeps its exact point, even through a power failure" with scenarios {
   with_server(() => {
@@ -85,10 +87,8 @@ test "strangers who join can't pin anything on a fragment" with scenarios {
 }
 
 test "a visitor can watch, be told and mark, but has to be admitted to pin" with scenarios {
-  with_server(() => {
-    (cora, ann) = (curator(), sign_up("ann"))
-    (jaw, upright) = (register(cora, "Jaw"), museum.start_reconstruction(cora))
-    upright.place("jaw", museum.fragment(jaw))
+  with_jaw((cora, jaw, upright) => {
+    ann = sign_up("ann")
     expect upright.try_watch(ann, museum.sphere(0, 100)).status() == 201
 
     path = "/fragments/{jaw}/comments"
@@ -141,10 +141,7 @@ test "a comment that's still arriving when its author is set back is refused" wi
 }
 
 test "a comment by a look-alike name has its own author's id" with scenarios {
-  with_server(() => {
-    cora = curator()
-    (jaw, upright) = (register(cora, "Jaw"), museum.start_reconstruction(cora))
-    upright.place("jaw", museum.fragment(jaw))
+  with_jaw((cora, jaw, upright) => {
     _ = upright.watch(cora, museum.sphere(0, 100))
 
     look_alike = "\u{441}ora"  // Its first letter is Cyrillic.

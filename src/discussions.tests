@@ -30,10 +30,8 @@ test "pins on two fragments are one discussion only where the fragments meet" wi
 }
 
 test "a watcher gets the whole of each discussion that has a pin in their region" with scenarios {
-  with_server(() => {
-    (cora, ann) = (curator(), sign_up("ann"))
-    (jaw, upright) = (register(cora, "Jaw"), start_reconstruction(cora, radius: 10))
-    upright.place("jaw", fragment(jaw))
+  museum.with_jaw((cora, jaw, upright) => {
+    ann = sign_up("ann")
     for x in [-15, -5, 5, 50, 100, 115, 200] { _ = museum.pin(cora, jaw, x, 0, 0) }
 
     watch = upright.watch(ann, box(0, 100))

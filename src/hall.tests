@@ -18,12 +18,9 @@ pub data Hall {
 }
 
 pub fn with_hall(scene: fn(Hall)) {
-  museum.with_server(() => {
-    cora = museum.curator()
+  museum.with_jaw((cora, jaw, u) => {
     (ann, bob) = (museum.scholar(cora, "ann"), museum.scholar(cora, "bob"))
-    (vic, jaw) = (museum.sign_up("vic"), museum.register(cora, "Jaw"))
-    (u, v) = (museum.start_reconstruction(cora), museum.start_reconstruction(cora))
-    u.place("jaw", fragment(jaw))
+    (vic, v) = (museum.sign_up("vic"), museum.start_reconstruction(cora))
     v.place("jaw", fragment(jaw).at(100, 0, 0).turned(1, 0, 0, 1))
     (wu, wv) = (u.watch(vic, sphere(0, 50)), v.watch(vic, sphere(100, 50)))
     scene(Hall { cora, ann, bob, vic, jaw, u, v, wu, wv })

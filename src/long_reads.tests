@@ -1,12 +1,10 @@
 import tasks
 import server/scenarios
-import ./museum { box, curator, fragment, register, sign_up, start_reconstruction, with_server }
+import ./museum { box, sign_up, with_jaw }
 
 test "a member can list all of their watches at once, even after many refusals" with scenarios {
-  with_server(() => {
-    (cora, ann) = (curator(), sign_up("ann"))
-    (jaw, upright) = (register(cora, "Jaw"), start_reconstruction(cora))
-    upright.place("jaw", fragment(jaw))
+  with_jaw((cora, jaw, upright) => {
+    ann = sign_up("ann")
     _ = museum.pin(cora, jaw, 0, 0, 0)
     watches = List.filled_by(max_watches_per_member, _ => upright.watch(ann, box(0, 1)))
 
@@ -18,10 +16,8 @@ test "a member can list all of their watches at once, even after many refusals" 
 }
 
 test "a member gets a page of discussions while another asks on 200 connections" with scenarios {
-  with_server(() => {
-    (cora, ann, mal) = (curator(), sign_up("ann"), sign_up("mal"))
-    (jaw, upright) = (register(cora, "Jaw"), start_reconstruction(cora))
-    upright.place("jaw", fragment(jaw))
+  with_jaw((cora, jaw, upright) => {
+    (ann, mal) = (sign_up("ann"), sign_up("mal"))
     _ = museum.pin(cora, jaw, 0, 0, 0)
 
     path = "{upright.path()}/discussions"

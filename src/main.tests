@@ -7,7 +7,7 @@ import server/scenarios { Reply, TestClient, anonymous }
 import server/two_worlds
 import ./hall
 import ./museum {
-  box, curator, fragment, log_in, register, sign_up, start_reconstruction, with_server,
+  box, curator, fragment, log_in, register, sign_up, start_reconstruction, with_jaw, with_server,
 }
 
 fn pin_with_key(client: TestClient, jaw: Str, x: Int) -> Reply {
@@ -39,10 +39,8 @@ fn expect_notices_add_up(watcher: TestClient, watch: Str) {
 test "whatever fails while pins and a move race, no comment or notice is lost or doubled"
     with scenarios {
   set_time_limit(120s)
-  with_server(() => {
-    (cora, ann) = (curator(), museum.scholar(curator(), "ann"))
-    (jaw, upright) = (register(cora, "Jaw"), start_reconstruction(cora))
-    upright.place("jaw", fragment(jaw))
+  with_jaw((_, jaw, upright) => {
+    ann = museum.scholar(curator(), "ann")
     watch = upright.watch(ann, box(0, 5))
 
     // The move takes the pin at 0 out of the box, and brings the one at 10 in.
@@ -76,10 +74,8 @@ test "whatever fails while pins and a move race, no comment or notice is lost or
 test "whatever fails while a withdrawal races a correction, an answer and a move, it's all or nothing"
     with scenarios {
   set_time_limit(120s)
-  with_server(() => {
-    (cora, ann) = (curator(), museum.scholar(curator(), "ann"))
-    (jaw, upright) = (register(cora, "Jaw"), start_reconstruction(cora))
-    upright.place("jaw", fragment(jaw))
+  with_jaw((cora, jaw, upright) => {
+    ann = museum.scholar(curator(), "ann")
     watch = upright.watch(ann, box(0, 5))
     for x in [0, 10] { _ = museum.pin(ann, jaw, x, 0, 0) }
 
@@ -148,8 +144,7 @@ test "nobody else can tell what Ann watches" with scenarios {
   set_time_limit(5m)
   two_worlds.run(with_server, worlds => {
     (cora, ann) = (curator(), sign_up("ann"))
-    (jaw, upright) = (register(cora, "Jaw"), start_reconstruction(cora))
-    upright.place("jaw", fragment(jaw))
+    (jaw, upright) = museum.place_jaw(cora)
 
     // This one is in both worlds, so that her own long poll takes as long in each.
     _ = upright.watch(ann, box(1, 1))
@@ -166,8 +161,7 @@ test "what Ann has read makes no difference to anyone else" with scenarios {
   set_time_limit(5m)
   two_worlds.run(with_server, worlds => {
     (cora, ann, bo) = (curator(), sign_up("ann"), sign_up("bo"))
-    (jaw, upright) = (register(cora, "Jaw"), start_reconstruction(cora))
-    upright.place("jaw", fragment(jaw))
+    (jaw, upright) = museum.place_jaw(cora)
     for watcher in [cora, ann, bo] { _ = upright.watch(watcher, box(0, 5)) }
     id = museum.pin(cora, jaw, 1, 1, 1)
     _ = worlds.secretly(

@@ -108,6 +108,23 @@ pub fn Placement.turned(self, w: Int, x: Int, y: Int, z: Int) -> Placement {
   Placement { ..self, rotation: Turn { w, x, y, z } }
 }
 
+// Registers a jaw, and places it unturned at the origin of a new reconstruction of radius 10.
+pub fn place_jaw(cora: TestClient) -> (Text, Reconstruction) {
+  (jaw, upright) = (register(cora, "Jaw"), start_reconstruction(cora))
+  upright.place("jaw", fragment(jaw))
+  (jaw, upright)
+}
+
+// Runs a scene on a new server where Cora has done that. It gets her, the jaw and its
+// reconstruction.
+pub fn with_jaw(scene: fn(TestClient, Text, Reconstruction)) {
+  with_server(() => {
+    cora = curator()
+    (jaw, upright) = place_jaw(cora)
+    scene(cora, jaw, upright)
+  })
+}
+
 // Reads a list in pages of two, and returns one number from each item.
 pub fn ids_listed(client: TestClient, path: Str, field: Str) -> List<Int> {
   var ids = List<Int>(), from = ""

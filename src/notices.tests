@@ -1,7 +1,8 @@
 import tasks
 import server/scenarios { TestClient, kill, start, wait }
 import ./museum {
-  assembly, box, curator, fragment, register, sign_up, sphere, start_reconstruction, with_server,
+  assembly, box, curator, fragment, register, sign_up, sphere, start_reconstruction, with_jaw,
+  with_server,
 }
 
 // Follows a watcher's notices from the start, and returns a line for each pin that crossed the edge
@@ -23,11 +24,8 @@ fn heard(watcher: TestClient, watch: Str) -> List<Text> {
 }
 
 test "a new comment reaches those who watch its place in any reconstruction" with scenarios {
-  with_server(() => {
-    (cora, ann, bo) = (curator(), sign_up("ann"), sign_up("bo"))
-    jaw = register(cora, "Jaw")
-    (upright, sprawling) = (start_reconstruction(cora), start_reconstruction(cora))
-    upright.place("jaw", fragment(jaw))
+  with_jaw((cora, jaw, upright) => {
+    (ann, bo, sprawling) = (sign_up("ann"), sign_up("bo"), start_reconstruction(cora))
     sprawling.place("jaw", fragment(jaw).at(100, 0, 0))
     _ = museum.pin(cora, jaw, 0, 0, 0)  // Nobody is watching yet.
 
@@ -107,10 +105,8 @@ test "a backlog from several reconstructions loses nothing where its batches end
 }
 
 test "a waiting watcher is told at once, and can resume after a crash" with scenarios {
-  with_server(() => {
-    (cora, ann) = (curator(), sign_up("ann"))
-    (jaw, upright) = (register(cora, "Jaw"), start_reconstruction(cora))
-    upright.place("jaw", fragment(jaw))
+  with_jaw((cora, jaw, upright) => {
+    ann = sign_up("ann")
 
     // The poll also follows a watch that begins while it waits.
     (pinned, watch) = tasks.all(
@@ -143,10 +139,8 @@ test "a waiting watcher is told at once, and can resume after a crash" with scen
 
 test "a waiting watcher gets no notice once they end the watch or log out" with scenarios {
   logs_out = each(false, true)
-  with_server(() => {
-    (cora, ann) = (curator(), sign_up("ann"))
-    (jaw, upright) = (register(cora, "Jaw"), start_reconstruction(cora))
-    upright.place("jaw", fragment(jaw))
+  with_jaw((cora, jaw, upright) => {
+    ann = sign_up("ann")
     watch = upright.watch(ann, box(0, 10))
 
     (response, _) = tasks.all(

@@ -1,6 +1,7 @@
 import server/scenarios
 import ./museum {
-  assembly, curator, fragment, point_json, register, sign_up, start_reconstruction, with_server,
+  assembly, curator, fragment, point_json, register, sign_up, start_reconstruction, with_jaw,
+  with_server,
 }
 
 test "a pin is carried into each arrangement, and keeps its own point" with scenarios {
@@ -29,11 +30,10 @@ test "a pin is carried into each arrangement, and keeps its own point" with scen
 }
 
 test "a comment that's read in one reconstruction is read in all of them" with scenarios {
-  with_server(() => {
-    (cora, ann) = (curator(), sign_up("ann"))
-    jaw = register(cora, "Jaw")
-    both = [start_reconstruction(cora), start_reconstruction(cora)]
-    for one in both { one.place("jaw", fragment(jaw)) }
+  with_jaw((cora, jaw, upright) => {
+    ann = sign_up("ann")
+    both = [upright, start_reconstruction(cora)]
+    both[1].place("jaw", fragment(jaw))
     _ = museum.pin(cora, jaw, 0, 0, 0)
 
     unread = ann.get("{both[0].path()}/pins")
@@ -46,11 +46,10 @@ test "a comment that's read in one reconstruction is read in all of them" with s
 }
 
 test "every response that has a comment shows its reader's own mark" with scenarios {
-  with_server(() => {
-    (cora, ann, bo) = (curator(), sign_up("ann"), sign_up("bo"))
-    jaw = register(cora, "Jaw")
-    both = [start_reconstruction(cora), start_reconstruction(cora)]
-    for one in both { one.place("jaw", fragment(jaw)) }
+  with_jaw((cora, jaw, upright) => {
+    (ann, bo) = (sign_up("ann"), sign_up("bo"))
+    both = [upright, start_reconstruction(cora)]
+    both[1].place("jaw", fragment(jaw))
     readers = [ann, bo, cora]
     watches = readers.map(reader => both.map(one => one.watch(reader, museum.box(0, 5))))
     for x in [0, 1] { _ = museum.pin(cora, jaw, x, 0, 0) }

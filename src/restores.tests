@@ -2,7 +2,7 @@ import json
 import random
 import server/scenarios { TestClient, kill, main_host, send_sigterm, start }
 import ./hall
-import ./museum { curator, fragment, register, sign_up, sphere, start_reconstruction, with_server }
+import ./museum { fragment, scholar, sign_up, sphere, start_reconstruction, with_jaw }
 
 type Backup { files: List<(Text, List<u8>)> }
 
@@ -54,18 +54,10 @@ fn expect_refused(watcher: TestClient, after: Str) {
   }
 }
 
-// Has Ann watch a jaw, which Cora has placed. Returns them both, and the jaw's id.
-fn watch_a_jaw() -> (TestClient, TestClient, Text) {
-  (cora, ann) = (curator(), sign_up("ann"))
-  (jaw, upright) = (register(cora, "Jaw"), start_reconstruction(cora))
-  upright.place("jaw", fragment(jaw))
-  _ = upright.watch(ann, sphere(0, 100))
-  (cora, ann, jaw)
-}
-
 test "a cursor into history that a restore has lost is refused for good" with scenarios {
-  with_server(() => {
-    (cora, ann, jaw) = watch_a_jaw()
+  with_jaw((cora, jaw, u) => {
+    ann = sign_up("ann")
+    _ = u.watch(ann, sphere(0, 100))
     pin_letters(cora, jaw, "A")
     (_, early) = fetch(ann, "0")
     backup = back_up()
@@ -84,8 +76,9 @@ test "a cursor into history that a restore has lost is refused for good" with sc
 }
 
 test "a cursor outlasts a backup and a crash" with scenarios {
-  with_server(() => {
-    (cora, ann, jaw) = watch_a_jaw()
+  with_jaw((cora, jaw, u) => {
+    ann = sign_up("ann")
+    _ = u.watch(ann, sphere(0, 100))
     pin_letters(cora, jaw, "A")
     _ = back_up()
     pin_letters(cora, jaw, "BCD")
@@ -114,12 +107,10 @@ test "after any restores, a cursor gives all that follows it, unless its own his
     with scenarios {
   set_time_limit(5m)
   seed = each(0..8)
-  with_server(() => {
-    (cora, ann) = (curator(), sign_up("ann"))
-    jaw = register(cora, "Jaw")
-    (upright, unwatched) = (start_reconstruction(cora), start_reconstruction(cora))
-    for one in [upright, unwatched] { one.place("jaw", fragment(jaw)) }
-    _ = upright.watch(ann, sphere(0, 100))
+  with_jaw((cora, jaw, u) => {
+    (ann, unwatched) = (sign_up("ann"), start_reconstruction(cora))
+    unwatched.place("jaw", fragment(jaw))
+    _ = u.watch(ann, sphere(0, 100))
     pin_letters(cora, jaw, "A")
 
     var history = List<Int>(), given = List<Given>()
@@ -129,8 +120,8 @@ test "after any restores, a cursor gives all that follows it, unless its own his
       match step {
         :pin => pin_letters(cora, jaw, "A")
         :move => {
-          x = cora.get("{upright.path()}/pieces").int_at("items.0.position.x")
-          upright.place("jaw", fragment(jaw).at(500 - x, 0, 0))
+          x = cora.get("{u.path()}/pieces").int_at("items.0.position.x")
+          u.place("jaw", fragment(jaw).at(500 - x, 0, 0))
         }
         :back_up => backups.push((back_up(), history))
         :restore => {
@@ -164,8 +155,9 @@ test "after any restores, a cursor gives all that follows it, unless its own his
 
 test "a plain number is accepted up to the newest movement, and answered with a full cursor"
     with scenarios {
-  with_server(() => {
-    (cora, ann, jaw) = watch_a_jaw()
+  with_jaw((cora, jaw, u) => {
+    ann = sign_up("ann")
+    _ = u.watch(ann, sphere(0, 100))
     (_, empty) = fetch(ann, "0")
     backup = back_up()
     pin_letters(cora, jaw, "AB")
@@ -182,8 +174,9 @@ test "a plain number is accepted up to the newest movement, and answered with a 
 }
 
 test "a cursor that was never given gets 400" with scenarios {
-  with_server(() => {
-    (cora, ann, jaw) = watch_a_jaw()
+  with_jaw((cora, jaw, u) => {
+    ann = sign_up("ann")
+    _ = u.watch(ann, sphere(0, 100))
     pin_letters(cora, jaw, "AB")
     (_, next) = fetch(ann, "0")
     for odd in ["", "-1", "x", "_", "0_", "2_", "1{next[1..]}", "{next}0", "9".repeat(30)] {
@@ -204,8 +197,9 @@ test "a cursor that was never given gets 400" with scenarios {
 
 test "someone else's cursor is just a place in the history, and can't test what they watch"
     with scenarios {
-  with_server(() => {
-    (cora, ann, jaw) = watch_a_jaw()
+  with_jaw((cora, jaw, u) => {
+    ann = sign_up("ann")
+    _ = u.watch(ann, sphere(0, 100))
     pin_letters(cora, jaw, "A")
     (_, anns) = fetch(ann, "0")
     expect fetch(cora, anns).0 == "" and fetch(cora, "{anns}0").0 == ""
@@ -213,29 +207,10 @@ test "someone else's cursor is just a place in the history, and can't test what 
   })
 }
 
-// Cora has placed a jaw in `u`. Ann and Bob are scholars, and Vic is a visitor who watches nothing.
-data Lab {
-  cora: TestClient,
-  ann: TestClient,
-  bob: TestClient,
-  vic: TestClient,
-  jaw: Text,
-  u: museum.Reconstruction,
-}
-
-fn with_lab(scene: fn(Lab)) {
-  with_server(() => {
-    cora = curator()
-    (ann, bob) = (museum.scholar(cora, "ann"), museum.scholar(cora, "bob"))
-    (vic, jaw, u) = (sign_up("vic"), register(cora, "Jaw"), start_reconstruction(cora))
-    u.place("jaw", fragment(jaw))
-    scene(Lab { cora, ann, bob, vic, jaw, u })
-  })
-}
-
 test "a cursor from after the start of a watch is refused once a restore has lost that"
     with scenarios {
-  with_lab((Lab { ann, vic, jaw, u, .. }) => {
+  with_jaw((cora, jaw, u) => {
+    (ann, vic) = (scholar(cora, "ann"), sign_up("vic"))
     pin_letters(ann, jaw, "A")
     backup = back_up()
     _ = u.watch(vic, sphere(0, 50))
@@ -255,7 +230,8 @@ test "a cursor from after the start of a watch is refused once a restore has los
 
 test "a cursor from after the end of a watch is refused once a restore has brought it back"
     with scenarios {
-  with_lab((Lab { cora, ann, vic, jaw, u, .. }) => {
+  with_jaw((cora, jaw, u) => {
+    (ann, vic) = (scholar(cora, "ann"), sign_up("vic"))
     b = start_reconstruction(cora)
     b.place("jaw", fragment(jaw))
     (on_u, _) = (u.watch(vic, sphere(0, 50)), b.watch(vic, sphere(0, 50)))
@@ -274,7 +250,8 @@ test "a cursor from after the end of a watch is refused once a restore has broug
 }
 
 test "a lost watch makes no difference to earlier cursors, or to other members'" with scenarios {
-  with_lab((Lab { ann, bob, vic, jaw, u, .. }) => {
+  with_jaw((cora, jaw, u) => {
+    (ann, bob, vic) = (scholar(cora, "ann"), scholar(cora, "bob"), sign_up("vic"))
     for watcher in [bob, vic] { _ = u.watch(watcher, sphere(0, 50)) }
     pin_letters(ann, jaw, "A")
     (_, v1) = fetch(vic, "0")
@@ -295,7 +272,7 @@ test "a lost watch makes no difference to earlier cursors, or to other members'"
 
 test "a cursor is refused if a restore has lost its member too, who has joined again"
     with scenarios {
-  with_lab((Lab { u, .. }) => {
+  with_jaw((_, _, u) => {
     backup = back_up()
     wes = sign_up("wes")
     _ = u.watch(wes, sphere(0, 50))
@@ -355,7 +332,8 @@ test "after any restores, a cursor is accepted just if its pins and its member's
     with scenarios {
   set_time_limit(5m)
   seed = each(0..8)
-  with_lab((Lab { ann, bob, vic, jaw, u, .. }) => {
+  with_jaw((cora, jaw, u) => {
+    (ann, bob, vic) = (scholar(cora, "ann"), scholar(cora, "bob"), sign_up("vic"))
     watchers = [bob, vic]
     var history = List<Event>(), held = List<Held>()
     var rng = random.new(u64(seed)), backups: List<(Backup, List<Event>)> = [(back_up(), [])]
