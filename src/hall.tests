@@ -1,6 +1,7 @@
 // A scene with one jaw in two reconstructions, for the tests of what can happen to a comment.
 import json
 import server/scenarios { TestClient }
+import ./batches { fetch }
 import ./museum { Reconstruction, fragment, sphere }
 
 // Cora is the curator, Ann and Bob are scholars, and Vic is a visitor. He has the watch `wu` around
@@ -42,21 +43,8 @@ pub fn quoted(response: scenarios.Reply, at: Str = "") -> (Text?, Int?) {
 
 // Returns a line for each of Vic's notices, such as "moved: 1 left wu, 2 left wu".
 pub fn Hall.told(self, after: Str = "0") -> List<Text> {
-  json.parse(@vic.get("/notices?after={after}").body).at("notices").list(notice => {
-    pins = notice.at("pins").list(pin => {
-      var words = "{pin.at("comment").at("id").int()}"
-      for list in ["entered", "left", "inside"] {
-        for id in pin.at(list).decode<List<Text>>() {
-          words += " {list} {id.replace(@wu, "wu").replace(@wv, "wv")}"
-        }
-      }
-
-      words
-    })
-
-    "{notice.at("cause").text()}: {pins.join(", ")}"
-  })
+  fetch(@vic, after).lines().map(line => line.replace(@wu, "wu").replace(@wv, "wv"))
 }
 
 // The cursor that's past all of Vic's notices so far.
-pub fn Hall.cursor(self) -> Text { @vic.get("/notices").text_at("next") }
+pub fn Hall.cursor(self) -> Text { fetch(@vic).next }

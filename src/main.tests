@@ -5,6 +5,7 @@ import server/access_test { Customer }
 import server/request_search
 import server/scenarios { Reply, TestClient, anonymous }
 import server/two_worlds
+import ./batches
 import ./hall
 import ./museum {
   box, curator, fragment, log_in, register, sign_up, start_reconstruction, with_jaw, with_server,
@@ -18,18 +19,16 @@ fn pin_with_key(client: TestClient, jaw: Str, x: Int) -> Reply {
 // Expects that someone who has followed the notices of their one watch knows just what's in it.
 fn expect_notices_add_up(watcher: TestClient, watch: Str) {
   var known = Set<Int>()
-  for notice in json.parse(watcher.get("/notices").body).at("notices").items() {
-    for pin in notice.at("pins").items() {
-      id = pin.at("comment").at("id").int()
-      if pin.at("inside").item(0).as_text() == watch {
-        expect known.has(id)
-        continue
-      }
-
-      has_entered = pin.at("entered").item(0).as_text() == watch
-      expect known.has(id) != has_entered
-      if has_entered { known.add(id) } else { known.swap_remove(id) }
+  for pin in batches.fetch(watcher).pins() {
+    id = pin.comment.id
+    if pin.inside.first() == watch {
+      expect known.has(id)
+      continue
     }
+
+    has_entered = pin.entered.first() == watch
+    expect known.has(id) != has_entered
+    if has_entered { known.add(id) } else { known.swap_remove(id) }
   }
 
   expect known == Set.of(museum.ids_listed(watcher, "/watches/{watch}/pins", "comment.id"))

@@ -1,26 +1,9 @@
 import tasks
-import server/scenarios { TestClient, kill, start, wait }
+import server/scenarios { kill, start, wait }
+import ./batches { all_lines }
 import ./museum {
   assembly, box, curator, fragment, register, sign_up, sphere, start_reconstruction, with_jaw,
   with_server,
-}
-
-// Follows a watcher's notices from the start, and returns a line for each pin that crossed the edge
-// of this watch.
-fn heard(watcher: TestClient, watch: Str) -> List<Text> {
-  var lines = List<Text>(), after = Cursor {}
-  loop {
-    batch = json.decode<Batch>(watcher.get("/notices?after={after}").body)
-    for notice in batch.notices {
-      for pin in notice.pins {
-        if pin.entered.has(watch) { lines.push("{notice.cause.name} +{pin.comment.id}") }
-        if pin.left.has(watch) { lines.push("{notice.cause.name} -{pin.comment.id}") }
-      }
-    }
-
-    if not batch.has_more { return lines }
-    after = batch.next
-  }
 }
 
 test "a new comment reaches those who watch its place in any reconstruction" with scenarios {
@@ -32,7 +15,7 @@ test "a new comment reaches those who watch its place in any reconstruction" wit
     (here, there) = (upright.watch(ann, box(-5, 5)), sprawling.watch(ann, sphere(100, 5)))
     _ = sprawling.watch(bo, box(-5, 5))
     _ = museum.pin(cora, jaw, 1, 0, 0)
-    expect heard(ann, here) == ["pinned +2"] and heard(ann, there) == ["pinned +2"]
+    expect all_lines(ann) == ["pinned: 2 entered {here}", "pinned: 2 entered {there}"]
     expect bo.get("/notices").int_at("notices.size") == 0
   })
 }
@@ -53,8 +36,11 @@ test "a move tells of the pins that enter or leave, and not of those that stay" 
     _ = museum.pin(cora, jaw, 0, 0, 0)  // It would have left, had it been there for the first move.
     expect upright.remove("jaw").status() == 204
 
-    expect heard(ann, watch)
-      == ["placed +1", "placed +2", "moved -1", "moved +3", "removed -2", "removed -3"]
+    expect all_lines(ann) == [
+      "placed: 1 entered {watch}, 2 entered {watch}",
+      "moved: 1 left {watch}, 3 entered {watch}",
+      "removed: 2 left {watch}, 3 left {watch}",
+    ]
   })
 }
 
@@ -69,11 +55,13 @@ test "a watcher who was away gets a long backlog in order" with scenarios {
     var expected = List<Text>()
     for step in 1..=max_batch_movements + 5 {
       upright.place("jaw", fragment(jaw).at(step % 2, 0, 0))
-      expected.push(if step % 2 == 1 { "moved -1" } else { "moved +1" })
+      expected.push(
+        if step % 2 == 1 { "moved: 1 left {watch}" } else { "moved: 1 entered {watch}" }
+      )
     }
 
     expect ann.get("/notices").json_at("has_more") == "true"
-    expect heard(ann, watch) == expected
+    expect all_lines(ann) == expected
     expect ann.get("/notices?after=999").status() == 400
   })
 }
@@ -90,17 +78,19 @@ test "a backlog from several reconstructions loses nothing where its batches end
 
     // She watches the first all along, the second from partway, and the third never.
     var watches: List<Text> = [three[0].watch(ann, box(0, 0))]
-    var expected: List<List<Text>> = [[], []]
+    var expected = List<Text>()
     for step in 1..=max_batch_movements * 2 / 3 {
       if step == 10 { watches.push(three[1].watch(ann, box(0, 0))) }
       for one in three { one.place("jaw", fragment(jaw).at(step % 3, 0, 0)) }
       if step % 3 == 2 { continue }  // from outside the box to outside it
-      sign = if step % 3 == 0 { "+" } else { "-" }
-      for which in 0..watches.size { expected[which] += ids.map(id => "moved {sign}{id}") }
+      way = if step % 3 == 0 { "entered" } else { "left" }
+      for watch in watches {
+        expected.push("moved: {ids.map(id => "{id} {way} {watch}").join(", ")}")
+      }
     }
 
     expect ann.get("/notices").json_at("has_more") == "true"
-    expect watches.map(watch => heard(ann, watch)) == expected
+    expect all_lines(ann) == expected
   })
 }
 

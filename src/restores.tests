@@ -1,6 +1,7 @@
 import json
 import random
 import server/scenarios { TestClient, kill, main_host, send_sigterm, start }
+import ./batches { fetch }
 import ./hall
 import ./museum { fragment, scholar, sign_up, sphere, start_reconstruction, with_jaw }
 
@@ -36,17 +37,6 @@ fn pin_letters(by: TestClient, jaw: Str, letters: Str) {
   }
 }
 
-// Returns the texts of the comments in the batch after a cursor, and the batch's `next`.
-fn fetch(watcher: TestClient, after: Str) -> (Text, Text) {
-  response = watcher.get("/notices?after={after}")
-  var texts = ""
-  for i in 0..response.int_at("notices.size") {
-    texts += response.text_at("notices.{i}.pins.0.comment.text")
-  }
-
-  (texts, response.text_at("next"))
-}
-
 fn expect_refused(watcher: TestClient, after: Str) {
   for route in ["/notices", "/notices/wait"] {
     response = watcher.get("{route}?after={after}")
@@ -59,19 +49,19 @@ test "a cursor into history that a restore has lost is refused for good" with sc
     ann = sign_up("ann")
     _ = u.watch(ann, sphere(0, 100))
     pin_letters(cora, jaw, "A")
-    (_, early) = fetch(ann, "0")
+    early = fetch(ann, "0").next
     backup = back_up()
     pin_letters(cora, jaw, "BCD")
-    (lost, late) = fetch(ann, early)
-    expect lost == "BCD"
+    lost = fetch(ann, early)
+    expect lost.texts() == "BCD"
 
     backup.restore()
-    expect_refused(ann, late)
+    expect_refused(ann, lost.next)
     pin_letters(cora, jaw, "EFGH")
-    expect_refused(ann, late)
+    expect_refused(ann, lost.next)
     start([])
-    expect_refused(ann, late)
-    expect fetch(ann, early).0 == "EFGH" and fetch(ann, "0").0 == "AEFGH"
+    expect_refused(ann, lost.next)
+    expect fetch(ann, early).texts() == "EFGH" and fetch(ann, "0").texts() == "AEFGH"
   })
 }
 
@@ -82,13 +72,13 @@ test "a cursor outlasts a backup and a crash" with scenarios {
     pin_letters(cora, jaw, "A")
     _ = back_up()
     pin_letters(cora, jaw, "BCD")
-    (_, late) = fetch(ann, "0")
+    late = fetch(ann, "0").next
 
     kill()
     start([])
     pin_letters(cora, jaw, "EFGH")
-    (texts, next) = fetch(ann, late)
-    expect texts == "EFGH" and fetch(ann, next).0 == ""
+    rest = fetch(ann, late)
+    expect rest.texts() == "EFGH" and fetch(ann, rest.next).texts() == ""
   })
 }
 
@@ -158,18 +148,18 @@ test "a plain number is accepted up to the newest movement, and answered with a 
   with_jaw((cora, jaw, u) => {
     ann = sign_up("ann")
     _ = u.watch(ann, sphere(0, 100))
-    (_, empty) = fetch(ann, "0")
+    empty = fetch(ann, "0").next
     backup = back_up()
     pin_letters(cora, jaw, "AB")
-    expect fetch(ann, "1").0 == "B"
+    expect fetch(ann, "1").texts() == "B"
     expect_refused(ann, "3")
 
     // Neither of these has any movement to look at, and Cora watches nothing.
-    given = [fetch(ann, "2").1, fetch(cora, "1").1]
+    given = [fetch(ann, "2").next, fetch(cora, "1").next]
     backup.restore()
     pin_letters(cora, jaw, "CDE")
     for cursor in given { expect_refused(ann, cursor) }
-    expect fetch(ann, "2").0 == "E" and fetch(ann, empty).0 == "CDE"
+    expect fetch(ann, "2").texts() == "E" and fetch(ann, empty).texts() == "CDE"
   })
 }
 
@@ -178,7 +168,7 @@ test "a cursor that was never given gets 400" with scenarios {
     ann = sign_up("ann")
     _ = u.watch(ann, sphere(0, 100))
     pin_letters(cora, jaw, "AB")
-    (_, next) = fetch(ann, "0")
+    next = fetch(ann, "0").next
     for odd in ["", "-1", "x", "_", "0_", "2_", "1{next[1..]}", "{next}0", "9".repeat(30)] {
       expect ann.get("/notices?after={odd}").status() == 400
     }
@@ -201,9 +191,9 @@ test "someone else's cursor is just a place in the history, and can't test what 
     ann = sign_up("ann")
     _ = u.watch(ann, sphere(0, 100))
     pin_letters(cora, jaw, "A")
-    (_, anns) = fetch(ann, "0")
-    expect fetch(cora, anns).0 == "" and fetch(cora, "{anns}0").0 == ""
-    expect fetch(ann, fetch(cora, "0").1).0 == "A"
+    anns = fetch(ann, "0").next
+    expect fetch(cora, anns).texts() == "" and fetch(cora, "{anns}0").texts() == ""
+    expect fetch(ann, fetch(cora, "0").next).texts() == "A"
   })
 }
 
@@ -214,14 +204,14 @@ test "a cursor from after the start of a watch is refused once a restore has los
     pin_letters(ann, jaw, "A")
     backup = back_up()
     _ = u.watch(vic, sphere(0, 50))
-    (texts, cursor) = fetch(vic, "0")
-    expect texts == ""
+    lost = fetch(vic, "0")
+    expect lost.texts() == ""
 
     backup.restore()
-    expect_refused(vic, cursor)
+    expect_refused(vic, lost.next)
     again = u.watch(vic, sphere(0, 50))
     u.place("jaw", fragment(jaw).at(500, 0, 0))
-    expect_refused(vic, cursor)
+    expect_refused(vic, lost.next)
     told = vic.get("/notices?after=0")
     expect told.int_at("notices.size") == 1 and told.text_at("notices.0.cause") == "moved"
     expect told.text_at("notices.0.pins.0.left.0") == again
@@ -239,13 +229,13 @@ test "a cursor from after the end of a watch is refused once a restore has broug
     backup = back_up()
     expect vic.delete("/watches/{on_u}").status() == 204
     expect vic.get("/notices").text_at("notices.0.reconstruction") == b.id
-    (texts, cursor) = fetch(vic, "0")
-    expect texts == "A"
+    lost = fetch(vic, "0")
+    expect lost.texts() == "A"
 
     backup.restore()
-    expect_refused(vic, cursor)
-    (both, next) = fetch(vic, "0")
-    expect both == "AA" and fetch(vic, next).0 == ""
+    expect_refused(vic, lost.next)
+    both = fetch(vic, "0")
+    expect both.texts() == "AA" and fetch(vic, both.next).texts() == ""
   })
 }
 
@@ -254,19 +244,21 @@ test "a lost watch makes no difference to earlier cursors, or to other members'"
     (ann, bob, vic) = (scholar(cora, "ann"), scholar(cora, "bob"), sign_up("vic"))
     for watcher in [bob, vic] { _ = u.watch(watcher, sphere(0, 50)) }
     pin_letters(ann, jaw, "A")
-    (_, v1) = fetch(vic, "0")
+    v1 = fetch(vic, "0").next
     backup = back_up()
     _ = u.watch(vic, sphere(0, 50))
-    (v2, b1) = (fetch(vic, v1).1, fetch(bob, "0").1)
+    (v2, b1) = (fetch(vic, v1).next, fetch(bob, "0").next)
 
     kill()
     start([])
-    expect fetch(vic, v1).0 == "" and fetch(vic, v2).0 == "" and fetch(bob, b1).0 == ""
+    expect fetch(vic, v1).texts() == ""
+      and fetch(vic, v2).texts() == ""
+      and fetch(bob, b1).texts() == ""
 
     backup.restore()
     pin_letters(ann, jaw, "B")
     expect_refused(vic, v2)
-    expect fetch(vic, v1).0 == "B" and fetch(bob, b1).0 == "B"
+    expect fetch(vic, v1).texts() == "B" and fetch(bob, b1).texts() == "B"
   })
 }
 
@@ -276,7 +268,7 @@ test "a cursor is refused if a restore has lost its member too, who has joined a
     backup = back_up()
     wes = sign_up("wes")
     _ = u.watch(wes, sphere(0, 50))
-    (_, cursor) = fetch(wes, "0")
+    cursor = fetch(wes, "0").next
 
     backup.restore()
     expect_refused(sign_up("wes"), cursor)
@@ -369,13 +361,15 @@ test "after any restores, a cursor is accepted just if its pins and its member's
         if (one.own_deeds + one.pins).all(event => history.has(event)) {
           last = one.pins.last()?.number else -1
           news = pins_seen(history, one.member).count(pin => pin.number > last)
-          expect fetch(watchers[one.member], one.cursor).0 == "A".repeat(news)
+          expect fetch(watchers[one.member], one.cursor).texts() == "A".repeat(news)
         } else {
           expect_refused(watchers[one.member], one.cursor)
         }
       }
 
-      for who, watcher in watchers { held.push_unique(hold(history, who, fetch(watcher, "0").1)) }
+      for who, watcher in watchers {
+        held.push_unique(hold(history, who, fetch(watcher, "0").next))
+      }
     }
   })
 }

@@ -1,5 +1,5 @@
-import json
 import server/scenarios { kill, start }
+import ./batches
 import ./hall { Hall, quoted, with_hall }
 import ./museum { answer, correct, fragment, ids_listed }
 
@@ -60,11 +60,8 @@ test "earlier notices keep a withdrawn pin, later ones don't, and no route gives
       "moved: 2 left wu",
     ]
 
-    for notice in json.parse(vic.get("/notices").body).at("notices").items() {
-      for pin in notice.at("pins").items() {
-        expect (pin.at("comment").at("text").json() == "null")
-          == (pin.at("comment").at("id").int() == 1)
-      }
+    for pin in batches.fetch(vic).pins() {
+      expect (pin.comment.text is none) == (pin.comment.id == 1)
     }
 
     expect_no_route_gives(hall, "Quarry")
