@@ -4,55 +4,22 @@
 A reconstruction gets 1,000 pieces, 16 levels deep, and a watcher has 100 watches on it. Only a few
 of its fragments get their full 1,200 comments, unless FULL_FRAGMENTS asks for more.
 """
-import http.client
-import json
-import multiprocessing
+import contextlib
 import os
 import re
-import subprocess
-import threading
 import time
 from concurrent.futures import ThreadPoolExecutor
 
-PORT = int(os.environ["PORT"])
+from harness import call, flood, in_processes, join, join_as, log_in, new_reconstruction
+from harness import pin, place, point, reconnect, register, running, watch
+
 ASSEMBLIES = 15
 FRAGMENTS = 1000 - ASSEMBLIES
 FULL_FRAGMENTS = int(os.environ.get("FULL_FRAGMENTS", 3))
-PASSWORD = "a long password"
-TILT = {"w": 10**9, "x": 123456789, "y": -987654321, "z": 555555555}
-local = threading.local()
-
-
-def start():
-    settings = {"CURATOR_NAME": "cora", "CURATOR_PASSWORD": PASSWORD}
-    with open("server.log", "a") as log:
-        server = subprocess.Popen(
-            [os.environ["PROGRAM"]], env=os.environ | settings, stdout=subprocess.PIPE, stderr=log
-        )
-    assert server.stdout.readline(), "the server didn't start"
-    return server
-
-
-def connect():
-    return http.client.HTTPConnection("127.0.0.1", PORT, timeout=120)
-
-
-def call(token, method, path, body=None, status=None):
-    if not hasattr(local, "connection"):
-        local.connection = connect()
-    headers = {"content-type": "application/json"}
-    if token:
-        headers["authorization"] = f"Bearer {token}"
-    local.connection.request(method, path, body and json.dumps(body).encode(), headers)
-    reply = local.connection.getresponse()
-    text = reply.read()
-    is_expected = reply.status == status if status else reply.status < 300
-    assert is_expected, (method, path, reply.status, text[:200])
-    return json.loads(text) if text else None
 
 
 def timed(label, work):
-    local.connection = connect()  # The last one may have been idle for too long.
+    reconnect()  # The last one may have been idle for too long.
     began = time.monotonic()
     result = work()
     print(f"{time.monotonic() - began:8.3f} s  {label}", flush=True)
@@ -64,62 +31,13 @@ def in_threads(work, items):
         return list(pool.map(work, items))
 
 
-def in_processes(work, items):
-    """Faster than threads, for work that has no result."""
-
-    def run(share):
-        local.connection = connect()
-        for item in share:
-            work(item)
-
-    fork = multiprocessing.get_context("fork")
-    workers = [fork.Process(target=run, args=(items[i::32],)) for i in range(32)]
-    for worker in workers:
-        worker.start()
-    for worker in workers:
-        worker.join()
-    assert all(worker.exitcode == 0 for worker in workers)
-
-
-def join(name):
-    return call(None, "POST", "/join", {"name": name, "password": PASSWORD})["token"]
-
-
-def join_as(cora, name, role):
-    login = call(None, "POST", "/join", {"name": name, "password": PASSWORD})
-    call(cora, "PUT", f"/members/{login['id']}/role", {"role": role})
-    return login["token"]
-
-
-def point(x, y=0, z=0):
-    return {"x": x, "y": y, "z": z}
-
-
-def new_reconstruction(cora):
-    body = {"name": "Upright", "discussion_radius": 10}
-    return "/reconstructions/" + call(cora, "POST", "/reconstructions", body)["id"]
-
-
-def place(cora, path, name, x, status=None, **more):
-    body = {"position": point(x), "rotation": TILT, **more}
-    return call(cora, "PUT", f"{path}/pieces/{name}", body, status)
-
-
-def pin(token, fragment, at, text="A tooth mark", status=None):
-    return call(token, "POST", f"/fragments/{fragment}/comments", {"point": at, "text": text}, status)
-
-
-def watch(token, path, region):
-    return call(token, "POST", f"{path}/watches", {"region": region})["id"]
-
-
 def build_skeleton(cora):
     path = new_reconstruction(cora)
     for level in range(ASSEMBLIES):
         place(cora, path, f"a{level}", 0, within=f"a{level - 1}" if level else None)
 
     def add_fragment(i):
-        fragment = call(cora, "POST", "/fragments", {"name": f"Fragment {i}"})["id"]
+        fragment = register(cora, f"Fragment {i}")
         place(cora, path, f"f{i}", i * 1000, fragment=fragment, within=f"a{ASSEMBLIES - 1}")
         return fragment
 
@@ -139,21 +57,21 @@ def add_comments(cora, fragments):
     last = [(latecomers[n % 20], i, n) for i in range(FULL_FRAGMENTS) for n in range(1000, 1200)]
 
     def add(comment):
-        token, i, n = comment
+        member, i, n = comment
         step, text = (1, "\x01" * 2000) if i == 0 else (50, "A tooth mark")
         at = point(n % 10 * step, n // 10 % 10 * step, n // 100 * step)
-        pin(token, fragments[i], at, text)
+        pin(member, fragments[i], at, text)
 
     in_processes(add, first)
     in_processes(add, last)
     return len(first) + len(last)
 
 
-def read_notices(token, path):
+def read_notices(member, path):
     """Returns the ids of the comments that have entered all 100 watches."""
     ids, batch = [], {"next": 0, "has_more": True}
     while batch["has_more"]:
-        batch = call(token, "GET", f"{path}?after={batch['next']}")
+        batch = call(member, "GET", f"{path}?after={batch['next']}")
         for pin in (pin for notice in batch["notices"] for pin in notice["pins"]):
             assert len(pin["entered"]) == 100 and not pin["left"]
             ids.append(pin["comment"]["id"])
@@ -174,34 +92,19 @@ def check_lists(ann, path, watch_id):
 
 def check_lists_in_a_flood(ann, path, watch_id):
     """While one member asks for the costliest lists on 200 connections, Ann still gets hers."""
-    mal, is_over = join("mal"), threading.Event()
+    mal = join("mal")
     his_watch = watch(mal, path, {"shape": "sphere", "center": point(-10**9), "radius": 0})
     costly = [f"{path}/discussions", f"{path}/discussions/1"]
     costly += [f"/watches/{his_watch}/discussions", f"/watches/{his_watch}/pins"]
 
-    def flood(index):
-        connection, statuses = connect(), set()
-        while not is_over.wait(0.1):
-            connection.request("GET", costly[index % 4], headers={"authorization": f"Bearer {mal}"})
-            reply = connection.getresponse()
-            reply.read()
-            statuses.add(reply.status)
-        return statuses
-
-    with ThreadPoolExecutor(200) as pool:
-        floods = pool.map(flood, range(200))
-        try:
-            time.sleep(3)
-            check_lists(ann, path, watch_id)
-        finally:
-            is_over.set()
-        # The last two are how the library holds off a caller who has kept a core busy.
-        assert set().union(*floods) <= {200, 429, 503, 504}
+    # The last two statuses are how the library holds off a caller who has kept a core busy.
+    with flood([mal], costly, {200, 429, 503, 504}):
+        check_lists(ann, path, watch_id)
 
 
 def share_widely(cora):
     """Returns a fragment that's in as many reconstructions as it may be."""
-    fragment = call(cora, "POST", "/fragments", {"name": "Type specimen"})["id"]
+    fragment = register(cora, "Type specimen")
     for number, count in enumerate([1000] + [10] * 20):
         rex = join_as(cora, f"rex{number}", "researcher")
         in_threads(lambda _: place(rex, new_reconstruction(rex), "it", 0, fragment=fragment), range(count))
@@ -216,16 +119,16 @@ def check_revisions(cora, ann, bo, comment):
     timed("correct it 19 times", lambda: [call(ann, "PATCH", path, {"text": text}) for text in texts[:19]])
     call(ann, "PATCH", path, {"text": texts[19]}, status=409)
     assert len(timed("list its versions", lambda: call(bo, "GET", f"{path}/versions"))["items"]) == 20
-    timed("mark its last version", lambda: call(bo, "PUT", f"{path}/read?version=20"))
-    timed("answer it", lambda: call(cora, "POST", f"{path}/replies?version=20", {"text": texts[0]}))
+    timed("mark its last version", lambda: call(bo, "PUT", f"{path}/read?version=20", status=204))
+    timed("answer it", lambda: call(cora, "POST", f"{path}/replies?version=20", {"text": texts[0]}, status=201))
     assert len(timed("list the replies", lambda: call(ann, "GET", "/replies?unread=true"))["items"]) == 1
-    timed("withdraw it", lambda: call(cora, "DELETE", path))
+    timed("withdraw it", lambda: call(cora, "DELETE", path, status=204))
     assert not call(bo, "GET", f"{path}/versions")["items"]
 
 
 def check_quotes(cora):
     """Fills a fragment with a chain of replies, which each quote a longest version that's on disk."""
-    fragment = call(cora, "POST", "/fragments", {"name": "Disputed tooth"})["id"]
+    fragment = register(cora, "Disputed tooth")
     debaters = [join_as(cora, f"{i:02}".ljust(146, "d") + "é" * 54, "scholar") for i in range(22)]  # longest names
     authors = debaters[:2] * 500 + debaters[2:] * 10
     text, quote = "😀" * 2000, "😀" * 100 + "…"
@@ -233,7 +136,7 @@ def check_quotes(cora):
     def debate():
         last = pin(authors[0], fragment, point(0), text)["id"]
         for answered, author in zip(authors, authors[1:]):
-            reply = call(author, "POST", f"/comments/{last}/replies", {"text": text})["id"]
+            reply = call(author, "POST", f"/comments/{last}/replies", {"text": text}, status=201)["id"]
             call(answered, "PATCH", f"/comments/{last}", {"text": "\x01" * 2000})
             last = reply
 
@@ -250,9 +153,9 @@ def check_quotes(cora):
 
 
 def main():
-    server = start()
-    try:
-        cora = call(None, "POST", "/login", {"name": "cora", "password": PASSWORD})["token"]
+    with contextlib.ExitStack() as servers:
+        server = servers.enter_context(running(head="cora"))
+        cora = log_in("cora")
         ann, bo = join_as(cora, "ann", "scholar"), join("bo")
         path, fragments = timed("place 1,000 pieces", lambda: build_skeleton(cora))
         pin_count = timed("pin the comments", lambda: add_comments(cora, fragments))
@@ -266,19 +169,19 @@ def main():
         watch(bo, path, {"shape": "box", "min": point(-10**9), "max": point(-10**9)})
         with ThreadPoolExecutor() as pool:
             waiting = pool.submit(read_notices, ann, "/notices/wait")
-            timed(f"move {pin_count:,} pins into every watch", lambda: place(cora, path, "a0", 10**9))
+            timed(f"move {pin_count:,} pins into every watch", lambda: place(cora, path, "a0", 10**9, status=200))
             assert timed("tell the waiting watcher", waiting.result) == every_id
         assert not timed("tell a watcher of another region", lambda: read_notices(bo, "/notices"))
 
         server.kill()
         server.wait()
-        server = timed("start again after a kill", start)
+        server = timed("start again after a kill", lambda: servers.enter_context(running(head="cora")))
         assert timed("read the notices again", lambda: read_notices(ann, "/notices")) == every_id
         check_lists(ann, path, watches[0])
         timed("read those lists in a flood", lambda: check_lists_in_a_flood(ann, path, watches[0]))
 
         cursor = call(ann, "GET", "/notices")["next"]
-        timed("end 100 watches", lambda: [call(ann, "DELETE", f"/watches/{it}") for it in watches])
+        timed("end 100 watches", lambda: [call(ann, "DELETE", f"/watches/{it}", status=204) for it in watches])
         assert not call(ann, "GET", f"/notices?after={cursor}")["notices"]
 
         shared = share_widely(cora)
@@ -289,8 +192,6 @@ def main():
 
         server.terminate()
         assert server.wait(60) == 0, "the server didn't stop cleanly"
-    finally:
-        server.kill()
 
 
 if __name__ == "__main__":

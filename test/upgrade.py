@@ -18,16 +18,12 @@ data/before_watch_stamps.tar.gz has two, which commit 842c468 wrote. In `earlier
 the jaw, Ann pinned "1", Vic's notices ended at VICS_EARLIER_CURSOR, and Cora made Bob a curator.
 `later` goes on from there: Ann ended her watch, and Bob started one.
 """
-import contextlib
-import http.client
-import json
-import os
 import pathlib
 import shutil
-import subprocess
 import tarfile
 
-PASSWORD = "a long password"
+from harness import call, join, log_in, pin, point, running
+
 VICS_CURSOR = "2_06647dd0cf2d4095129e58efa565d0e8"
 VICS_UNQUOTED_CURSOR = "3_066480f90926f1d847000667e645da7b"
 VICS_EARLIER_CURSOR = "1_06648329e5cb7851488b31393b09a891"
@@ -38,41 +34,9 @@ def restore(folder):
     shutil.copytree(folder, "data")
 
 
-@contextlib.contextmanager
-def running(**settings):
-    """Kills the server at the end."""
-    with open("server.log", "a") as log:
-        server = subprocess.Popen(
-            [os.environ["PROGRAM"]], env=os.environ | settings, stdout=subprocess.PIPE, stderr=log
-        )
-    try:
-        assert server.stdout.readline(), "the server didn't start"
-        yield
-    finally:
-        server.kill()
-        server.wait()
-
-
-def call(member, method, path, body=None, status=200):
-    headers = {"content-type": "application/json"}
-    if member:
-        headers["authorization"] = f"Bearer {member['token']}"
-    connection = http.client.HTTPConnection("127.0.0.1", int(os.environ["PORT"]), timeout=120)
-    connection.request(method, path, body and json.dumps(body).encode(), headers)
-    reply = connection.getresponse()
-    text = reply.read()
-    assert reply.status == status, (method, path, reply.status, text[:200])
-    return json.loads(text) if text else None
-
-
-def enter(name, path="/login"):
-    return call(None, "POST", path, {"name": name, "password": PASSWORD})
-
-
-def pin(member, text, status=201):
+def pin_on_jaw(member, text, status=201):
     [jaw] = call(member, "GET", "/fragments")["items"]
-    body = {"point": {"x": 0, "y": 0, "z": 0}, "text": text}
-    call(member, "POST", f"/fragments/{jaw['id']}/comments", body, status)
+    pin(member, jaw["id"], point(0), text, status)
 
 
 def fetch(member, after):
@@ -91,7 +55,7 @@ def check_before_stamps():
     unpack("before_stamps.tar.gz")
     restore("kept")
     with running():
-        cora, ann, bo = enter("cora"), enter("ann"), enter("bo", "/join")
+        cora, ann, bo = log_in("cora"), log_in("ann"), join("bo")
         roles = [(it["name"], it["role"]) for it in call(cora, "GET", "/members")["items"]]
         assert roles == [("cora", "curator"), ("ann", "scholar"), ("rex", "researcher"), ("bo", "visitor")]
         assert call(bo, "GET", "/comments/1")["author_id"] == ann["id"]
@@ -99,8 +63,8 @@ def check_before_stamps():
 
         texts, after_a = fetch(ann, 1)
         assert texts == ""
-        pin(bo, "X", status=403)
-        pin(ann, "B")
+        pin_on_jaw(bo, "X", status=403)
+        pin_on_jaw(ann, "B")
         assert fetch(ann, 1)[0] == "B"
 
     with running():
@@ -109,7 +73,7 @@ def check_before_stamps():
     # This has as many old movements, so accepting her cursor would skip Z.
     restore("forked")
     with running():
-        ann = enter("ann")
+        ann = log_in("ann")
         assert call(ann, "GET", f"/notices?after={after_a}", status=400)["error"] == "bad_cursor"
         assert fetch(ann, 0)[0] == "Z"
 
@@ -123,7 +87,7 @@ def check_before_corrections():
     unpack("before_corrections.tar.gz")
     restore("uncorrected")
     with running():
-        ann, bob, vic = enter("ann"), enter("bob"), enter("vic")
+        ann, bob, vic = log_in("ann"), log_in("bob"), log_in("vic")
         comment = call(bob, "GET", "/comments/1")
         assert (comment["version"], comment["reply_to"], comment["withdrawn_by"]) == (1, None, None)
         assert comment["is_read"] and not call(vic, "GET", "/comments/1")["is_read"]
@@ -153,7 +117,7 @@ def check_before_quotes():
     unpack("before_quotes.tar.gz")
     restore("unquoted")
     with running():
-        ann, bob, vic = enter("ann"), enter("bob"), enter("vic")
+        ann, bob, vic = log_in("ann"), log_in("bob"), log_in("vic")
         old = call(ann, "GET", "/comments/2")
         assert old["reply_to"] == 1 and quoted(old) == (None, None) and old["is_read"]
         new = call(bob, "POST", "/comments/1/replies", {"text": "So it is."}, status=201)
@@ -175,9 +139,9 @@ def check_before_watch_stamps():
     unpack("before_watch_stamps.tar.gz")
     restore("later")
     with running():
-        cursors = {name: fetch(enter(name), 0)[1] for name in ["ann", "bob", "vic"]}
-        ann, vic = enter("ann"), enter("vic")
-        pin(ann, "2")
+        cursors = {name: fetch(log_in(name), 0)[1] for name in ["ann", "bob", "vic"]}
+        ann, vic = log_in("ann"), log_in("vic")
+        pin_on_jaw(ann, "2")
         assert fetch(vic, VICS_EARLIER_CURSOR)[0] == "2"
 
     shutil.copytree("data", "upgraded")
@@ -194,7 +158,7 @@ def check_before_watch_stamps():
     # This loses what Ann and Bob did under the earlier version, and nothing of Vic's.
     restore("earlier")
     with running():
-        ann, bob, vic = enter("ann"), enter("bob"), enter("vic")
+        ann, bob, vic = log_in("ann"), log_in("bob"), log_in("vic")
         expect_refused(ann, cursors["ann"])
         expect_refused(bob, cursors["bob"])
         assert fetch(vic, cursors["vic"])[0] == ""
@@ -208,10 +172,10 @@ def check_before_a_head():
     unpack("before_watch_stamps.tar.gz")
     restore("later")
     with running():
-        cora, path = enter("cora"), f"/members/{enter('bob')['id']}/role"
+        cora, path = log_in("cora"), f"/members/{log_in('bob')['id']}/role"
         call(cora, "PUT", path, {"role": "scholar"}, status=403)
 
-    with running(CURATOR_NAME="cora", CURATOR_PASSWORD=PASSWORD):
+    with running(head="cora"):
         call(cora, "PUT", path, {"role": "scholar"}, status=204)
         roles = [it["role"] for it in call(cora, "GET", "/members")["items"]]
         assert roles == ["curator", "scholar", "scholar", "visitor"]
