@@ -1,7 +1,7 @@
 // The rules that every change to the saved data has to follow.
 //
-// "Rule 3" below is rule 3 in NOTES.md, so search for a number to find its checks. Rules 4, 10, 17
-// and 18 aren't about which changes can be saved, and have none here. README.md names the files
+// "Rule 3" below is rule 3 in NOTES.md, so search for a number to find its checks. Rules 4, 10, 15
+// and 16 aren't about which changes can be saved, and have none here. README.md names the files
 // that have each rule's claims.
 //
 // `guard_rule` tests a rule at every change. `keeps_rule` does too, and with the `proved require`
@@ -59,7 +59,7 @@ pub State is saved_state.Stored {
       proved require if before.has_numbered_comments() { after.has_numbered_comments() }
       proved require if before.has_numbered_movements() { after.has_numbered_movements() }
 
-      // Rule 15: the version that a reply quotes keeps its words.
+      // Rule 14: the version that a reply quotes keeps its words.
       proved require keeps_what_was_said(before, after)
     }
   }
@@ -79,7 +79,7 @@ fn guard_stamps(before: State, after: State, edit tx: Tx) {
   )
   tx.guard_rule("a stamp goes on the newest movement", on_newest)
 
-  // Rule 16: its other stamp stands for one history of its member's watches.
+  // Rule 11: its other stamp stands for one history of its member's watches.
   watch_stamps_stay = watch_stamps.all_old_rows(before.watch_stamps, _ => false)
   kept_watch_stamps_stay =
     tx.keeps_rule("a stamp of a member's watches is never edited or removed", watch_stamps_stay)
@@ -97,7 +97,7 @@ fn guard_watches(before: State, after: State, edit tx: Tx) {
   kept_own_watches = tx.keeps_rule("a member changes only their own watches", own_watches)
   proved require kept_own_watches
 
-  // Rule 16.
+  // Rule 11.
   is_stamped = watches.all_changes(before.watches, ((owner, _), _, _) => {
     newest = (owner, cursors.last_watch_change(after, owner))
     newest.1 > 0 and watch_stamps.has(newest) and not before.watch_stamps.has(newest)
@@ -140,7 +140,7 @@ fn guard_roles(before: State, after: State, edit tx: Tx) {
 fn guard_comments(before: State, after: State, edit tx: Tx) {
   State { comments, .. } = after
 
-  // Rule 1. Rule 15 needs it too, since it fixes which version a reply quotes.
+  // Rule 1. Rule 14 needs it too, since it fixes which version a reply quotes.
   pins_stay = comments.all_changes(before.comments, (_, old_row, new_row) => {
     was = old_row else return true
     new_row is some(now) and now.is_pinned_as(was)
@@ -204,7 +204,7 @@ fn guard_corrections(before: State, after: State, edit tx: Tx) {
     tx.keeps_rule("only its author corrects a comment, by adding a version", authors_correct)
   proved require kept_authors_correct
 
-  // Rule 14 and rule 15: a quote is read from these versions.
+  // Rule 14: a quote is read from these versions.
   versions_stay = earlier_versions.all_changes(before.earlier_versions, ((id, number), _, row) => {
     if row is none { return comments.get(id)?.withdrawal is not none }
     before.comments.get(id) is some(was)
@@ -246,7 +246,7 @@ fn guard_withdrawals(before: State, after: State, edit tx: Tx) {
   kept_is_erased = tx.keeps_rule("a withdrawn comment has no earlier versions", is_erased)
   proved require kept_is_erased
 
-  // Rule 2 and rule 3.
+  // Rule 2. Rule 3 needs it too, so that earlier notices stay as they were.
   ends_now = comments.all_changes(before.comments, (_, _, row) => {
     withdrawal = row?.withdrawal else return true
     withdrawal.last_movement == after.last_movement()
