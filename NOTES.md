@@ -81,7 +81,10 @@ These are the ones that neither SPEC.md nor README.md gives.
 - A write that's repeated under its `idempotency-key` gets its first response. But if that had a
   comment which has since been withdrawn, it gets the comment as it is now. If only the comment that it
   quoted has been, it gets its first response with null for `quote`.
-- A repeat is refused if its sender has since been set back from curator or researcher.
+- A repeat gets 409 `role_lowered` while its sender is set back from the curator or researcher that
+  they were. By the library's documentation, a key lasts a day, and a repeat then runs again.
+- A nonsense `from` gets the first page of members, fragments, reconstructions, pieces, a fragment's
+  comments, replies or watches. Lists of pins, discussions and versions give 400 `bad_cursor`.
 - A path that can't be read, such as one with a control character or a piece named "..", gets 400
   `odd_path`, with no `field`. One with no name after `pieces/` gets 404 `no_route`.
 - A member's lists of discussions, and of a watch's pins, run two at a time, and so do those of all
