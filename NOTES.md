@@ -75,7 +75,8 @@ These are the ones that neither SPEC.md nor README.md gives.
 - A notice has the pins and positions of its time, even those that were withdrawn later, and each
   comment as it is now. Fetching one marks nothing as read.
 - Someone else's cursor works as a place in the history, whatever became of their watches. It's refused
-  if a restore has lost their account, since they may have joined again.
+  if a restore has lost their account, since they may have joined again. A cursor that the server gave
+  is otherwise refused only in the cases that README.md lists.
 
 ### Requests
 - A write that's repeated under its `idempotency-key` gets its first response. But if that had a
@@ -96,8 +97,8 @@ These are the ones that neither SPEC.md nor README.md gives.
 - A fragment's or a reconstruction's name has up to 200 characters, and a comment or a `scan` up to
   2,000. A `scan` that's left out is "".
 - A write gets 409 past these quotas. A fragment has 1,200 comments, and is in 1,200 reconstructions.
-  A reconstruction has 1,000 pieces. A member has 10,000 comments, 100 watches and 1,000
-  reconstructions.
+  A comment has 20 versions, and a reconstruction 1,000 pieces. A member has 10,000 comments, 100
+  watches and 1,000 reconstructions.
 - Once a fragment has 1,000 comments, only members with fewer than 10 on it can add one. The same
   goes for the reconstructions that use it.
 - A withdrawn comment counts toward its author's 10,000, but not toward its fragment's quota or its
