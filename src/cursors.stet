@@ -145,9 +145,8 @@ spec fn vouches_for(state: State, stamp: Str, movement: Int) -> Bool {
 //
 // So a member has either no saved stamps, or those from 0 up to their newest change.
 
-// Call this before starting or ending one of the member's watches. It's inline so that the proof of
-// `State.rules` sees its edits.
-pub inline fn stamp_watches(edit state: State, edit tx: Tx) {
+// Call this before starting or ending one of the member's watches.
+pub fn stamp_watches(edit state: State, edit tx: Tx) {
   if state.watch_stamps.count_under(tx.user_id) == 0 {
     state.watch_stamps.insert((tx.user_id, 0), digest_of_watches(state, tx.user_id))
   }
